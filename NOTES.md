@@ -1,0 +1,14 @@
+# Notes
+
+## Open questions
+- **Should an editor hear of rulings made while they were away?** SPEC.md has editors "come and go", and says nothing of saving. So a subscription lasts as long as its connection, nothing is replayed, and a restart forgets everything.
+- **Who may subscribe, and who may rule?** SPEC.md doesn't say. A publisher needs a token, since a ruling's count of recipients tells something about the manuscripts. Anyone who can reach the port may subscribe, and so can read the rulings.
+
+## Rules that must always hold
+1. If my filter contains any listed form of a ruling that's made while I'm subscribed, I get that ruling, once.
+2. I get no ruling unless my filter contains one of its forms.
+3. If my chapter uses a form, the filter that's made from my chapter contains it.
+4. Every branch of the tree equals the bitwise union of the filters beneath it.
+5. Regrouping never changes who receives a ruling, and nor does another editor's coming or going.
+6. If my filter is overfull I'm told so, and I still get my rulings.
+7. An editor who stops reading holds up nobody else.

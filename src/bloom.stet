@@ -1,0 +1,42 @@
+// Bloom filters. They all have the same size, so that any two can be merged.
+import bitset { BitSet }
+import codec
+
+pub const bit_count = 1 << 18
+pub const byte_count = bit_count / 8
+
+// The bits are frozen, so copies of a filter share them.
+pub type Filter { bits: Frozen<BitSet>, pub readonly set_count: Size }
+
+pub type Position = Int where 0 <= it < bit_count
+
+fn Filter.of_bits(take bits: BitSet) -> Filter {
+  Filter { set_count: bits.count(), bits: Frozen.of(bits) }
+}
+
+pub fn Filter.of(positions: [Position]) -> Filter {
+  var bits = BitSet.new()
+  for position in positions { bits.add(position) }
+
+  Filter.of_bits(bits)
+}
+
+pub fn Filter.has_bit(self, position: Int) -> Bool { @bits.has(position) }
+
+// A filter is sent as base64. Position n is bit n % 8 of byte n / 8, and bit 0 is the lowest.
+pub fn Filter.encode(self) -> Text {
+  var bytes = List<u8>()
+  for word in @bits.key() { bytes.put_le64(word) }
+
+  bytes.grow_to(byte_count, 0)
+  codec.base64(bytes)
+}
+
+pub fn Filter.decode(text: Str) -> Filter? {
+  bytes = try codec.from_base64(text)
+  if bytes.size != byte_count { return none }
+  var words = List<u64>()
+  for at in 0..byte_count by 8 { words.push(try bytes.le64(at)) }
+
+  Filter.of_bits(BitSet.of_words(words))
+}

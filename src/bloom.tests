@@ -1,0 +1,19 @@
+test "a filter reads back as it was written" (positions: List<Position>) {
+  filter = Filter.decode(Filter.of(positions).encode()) else panic("it didn't decode")
+  expect positions.all(position => filter.has_bit(position))
+  expect filter.set_count == Set.of(positions).size
+}
+
+test "the lowest bit of the first byte is position 0" {
+  var bytes = List.filled(32_768, u8(0))
+  bytes[0] = 0x01
+  bytes[1] = 0x02
+  bytes[32_767] = 0x80
+  expect Filter.of([0, 9, 262_143]).encode() == codec.base64(bytes)
+}
+
+test "a filter of any other size is refused" {
+  expect Filter.decode(codec.base64(List.filled(each(0, 32_767, 32_769), u8(1)))) is none
+}
+
+expect Filter.decode("not base64!") is none

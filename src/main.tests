@@ -1,0 +1,54 @@
+// These tests run the real main on a simulated network and clock, so a wait takes no time and a
+// race can be repeated.
+import server/scenarios { checkpoint, send_sigterm, write_bytes }
+import ./bloom { Filter }
+
+with scenarios
+
+fn with_server(scenario: fn()) {
+  scenarios.run(main, settings: ["serve", "--listen", "127.0.0.1:8090"], scenario)
+}
+
+// Sends text on the named connection, which stays open, and returns what arrives within a second.
+fn send(connection: Str, text: Str) -> Text {
+  write_bytes(connection, text, 1s).bytes().utf8_lossy()
+}
+
+fn receive(connection: Str) -> Text { send(connection, "") }
+
+test "an editor can try again after a bad name or a bad filter" {
+  with_server(() => {
+    filter = Filter.of([1, 2, 3]).encode()
+    expect send("ann", "subscribe a\x07nn {filter}\n").starts_with("error bad_name ")
+    expect send("ann", "subscribe {"a".repeat(65)} {filter}\n").starts_with("error bad_name ")
+    expect send("ann", "subscribe ann AAAA\n").starts_with("error bad_filter ")
+    expect send("ann", "subscribe {"a".repeat(64)} {filter}\r\n") == "subscribed\n"
+  })
+}
+
+test "a line that isn't a command closes the connection" {
+  with_server(() => {
+    reply = write_bytes("stranger", "HELO there\nsubscribe ann AAAA\n", 1s)
+    expect reply.bytes() == "error bad_command that isn't a command\n"
+    expect reply.is_closed()
+  })
+}
+
+test "a line that's too long closes the connection" {
+  with_server(() => {
+    reply = write_bytes("stranger", "x".repeat(44_001) + "\n", 1s)
+    expect reply.bytes() == "bye too_long\n"
+    expect reply.is_closed()
+  })
+}
+
+test "a shutdown tells an editor, and doesn't wait for them" {
+  with_server(() => {
+    expect send("ann", "subscribe ann {Filter.of([]).encode()}\n") == "subscribed\n"
+    since = checkpoint()
+    send_sigterm()
+    expect since.exit_codes() == [0]
+    expect checkpoint().at - since.at < 1000
+    expect receive("ann") == "bye shutdown\n"
+  })
+}

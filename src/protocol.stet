@@ -1,0 +1,29 @@
+// Parses the lines that clients send. README.md describes them.
+import ./bloom { Filter }
+
+// A filter in base64 takes 43,692 bytes of this.
+pub const max_line_size = 44_000
+
+const name_bytes = ascii_set_where(c => c.is_letter() or c.is_digit() or c is '.' | '_' | '-' | '@')
+
+type Name = Text where 1 <= it.size <= 64 and it.bytes.all(byte => name_bytes.has(byte))
+
+pub type Command = subscribe(name: Name, filter: Filter)
+
+// Why a line was refused. The client is sent the case's name and its advice.
+pub table Refusal | advice: Str {
+  bad_command     | "that isn't a command"
+  bad_name        | "a name is 1 to 64 ASCII letters, digits or any of . _ - @"
+  bad_filter      | "a filter is 32768 bytes, in base64"
+}
+
+pub fn parse(line: [u8]) -> Command {
+  text = line.utf8() else fail Refusal.bad_command
+  match text.words().list() {
+    ["subscribe", name, filter] => :subscribe(
+      Name.of(name) else fail Refusal.bad_name,
+      Filter.decode(filter) else fail Refusal.bad_filter,
+    )
+    else => fail Refusal.bad_command
+  }
+}

@@ -1,14 +1,33 @@
 // Bloom filters. They all have the same size, so that any two can be merged.
 import bitset { BitSet }
 import codec
+import sha256
+import ./words
 
 pub const bit_count = 1 << 18
 pub const byte_count = bit_count / 8
+const bits_per_term = 4
 
 // The bits are frozen, so copies of a filter share them.
 pub type Filter { bits: Frozen<BitSet>, pub readonly set_count: Size }
 
 pub type Position = Int where 0 <= it < bit_count
+
+// The positions of the bits that a text sets, whether it's a whole chapter or one form of a word.
+pub type Fingerprint = List<Position>
+
+pub fn fingerprint(text: Str) -> Fingerprint {
+  var positions = List<Position>()
+  for term in words.terms(text) {
+    digest = sha256.sha256(term)
+    for i in 0..bits_per_term {
+      number = digest.be32(4 * i) else panic("a digest holds eight numbers")
+      positions.push(number % bit_count)
+    }
+  }
+
+  positions
+}
 
 fn Filter.of_bits(take bits: BitSet) -> Filter {
   Filter { set_count: bits.count(), bits: Frozen.of(bits) }
@@ -21,7 +40,11 @@ pub fn Filter.of(positions: [Position]) -> Filter {
   Filter.of_bits(bits)
 }
 
+pub fn Filter.of_text(text: Str) -> Filter { Filter.of(fingerprint(text)) }
+
 pub fn Filter.has_bit(self, position: Int) -> Bool { @bits.has(position) }
+
+pub fn Filter.contains(self, form: Fingerprint) -> Bool { form.all(position => @has_bit(position)) }
 
 // A filter is sent as base64. Position n is bit n % 8 of byte n / 8, and bit 0 is the lowest.
 pub fn Filter.encode(self) -> Text {

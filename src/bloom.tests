@@ -17,3 +17,20 @@ test "a filter of any other size is refused" {
 }
 
 expect Filter.decode("not base64!") is none
+
+// The SHA-256 of "abc" begins ba7816bf 8f01cfea 414140de 5dae2223 (FIPS 180-4).
+expect fingerprint("ABC") == [0x016bf, 0x1cfea, 0x140de, 0x22223]
+
+test "a chapter's filter contains any phrase that it uses" (
+  before: Text,
+  phrase: Text,
+  after: Text,
+) {
+  expect Filter.of_text("{before} {phrase}, {after}").contains(fingerprint(phrase))
+}
+
+test "a chapter's filter doesn't contain a phrase whose words it only uses apart" {
+  filter = Filter.of_text("The spider left its web at the building site.")
+  expect filter.contains(fingerprint("building site"))
+  expect not filter.contains(fingerprint(each("web site", "building-site", "spiders")))
+}

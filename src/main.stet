@@ -1,12 +1,16 @@
 import cli
+import io
 import net
 import tasks
 import server/listener
+import ./bloom { Filter }
 import ./broker { Shared }
 import ./session
 
 // Routes spelling rulings to editors through Bloom filters of their chapters.
-type Action = serve(Serve)  // run the broker
+type Action =
+  | serve(Serve)  // run the broker
+  | fingerprint   // print the filter of the text on standard input
 
 Action is cli.Cli
 
@@ -17,6 +21,7 @@ data Serve {
 fn main() {
   match cli.read<Action>("rulings") {
     :serve(options) => serve(options.listen)
+    :fingerprint => print_filter()
   }
 }
 
@@ -32,4 +37,14 @@ fn serve(address: net.Address) {
     )
     if not has_listened { tasks.quit(1) }
   }
+}
+
+// This runs on the editor's own machine, and connects to nothing.
+fn print_filter() {
+  chapters = io.read_stdin().into_text() else {
+    Log.line("the text isn't in UTF-8")
+    tasks.quit(1)
+  }
+
+  Console.print(Filter.of_text(chapters).encode())
 }

@@ -1,7 +1,6 @@
 // These tests run the real main on a simulated network and clock, so a wait takes no time and a
 // race can be repeated.
-import server/scenarios { checkpoint, send_sigterm, write_bytes }
-import ./bloom { Filter }
+import server/scenarios { CommandResult, checkpoint, run_command, send_sigterm, write_bytes }
 
 with scenarios
 
@@ -50,5 +49,20 @@ test "a shutdown tells an editor, and doesn't wait for them" {
     expect since.exit_codes() == [0]
     expect checkpoint().at - since.at < 1000
     expect receive("ann") == "bye shutdown\n"
+  })
+}
+
+test "fingerprint prints a chapter's filter" {
+  scenarios.run(main, autostart: false, () => {
+    chapter = "She sent an e-mail."
+    stdout = "{Filter.of_text(chapter).encode()}\n"
+    expect run_command("fingerprint", input: chapter) == CommandResult { stdout }
+  })
+}
+
+test "fingerprint refuses text in another encoding, whose words it would get wrong" {
+  scenarios.run(main, autostart: false, () => {
+    refusal = CommandResult { exit_code: 1, stderr: "the text isn't in UTF-8\n" }
+    expect run_command("fingerprint", input: ['c', 'a', 'f', 0xe9]) == refusal
   })
 }

@@ -1,0 +1,25 @@
+fn listed(text: Str) -> Text { terms(text).keys().join("|") }
+
+expect listed("") == ""
+expect listed(" -- ?! ") == ""
+expect listed("- An E-mail.") == "an|e|an e|mail|e-mail"
+
+test "any dash is a hyphen, even across a line break" {
+  expect listed("web{each("-", "\u{2011}", "\u{2013}", "-\r\n")}site") == "web|site|web-site"
+}
+
+test "any other gap is a space" {
+  expect listed("web{each(" ", "\n", "\u{a0}", "_ _", "* ")}site") == "web|site|web site"
+}
+
+test "what's attached to a word doesn't hide it" {
+  text = each("\u{feff}email", "“Email”", "email’s", "email's", "email¹", "email™", "e\u{ad}mail")
+  expect terms(text).has("email")
+}
+
+test "case, ligatures and the way that an accent is typed don't matter, but accents do" {
+  expect listed("CAFE\u{301}") == "café"
+  expect listed("\u{fb01}ord") == "fiord"
+  expect listed("Straße") == listed("STRASSE")
+  expect listed("café") != listed("cafe")
+}

@@ -25,6 +25,16 @@ test "an editor can try again after a bad name or a bad filter" {
   })
 }
 
+test "forms lists what a ruling would look for" {
+  with_server(() => {
+    expect send("pat", "forms TV, 4\n")
+      == "forms tv, t-v, t v, tvs, t-vs, t vs, tv-s, tv s, 4, 4s, 4-s, 4 s\n"
+    for spellings in ["?", "a,,b", "a,b,c,d,e,f,g,h,i"] {
+      expect send("pat", "forms {spellings}\n").starts_with("error bad_spelling ")
+    }
+  })
+}
+
 test "a line that isn't a command closes the connection" {
   with_server(() => {
     reply = write_bytes("stranger", "HELO there\nsubscribe ann AAAA\n", 1s)

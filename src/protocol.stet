@@ -1,29 +1,45 @@
 // Parses the lines that clients send. README.md describes them.
 import ./bloom { Filter }
+import ./forms { Spelling }
 
 // A filter in base64 takes 43,692 bytes of this.
 pub const max_line_size = 44_000
+
+const max_spellings = 8
 
 const name_bytes = ascii_set_where(c => c.is_letter() or c.is_digit() or c is '.' | '_' | '-' | '@')
 
 type Name = Text where 1 <= it.size <= 64 and it.bytes.all(byte => name_bytes.has(byte))
 
-pub type Command = subscribe(name: Name, filter: Filter)
+pub type Command = subscribe(name: Name, filter: Filter) | forms(List<Spelling>)
 
 // Why a line was refused. The client is sent the case's name and its advice.
 pub table Refusal | advice: Str {
   bad_command     | "that isn't a command"
   bad_name        | "a name is 1 to 64 ASCII letters, digits or any of . _ - @"
   bad_filter      | "a filter is 32768 bytes, in base64"
+  bad_spelling    | "give 1 to 8 words or phrases of up to 100 bytes, with commas between them"
 }
 
 pub fn parse(line: [u8]) -> Command {
   text = line.utf8() else fail Refusal.bad_command
-  match text.words().list() {
-    ["subscribe", name, filter] => :subscribe(
-      Name.of(name) else fail Refusal.bad_name,
-      Filter.decode(filter) else fail Refusal.bad_filter,
-    )
+  match text.trim().cut(' ') {
+    ("subscribe", some(rest)) => parse_subscription(rest)
+    ("forms", some(rest)) => :forms(parse_spellings(rest))
     else => fail Refusal.bad_command
   }
+}
+
+fn parse_subscription(text: Str) -> Command {
+  [name, filter] = text.words().list() else fail Refusal.bad_command
+  :subscribe(
+    Name.of(name) else fail Refusal.bad_name,
+    Filter.decode(filter) else fail Refusal.bad_filter,
+  )
+}
+
+fn parse_spellings(text: Str) -> List<Spelling> {
+  parts = text.split(',').list()
+  if parts.size > max_spellings { fail Refusal.bad_spelling }
+  parts.map(part => Spelling.parse(part.trim()) else fail Refusal.bad_spelling)
 }

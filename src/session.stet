@@ -4,6 +4,7 @@ import shared_state
 import tasks
 import server/listener
 import ./broker { EditorId, Shared }
+import ./forms
 import ./protocol { Command, Refusal }
 
 pub const options: listener.Options = listener.Options {
@@ -43,6 +44,7 @@ fn Session.run(self, command: Command) -> Text {
       shared_state.change(Shared, (state, _) => state.subscribe(@id, name, filter))
       "subscribed\n"
     }
+    :forms(spellings) => "forms {forms.expand(spellings).join(", ")}\n"
   }
 }
 

@@ -46,6 +46,20 @@ pub fn Filter.has_bit(self, position: Int) -> Bool { @bits.has(position) }
 
 pub fn Filter.contains(self, form: Fingerprint) -> Bool { form.all(position => @has_bit(position)) }
 
+pub fn Filter.contains_any(self, forms: [Fingerprint]) -> Bool {
+  forms.any(form => @contains(form))
+}
+
+pub fn Filter.union(self, other: Filter) -> Filter {
+  claim every position: Int {
+    result.has_bit(position) == (@has_bit(position) or other.has_bit(position))
+  }
+
+  var bits = copy @bits.value
+  bits.add_all(other.bits.value)
+  Filter.of_bits(bits)
+}
+
 // A filter is sent as base64. Position n is bit n % 8 of byte n / 8, and bit 0 is the lowest.
 pub fn Filter.encode(self) -> Text {
   var bytes = List<u8>()

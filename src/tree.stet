@@ -1,0 +1,88 @@
+// The tree of merged filters, with a leaf for each editor.
+import ./bloom { Filter, Fingerprint }
+import ./node { EditorId, Node, merge }
+
+pub type Tree { root: Node? = none }
+  claim if @root is some(root) { root.has_exact_unions() }
+  claim if @root is some(root) {
+    every editor: EditorId { root.leaf_count(editor) <= 1 }
+  }
+
+pub fn Tree.new() -> Tree { Tree {} }
+
+// How many times this editor gets a ruling that has these forms.
+pub spec fn Tree.deliveries(self, editor: EditorId, forms: [Fingerprint]) -> Int {
+  if @root is some(root) { root.deliveries(editor, forms) } else { 0 }
+}
+
+pub fn Tree.search(self, forms: [Fingerprint]) -> List<EditorId> {
+  claim every editor: EditorId { result.count_of(editor) == @deliveries(editor, forms) }
+
+  if @root is some(root) { root.search(forms) } else { [] }
+}
+
+// Adds an editor's filter, or replaces the one that they have.
+pub fn Tree.put(edit self, id: EditorId, filter: Filter) {
+  claim every editor: EditorId {
+    every forms: List<Fingerprint> {
+      @deliveries(editor, forms)
+        == if editor == id {
+          Int(filter.contains_any(forms))
+        } else {
+          (old self).deliveries(editor, forms)
+        }
+    }
+  }
+
+  @remove(id)
+  leaf = Node.leaf(id, filter)
+  @root = if @root is some(root) { with_leaf(root, leaf) } else { leaf }
+}
+
+// Does nothing if the editor isn't there.
+pub fn Tree.remove(edit self, id: EditorId) {
+  claim if @root is some(root) { root.leaf_count(id) == 0 }
+  claim every editor: EditorId {
+    every forms: List<Fingerprint> {
+      @deliveries(editor, forms)
+        == if editor == id { 0 } else { (old self).deliveries(editor, forms) }
+    }
+  }
+
+  if @root is some(root) and root.has(id) { @root = without(root, id) }
+}
+
+fn with_leaf(top: Node, leaf: Node) -> Node {
+  proved require top.has_exact_unions() and leaf.has_exact_unions()
+  claim result.has_exact_unions()
+  claim result.routes_as_both(top, leaf)
+
+  :branch(left, right, _, _) = top else return merge(top, leaf)
+  if left.height() < right.height() {
+    merge(with_leaf(left, leaf), right)
+  } else {
+    merge(with_leaf(right, leaf), left)
+  }
+}
+
+// Returns none if the editor's leaf was the only one.
+fn without(top: Node, id: EditorId) -> Node? {
+  proved require top.has_exact_unions() and top.leaf_count(id) == 1
+  claim (result is none) == (top is :leaf(_, _))
+  claim if result is some(rest) {
+    rest.has_exact_unions()
+      and (every editor: EditorId {
+        rest.leaf_count(editor) == if editor == id { 0 } else { top.leaf_count(editor) }
+      })
+      and every editor: EditorId {
+        every forms: List<Fingerprint> {
+          rest.deliveries(editor, forms)
+            == if editor == id { 0 } else { top.deliveries(editor, forms) }
+        }
+      }
+  }
+
+  :branch(left, right, _, _) = top else return none
+  (holder, other) = if left.has(id) { (left, right) } else { (right, left) }
+  if without(holder, id) is some(rest) { merge(rest, other) } else { other }
+}

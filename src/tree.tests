@@ -1,0 +1,74 @@
+import random
+
+// With so few editors and bits, steps often overlap.
+type FewIds = Int where 0 <= it < 12
+type FewBits = Int where 0 <= it < 8
+type Step = put(FewIds, List<FewBits>) | remove(FewIds)
+
+// The model has each editor's bits in a list, and asks every editor.
+type Model = Map<Int, List<Int>>
+
+fn recipients(model: Model, forms: [Fingerprint]) -> List<Int> {
+  model.keys().filter(id => forms.any(form => form.all(bit => model[id].has(bit)))).sorted()
+}
+
+// Returns the bits beneath a node, and checks each branch against them on the way.
+fn checked_bits(top: Node, model: Model) -> Set<Int> {
+  bits = match top {
+    :leaf(id, _) => Set.of(model[id])
+    :branch(left, right, _, _) => checked_bits(left, model).union(checked_bits(right, model))
+  }
+
+  expect top.filter().set_count == bits.size
+  expect bits.all(bit => top.filter().has_bit(bit))
+  bits
+}
+
+fn Tree.check(self, model: Model, forms: [Fingerprint]) {
+  expect @search(forms).sorted() == recipients(model, forms)
+  if @root is some(root) { _ = checked_bits(root, model) }
+}
+
+test "a small tree agrees with asking every editor" (
+  steps: List<Step>,
+  forms: List<List<FewBits>>,
+) {
+  var tree = Tree(), model: Model = Map()
+  for step in steps {
+    match step {
+      :put(id, bits) => {
+        tree.put(id, Filter.of(bits.map(bit => bloom.Position(bit))))
+        model[id] = bits.map(bit => Int(bit))
+      }
+      :remove(id) => {
+        tree.remove(id)
+        model.swap_remove(id)
+      }
+    }
+
+    tree.check(model, forms.map(form => form.map(bit => bloom.Position(bit))))
+  }
+}
+
+fn random_bits(edit rng: random.Rng, count: Size, below: Int) -> Fingerprint {
+  List.filled_by(count, _ => bloom.Position(rng.below(below)))
+}
+
+test "a tree agrees with asking every editor, as it grows deep and then empties" {
+  var tree = Tree(), model: Model = Map(), rng = random.new(1)
+  for _ in 0..300 {
+    id = rng.below(150)
+    bits = random_bits(edit rng, 8, 64)
+    tree.put(id, Filter.of(bits))
+    model[id] = bits.map(bit => Int(bit))
+    tree.check(model, [random_bits(edit rng, 2, 64), random_bits(edit rng, 2, 64)])
+  }
+
+  for id in 0..150 {
+    tree.remove(id)
+    model.swap_remove(id)
+    tree.check(model, [random_bits(edit rng, 1, 64)])
+  }
+
+  expect tree.root is none
+}

@@ -2,6 +2,7 @@ import cli
 import io
 import net
 import tasks
+import server/config
 import server/listener
 import ./bloom { Filter }
 import ./broker { Shared }
@@ -26,13 +27,14 @@ fn main() {
 }
 
 fn serve(address: net.Address) {
+  publishers = config.tokens_from_env("PUBLISHERS")
   with Shared = broker.new() {
     has_listened = listener.serve(
       address.host,
       address.port,
       session.options,
       port => Console.line("listening on {address.line_with_port(port)}"),
-      connection => session.handle_connection(edit connection),
+      connection => session.handle_connection(edit connection, publishers),
       session.send_goodbye,
     )
     if not has_listened { tasks.quit(1) }

@@ -4,8 +4,14 @@ import server/scenarios { CommandResult, checkpoint, run_command, send_sigterm, 
 
 with scenarios
 
+const token = "a-token-for-these-tests"
+
 fn with_server(scenario: fn()) {
-  scenarios.run(main, settings: ["serve", "--listen", "127.0.0.1:8090"], scenario)
+  scenarios.run(
+    main,
+    settings: ["PUBLISHERS=press:{token}", "serve", "--listen", "127.0.0.1:8090"],
+    scenario,
+  )
 }
 
 // Sends text on the named connection, which stays open, and returns what arrives within a second.
@@ -14,6 +20,27 @@ fn send(connection: Str, text: Str) -> Text {
 }
 
 fn receive(connection: Str) -> Text { send(connection, "") }
+
+fn log_in(connection: Str) {
+  expect send(connection, "login {token}\n") == "welcome press\n"
+}
+
+test "a publisher's commands need a login on the same connection" {
+  with_server(() => {
+    log_in("pat")
+    for command in ["forms email"] {
+      expect send("stranger", "{command}\n").starts_with("error not_logged_in ")
+    }
+  })
+}
+
+test "a wrong token closes the connection" {
+  with_server(() => {
+    reply = write_bytes("stranger", "login guess\nlogin {token}\n", 1s)
+    expect reply.bytes() == "error bad_token that isn't a publisher's token\n"
+    expect reply.is_closed()
+  })
+}
 
 test "an editor can try again after a bad name or a bad filter" {
   with_server(() => {
@@ -27,6 +54,7 @@ test "an editor can try again after a bad name or a bad filter" {
 
 test "forms lists what a ruling would look for" {
   with_server(() => {
+    log_in("pat")
     expect send("pat", "forms TV, 4\n")
       == "forms tv, t-v, t v, tvs, t-vs, t vs, tv-s, tv s, 4, 4s, 4-s, 4 s\n"
     for spellings in ["?", "a,,b", "a,b,c,d,e,f,g,h,i"] {

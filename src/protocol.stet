@@ -11,21 +11,32 @@ const name_bytes = ascii_set_where(c => c.is_letter() or c.is_digit() or c is '.
 
 type Name = Text where 1 <= it.size <= 64 and it.bytes.all(byte => name_bytes.has(byte))
 
-pub type Command = subscribe(name: Name, filter: Filter) | forms(List<Spelling>)
+pub type Command =
+  | subscribe(name: Name, filter: Filter)
+  | login(token: Text)
+  | publisher(PublisherCommand)
 
-// Why a line was refused. The client is sent the case's name and its advice.
-pub table Refusal | advice: Str {
-  bad_command     | "that isn't a command"
-  bad_name        | "a name is 1 to 64 ASCII letters, digits or any of . _ - @"
-  bad_filter      | "a filter is 32768 bytes, in base64"
-  bad_spelling    | "give 1 to 8 words or phrases of up to 100 bytes, with commas between them"
+// These need a login.
+pub type PublisherCommand = forms(List<Spelling>)
+
+// Why a line was refused. The client is sent the case's name and its advice. The connection is
+// closed if the client may be guessing tokens, or speaking some other protocol.
+pub table Refusal | closes: Bool | advice: Str {
+  bad_command     | true         | "that isn't a command"
+  bad_token       | true         | "that isn't a publisher's token"
+  try_later       | true         | "there have been too many wrong tokens"
+  not_logged_in   | false        | "only a publisher may do that"
+  bad_name        | false        | "a name is 1 to 64 ASCII letters, digits or any of . _ - @"
+  bad_filter      | false        | "a filter is 32768 bytes, in base64"
+  bad_spelling    | false        | "give 1 to 8 spellings of up to 100 bytes, between commas"
 }
 
 pub fn parse(line: [u8]) -> Command {
   text = line.utf8() else fail Refusal.bad_command
   match text.trim().cut(' ') {
     ("subscribe", some(rest)) => parse_subscription(rest)
-    ("forms", some(rest)) => :forms(parse_spellings(rest))
+    ("login", some(token)) => :login(token)
+    ("forms", some(rest)) => :publisher(:forms(parse_spellings(rest)))
     else => fail Refusal.bad_command
   }
 }

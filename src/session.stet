@@ -2,12 +2,15 @@
 import net
 import shared_state
 import tasks
+import server/auth_throttle
+import server/config
 import server/listener
 import ./broker { EditorId, Shared }
 import ./forms
-import ./protocol { Command, Refusal }
+import ./protocol { Command, PublisherCommand, Refusal }
 
 pub const options: listener.Options = listener.Options {
+  read_timeout: 60s,
   shutdown_timeout: 4s,
   files_per_connection: 0,
   memory_per_connection: 128 << 10,
@@ -15,22 +18,20 @@ pub const options: listener.Options = listener.Options {
 }
 
 // However the connection ends, its subscription ends with it.
-unique type Session { id: EditorId } cleanup leave(id)
+unique type Session { id: EditorId, publisher: Text? = none } cleanup leave(id)
 
 fn leave(id: EditorId) {
   shared_state.change(Shared, (state, _) => state.unsubscribe(id))
 }
 
-pub fn handle_connection(edit connection: listener.Connection) {
-  session = Session { id: shared_state.change(Shared, (state, _) => state.new_id()) }
+pub fn handle_connection(edit connection: listener.Connection, publishers: config.Tokens) {
+  var session = Session { id: shared_state.change(Shared, (state, _) => state.new_id()) }
   loop {
     connection.mark_idle()
     line = connection.read_line(protocol.max_line_size)
-    reply = session.run(protocol.parse(line)) catch refusal {
+    reply = session.run(protocol.parse(line), edit connection, publishers) catch refusal {
       connection.send("error {refusal.name} {refusal.advice}\n")
-
-      // The client may be speaking some other protocol.
-      if refusal is :bad_command { return }
+      if refusal.closes { return }
       continue
     }
 
@@ -38,12 +39,43 @@ pub fn handle_connection(edit connection: listener.Connection) {
   }
 }
 
-fn Session.run(self, command: Command) -> Text {
+// Returns the reply. A client that has subscribed or logged in may be silent for as long as it
+// likes.
+fn Session.run(
+  edit self,
+  command: Command,
+  edit connection: listener.Connection,
+  publishers: config.Tokens,
+) -> Text {
   match command {
     :subscribe(name, filter) => {
       shared_state.change(Shared, (state, _) => state.subscribe(@id, name, filter))
+      connection.idle_timeout = forever
       "subscribed\n"
     }
+    :login(token) => {
+      name = token_owner(connection.socket, token, publishers)
+      @publisher = name
+      connection.idle_timeout = forever
+      "welcome {name}\n"
+    }
+    :publisher(request) => {
+      if @publisher is none { fail Refusal.not_logged_in }
+      run_for_publisher(request)
+    }
+  }
+}
+
+fn token_owner(socket: net.Conn, token: Str, publishers: config.Tokens) -> Text {
+  match auth_throttle.verify_token_text(socket, token, publishers) {
+    :valid(name) => name
+    :invalid => fail Refusal.bad_token
+    :try_later => fail Refusal.try_later
+  }
+}
+
+fn run_for_publisher(command: PublisherCommand) -> Text {
+  match command {
     :forms(spellings) => "forms {forms.expand(spellings).join(", ")}\n"
   }
 }

@@ -1,16 +1,39 @@
 // The state that all connections share. A change runs on a draft, so one that fails or panics
 // leaves the state as it was.
-import shared_state { SharedState, Table, Visitor }
-import ./bloom { Filter }
+import shared_state { SharedState, Table, Tx, Visitor }
+import tasks
+import ./bloom { Filter, Fingerprint }
+import ./node { EditorId }
+import ./tree { Tree }
+
+const ruling_queued = tasks.Notify.new()
 
 pub shared port Shared = SharedState<Broker>
 
+pub data Ruling { number: Int, text: Text }
+
+// The rulings that an editor has yet to be sent, oldest first.
+pub type Outbox = List<Frozen<Ruling>>
+
 // An editor is known by their connection's id. Their name is only a label for reports.
-pub type EditorId = Int
+data Editor { name: Text, filter: Filter, outbox: Outbox }
 
-data Editor { name: Text, filter: Filter }
+pub type Broker {
+  editors: Table<EditorId, Editor> = Table(),
+  tree: Tree = Tree(),
+  last_id: EditorId = 0,
+  ruling_count: Int = 0,
+}
+  // The tree gives the same answer as asking each subscriber's own filter.
+  claim every id: EditorId {
+    every forms: List<Fingerprint> {
+      @tree.deliveries(id, forms) == Int(is_concerned(@editors, id, forms))
+    }
+  }
 
-pub type Broker { editors: Table<EditorId, Editor> = Table(), last_id: EditorId = 0 }
+spec fn is_concerned(editors: Table<EditorId, Editor>, id: EditorId, forms: [Fingerprint]) -> Bool {
+  editors.get(id) is some(editor) and editor.filter.contains_any(forms)
+}
 
 fn Broker.visit_tables(edit self, edit visitor: Visitor) { @editors.visit(edit visitor) }
 
@@ -21,9 +44,43 @@ pub fn Broker.new_id(edit self) -> EditorId {
   @last_id
 }
 
-// An editor who has already subscribed replaces their filter.
+// An editor who has already subscribed replaces their filter, and keeps their outbox.
 pub fn Broker.subscribe(edit self, id: EditorId, name: Str, filter: Filter) {
-  @editors.put(id, Editor { name, filter })
+  @editors.put(id, Editor { name, filter, outbox: @outbox(id) })
+  @tree.put(id, filter)
 }
 
-pub fn Broker.unsubscribe(edit self, id: EditorId) { @editors.remove(id) }
+// Returns the rulings that the editor is still owed.
+pub fn Broker.unsubscribe(edit self, id: EditorId) -> Outbox {
+  owed = @outbox(id)
+  @editors.remove(id)
+  @tree.remove(id)
+  owed
+}
+
+pub data Receipt { number: Int, recipient_count: Size }
+
+pub fn Broker.publish(edit self, edit tx: Tx, text: Str, forms: [Fingerprint]) -> Receipt {
+  @ruling_count += 1
+  ruling = Frozen.of(Ruling { number: @ruling_count, text })
+  recipients = @tree.search(forms)
+  for id in recipients {
+    @editors.at_to_edit(id).outbox.push(ruling)
+    tx.wake_all(outbox_changed(id))
+  }
+
+  Receipt { number: @ruling_count, recipient_count: recipients.size }
+}
+
+pub fn outbox_changed(id: EditorId) -> tasks.Notify { ruling_queued.derive(id) }
+
+fn Broker.outbox(self, id: EditorId) -> Outbox { @editors.get(id)?.outbox else [] }
+
+pub fn Broker.has_rulings_for(self, id: EditorId) -> Bool {
+  @editors.get(id) is some(editor) and not editor.outbox.is_empty()
+}
+
+pub fn Broker.take_outbox(edit self, id: EditorId) -> Outbox {
+  edit editor = @editors.get_to_edit(id) else return []
+  replace(edit editor.outbox, [])
+}

@@ -1,6 +1,8 @@
 // These tests run the real main on a simulated network and clock, so a wait takes no time and a
 // race can be repeated.
-import server/scenarios { CommandResult, checkpoint, run_command, send_sigterm, write_bytes }
+import server/scenarios {
+  CommandResult, checkpoint, close, run_command, send_sigterm, wait, write_bytes,
+}
 
 with scenarios
 
@@ -25,10 +27,140 @@ fn log_in(connection: Str) {
   expect send(connection, "login {token}\n") == "welcome press\n"
 }
 
+fn subscription(name: Str, chapter: Str) -> Text {
+  "subscribe {name} {Filter.of_text(chapter).encode()}\n"
+}
+
+fn subscribe(name: Str, chapter: Str) {
+  expect send(name, subscription(name, chapter)) == "subscribed\n"
+}
+
+test "a ruling reaches the editors whose chapters use any of its forms, once each" {
+  with_server(() => {
+    subscribe("ann", "Her Web-site was down.")
+    subscribe("bob", "He built two web\nsites.")
+    subscribe("cat", "A website, a web site, some websites.")
+    subscribe("dan", "A spider's web hung over the site.")
+    log_in("pat")
+    expect send("pat", "rule website: One word: no hyphen.\n") == "ruled 1 3\n"
+    for name in ["ann", "bob", "cat"] {
+      expect receive(name) == "ruling 1 website: One word: no hyphen.\n"
+    }
+
+    expect receive("dan") == ""
+  })
+}
+
+test "a ruling can name several spellings, and rulings arrive in order" {
+  with_server(() => {
+    subscribe("ann", "The colours were grey.")
+    log_in("pat")
+    rulings = "rule color, colour: US.\nrule tire, tyre: US.\nrule gray, grey: US.\n"
+    expect send("pat", rulings) == "ruled 1 1\nruled 2 0\nruled 3 1\n"
+    expect receive("ann") == "ruling 1 color, colour: US.\nruling 3 gray, grey: US.\n"
+  })
+}
+
+test "subscribing again replaces a filter, and disconnecting removes it" {
+  with_server(() => {
+    subscribe("ann", "apples")
+    subscribe("ann", "pears")
+    log_in("pat")
+    expect send("pat", "rule apple: A.\nrule pear: B.\n") == "ruled 1 0\nruled 2 1\n"
+    expect receive("ann") == "ruling 2 pear: B.\n"
+    close("ann")
+    wait(1s)
+    expect send("pat", "rule pear: C.\n") == "ruled 3 0\n"
+  })
+}
+
+test "using an editor's name doesn't take their subscription away" {
+  with_server(() => {
+    subscribe("ann", "pears")
+    expect send("stranger", subscription("ann", "apples")) == "subscribed\n"
+    close("stranger")
+    log_in("pat")
+    expect send("pat", "rule pear: A.\n") == "ruled 1 1\n"
+    expect receive("ann") == "ruling 1 pear: A.\n"
+  })
+}
+
+test "editors and publishers may be silent, but a stranger may not" {
+  with_server(() => {
+    subscribe("ann", "pears")
+    log_in("pat")
+    expect receive("stranger") == ""
+    wait(3h)
+    expect receive("stranger") == "bye idle\n"
+    expect send("pat", "rule pear: A.\n") == "ruled 1 1\n"
+    expect receive("ann") == "ruling 1 pear: A.\n"
+  })
+}
+
+test "a bad ruling reaches nobody, and uses no number" {
+  with_server(() => {
+    subscribe("ann", "pears")
+    log_in("pat")
+    longest = "pear: ".pad_end(2000, 'x')
+    for text in ["pear", "pear: ", "pear: A.\rruling 9", "pear: \u{2028}A.", "{longest}x"] {
+      expect send("pat", "rule {text}\n").starts_with("error bad_ruling ")
+    }
+
+    expect send("pat", "rule {longest}\n") == "ruled 1 1\n"
+    expect receive("ann") == "ruling 1 {longest}\n"
+  })
+}
+
+test "an editor gets each ruling once while publishers and editors all act together" {
+  with_server(() => {
+    subscribe("ann", "pears")
+    subscribe("bob", "plums")
+    log_in("pat")
+    log_in("sam")
+    lines: List<(Text, Text)> = [
+      ("ann", subscription("ann", "one pear")),
+      ("pat", "rule pear: A.\n"),
+      ("sam", "rule pear: A.\n"),
+      ("cat", subscription("cat", "figs")),
+      ("bob", "goodbye\n"),
+    ]
+    replies = simulate(only: [], () => tasks.map(lines, ((name, line)) => send(name, line)))
+    heard = replies[0] + receive("ann")
+    expect heard.replace("subscribed\n", "") == "ruling 1 pear: A.\nruling 2 pear: A.\n"
+    expect replies[1..3].sorted() == ["ruled 1 1\n", "ruled 2 1\n"]
+    expect replies[3] == "subscribed\n"
+  })
+}
+
+test "an editor who is counted as a recipient gets the ruling, even as their connection ends" {
+  with_server(() => {
+    subscribe("ann", "pears")
+    log_in("pat")
+    (receipt, heard) = simulate(
+      only: [],
+      () => tasks.all(() => send("pat", "rule pear: A.\n"), () => send("ann", "goodbye\n")),
+    )
+    expect receipt == "ruled 1 {(heard + receive("ann")).count("ruling 1 pear: A.\n")}\n"
+  })
+}
+
+test "an editor who is counted as a recipient gets the ruling, even during a shutdown" {
+  with_server(() => {
+    subscribe("ann", "pears")
+    log_in("pat")
+    (receipt, _) = simulate(
+      only: [],
+      () => tasks.all(() => send("pat", "rule pear: A.\n"), () => send_sigterm()),
+    )
+    owed = if receipt.starts_with("ruled 1 1\n") { "ruling 1 pear: A.\n" } else { "" }
+    expect receive("ann") == "{owed}bye shutdown\n"
+  })
+}
+
 test "a publisher's commands need a login on the same connection" {
   with_server(() => {
     log_in("pat")
-    for command in ["forms email"] {
+    for command in ["forms email", "rule email: Close it up."] {
       expect send("stranger", "{command}\n").starts_with("error not_logged_in ")
     }
   })

@@ -1,4 +1,5 @@
 // Parses the lines that clients send. README.md describes them.
+import unicode
 import ./bloom { Filter }
 import ./forms { Spelling }
 
@@ -6,6 +7,7 @@ import ./forms { Spelling }
 pub const max_line_size = 44_000
 
 const max_spellings = 8
+const max_ruling_size = 2000
 
 const name_bytes = ascii_set_where(c => c.is_letter() or c.is_digit() or c is '.' | '_' | '-' | '@')
 
@@ -17,7 +19,7 @@ pub type Command =
   | publisher(PublisherCommand)
 
 // These need a login.
-pub type PublisherCommand = forms(List<Spelling>)
+pub type PublisherCommand = forms(List<Spelling>) | rule(spellings: List<Spelling>, text: Text)
 
 // Why a line was refused. The client is sent the case's name and its advice. The connection is
 // closed if the client may be guessing tokens, or speaking some other protocol.
@@ -29,6 +31,7 @@ pub table Refusal | closes: Bool | advice: Str {
   bad_name        | false        | "a name is 1 to 64 ASCII letters, digits or any of . _ - @"
   bad_filter      | false        | "a filter is 32768 bytes, in base64"
   bad_spelling    | false        | "give 1 to 8 spellings of up to 100 bytes, between commas"
+  bad_ruling      | false        | "write SPELLINGS: DECISION, in up to 2000 printable bytes"
 }
 
 pub fn parse(line: [u8]) -> Command {
@@ -37,6 +40,7 @@ pub fn parse(line: [u8]) -> Command {
     ("subscribe", some(rest)) => parse_subscription(rest)
     ("login", some(token)) => :login(token)
     ("forms", some(rest)) => :publisher(:forms(parse_spellings(rest)))
+    ("rule", some(rest)) => :publisher(parse_ruling(rest.trim()))
     else => fail Refusal.bad_command
   }
 }
@@ -47,6 +51,18 @@ fn parse_subscription(text: Str) -> Command {
     Name.of(name) else fail Refusal.bad_name,
     Filter.decode(filter) else fail Refusal.bad_filter,
   )
+}
+
+fn parse_ruling(text: Str) -> PublisherCommand {
+  if text.size > max_ruling_size or text.chars.any(is_line_control) { fail Refusal.bad_ruling }
+  (spellings, some(decision)) = text.cut(':') else fail Refusal.bad_ruling
+  if decision.is_blank() { fail Refusal.bad_ruling }
+  :rule(parse_spellings(spellings), text)
+}
+
+// With one of these, a ruling could pass for two lines, or take over an editor's terminal.
+fn is_line_control(c: Char) -> Bool {
+  unicode.category(c) is :control | :line_separator | :paragraph_separator
 }
 
 fn parse_spellings(text: Str) -> List<Spelling> {

@@ -1,12 +1,15 @@
-// Handles one connection: it reads each line, runs the command, and sends the reply.
+// Handles one connection: it answers each command, and sends the rulings that are queued for it. No
+// other task writes to its socket, so a slow client delays only itself.
 import net
 import shared_state
 import tasks
 import server/auth_throttle
 import server/config
 import server/listener
-import ./broker { EditorId, Shared }
+import ./bloom
+import ./broker { Outbox, Shared }
 import ./forms
+import ./node { EditorId }
 import ./protocol { Command, PublisherCommand, Refusal }
 
 pub const options: listener.Options = listener.Options {
@@ -20,16 +23,37 @@ pub const options: listener.Options = listener.Options {
 // However the connection ends, its subscription ends with it.
 unique type Session { id: EditorId, publisher: Text? = none } cleanup leave(id)
 
-fn leave(id: EditorId) {
+fn leave(id: EditorId) -> Outbox {
   shared_state.change(Shared, (state, _) => state.unsubscribe(id))
 }
 
 pub fn handle_connection(edit connection: listener.Connection, publishers: config.Tokens) {
   var session = Session { id: shared_state.change(Shared, (state, _) => state.new_id()) }
+  session.converse(edit connection, publishers) catch reason {
+    if reason is not :aborted { send_rulings(edit connection, leave(session.id)) }
+    fail reason
+  }
+
+  send_rulings(edit connection, leave(session.id))
+}
+
+fn send_rulings(edit connection: listener.Connection, rulings: Outbox) {
+  for ruling in rulings { connection.send("ruling {ruling.number} {ruling.text}\n") }
+
+  connection.flush()
+  connection.mark_idle()
+}
+
+fn Session.converse(edit self, edit connection: listener.Connection, publishers: config.Tokens) {
   loop {
-    connection.mark_idle()
-    line = connection.read_line(protocol.max_line_size)
-    reply = session.run(protocol.parse(line), edit connection, publishers) catch refusal {
+    send_rulings(edit connection, shared_state.change(Shared, (state, _) => state.take_outbox(@id)))
+    line = connection.read_line_or(
+      protocol.max_line_size,
+      broker.outbox_changed(@id),
+      () => shared_state.read(Shared, state => state.has_rulings_for(@id)),
+    ) else continue
+
+    reply = @run(protocol.parse(line), edit connection, publishers) catch refusal {
       connection.send("error {refusal.name} {refusal.advice}\n")
       if refusal.closes { return }
       continue
@@ -77,6 +101,11 @@ fn token_owner(socket: net.Conn, token: Str, publishers: config.Tokens) -> Text 
 fn run_for_publisher(command: PublisherCommand) -> Text {
   match command {
     :forms(spellings) => "forms {forms.expand(spellings).join(", ")}\n"
+    :rule(spellings, text) => {
+      prints = forms.expand(spellings).map(form => bloom.fingerprint(form))
+      receipt = shared_state.change(Shared, (state, tx) => state.publish(edit tx, text, prints))
+      "ruled {receipt.number} {receipt.recipient_count}\n"
+    }
   }
 }
 

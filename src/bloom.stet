@@ -44,6 +44,8 @@ pub fn Filter.of_text(text: Str) -> Filter { Filter.of(fingerprint(text)) }
 
 pub fn Filter.has_bit(self, position: Int) -> Bool { @bits.has(position) }
 
+pub fn Filter.first_bit_from(self, position: Int) -> Size? { @bits.first_from(position) }
+
 pub fn Filter.contains(self, form: Fingerprint) -> Bool { form.all(position => @has_bit(position)) }
 
 pub fn Filter.contains_any(self, forms: [Fingerprint]) -> Bool {

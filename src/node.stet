@@ -1,23 +1,24 @@
 // The nodes of the tree of merged filters. They never change, so an edit builds a new path from the
 // root and shares the rest.
 import ./bloom { Filter, Fingerprint }
+import ./sketch { Sketch }
 
 pub type EditorId = Int
 
 pub type Node =
-  | leaf(id: EditorId, filter: Filter)
+  | leaf(id: EditorId, filter: Filter, sketch: Sketch)
   | branch(left: Frozen<Node>, right: Frozen<Node>, union: Filter, height: Size)
 
 pub fn Node.filter(self) -> read Filter {
   match self {
-    :leaf(_, filter) => filter
+    :leaf(_, filter, _) => filter
     :branch(_, _, union, _) => union
   }
 }
 
 pub fn Node.height(self) -> Size {
   match self {
-    :leaf(_, _) => 0
+    :leaf(_, _, _) => 0
     :branch(_, _, _, height) => height
   }
 }
@@ -25,7 +26,7 @@ pub fn Node.height(self) -> Size {
 // Whether any editor's filter beneath this node has the bit.
 pub spec fn Node.leaves_have_bit(self, position: Int) -> Bool {
   match self {
-    :leaf(_, filter) => filter.has_bit(position)
+    :leaf(_, filter, _) => filter.has_bit(position)
     :branch(left, right, _, _) => left.leaves_have_bit(position) or right.leaves_have_bit(position)
   }
 }
@@ -43,7 +44,7 @@ pub spec fn Node.leaf_count(self, editor: EditorId) -> Int {
   claim result >= 0
 
   match self {
-    :leaf(id, _) => Int(id == editor)
+    :leaf(id, _, _) => Int(id == editor)
     :branch(left, right, _, _) => left.leaf_count(editor) + right.leaf_count(editor)
   }
 }
@@ -53,7 +54,7 @@ pub spec fn Node.deliveries(self, editor: EditorId, forms: [Fingerprint]) -> Int
   claim 0 <= result <= @leaf_count(editor)
 
   match self {
-    :leaf(id, filter) => Int(id == editor and filter.contains_any(forms))
+    :leaf(id, filter, _) => Int(id == editor and filter.contains_any(forms))
     :branch(left, right, _, _) => left.deliveries(editor, forms) + right.deliveries(editor, forms)
   }
 }
@@ -80,7 +81,7 @@ pub fn Node.has(self, editor: EditorId) -> Bool {
   claim result == (@leaf_count(editor) > 0)
 
   match self {
-    :leaf(id, _) => id == editor
+    :leaf(id, _, _) => id == editor
     :branch(left, right, _, _) => left.has(editor) or right.has(editor)
   }
 }
@@ -96,7 +97,7 @@ pub fn Node.search(self, forms: [Fingerprint]) -> List<EditorId> {
   }
 
   match self {
-    :leaf(id, _) => [id]
+    :leaf(id, _, _) => [id]
     :branch(left, right, _, _) => left.search(forms) + right.search(forms)
   }
 }

@@ -1,6 +1,7 @@
 // The tree of merged filters, with a leaf for each editor.
 import ./bloom { Filter, Fingerprint }
 import ./node { EditorId, Node, merge }
+import ./sketch { Sketch }
 
 pub type Tree { root: Node? = none }
   claim if @root is some(root) { root.has_exact_unions() }
@@ -35,8 +36,13 @@ pub fn Tree.put(edit self, id: EditorId, filter: Filter) {
   }
 
   @remove(id)
-  leaf = Node.leaf(id, filter)
-  @root = if @root is some(root) { with_leaf(root, leaf) } else { leaf }
+  sample = Sketch.of(filter)
+  leaf = Node.leaf(id, filter, sample)
+  @root = if @root is some(root) {
+    with_leaf(root, leaf, most_alike(root, sample).id)
+  } else {
+    leaf
+  }
 }
 
 // Does nothing if the editor isn't there.
@@ -52,23 +58,38 @@ pub fn Tree.remove(edit self, id: EditorId) {
   if @root is some(root) and root.has(id) { @root = without(root, id) }
 }
 
-fn with_leaf(top: Node, leaf: Node) -> Node {
+data Match { id: EditorId, likeness: Int }
+
+// This looks at every leaf. The unions near the root have nearly all their bits set, so they can't
+// say which way to go.
+fn most_alike(top: Node, newcomer: Sketch) -> Match {
+  match top {
+    :leaf(id, _, sample) => Match { id, likeness: sample.likeness(newcomer) }
+    :branch(left, right, _, _) => {
+      (a, b) = (most_alike(left, newcomer), most_alike(right, newcomer))
+      if a.likeness > b.likeness { a } else { b }
+    }
+  }
+}
+
+// Adds a leaf beside the neighbor's.
+fn with_leaf(top: Node, leaf: Node, neighbor: EditorId) -> Node {
   proved require top.has_exact_unions() and leaf.has_exact_unions()
   claim result.has_exact_unions()
   claim result.routes_as_both(top, leaf)
 
   :branch(left, right, _, _) = top else return merge(top, leaf)
-  if left.height() < right.height() {
-    merge(with_leaf(left, leaf), right)
+  if left.has(neighbor) {
+    merge(with_leaf(left, leaf, neighbor), right)
   } else {
-    merge(with_leaf(right, leaf), left)
+    merge(with_leaf(right, leaf, neighbor), left)
   }
 }
 
 // Returns none if the editor's leaf was the only one.
 fn without(top: Node, id: EditorId) -> Node? {
   proved require top.has_exact_unions() and top.leaf_count(id) == 1
-  claim (result is none) == (top is :leaf(_, _))
+  claim (result is none) == (top is :leaf(_, _, _))
   claim if result is some(rest) {
     rest.has_exact_unions()
       and (every editor: EditorId {

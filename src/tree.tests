@@ -15,7 +15,7 @@ fn recipients(model: Model, forms: [Fingerprint]) -> List<Int> {
 // Returns the bits beneath a node, and checks each branch against them on the way.
 fn checked_bits(top: Node, model: Model) -> Set<Int> {
   bits = match top {
-    :leaf(id, _) => Set.of(model[id])
+    :leaf(id, _, _) => Set.of(model[id])
     :branch(left, right, _, _) => checked_bits(left, model).union(checked_bits(right, model))
   }
 
@@ -71,4 +71,26 @@ test "a tree agrees with asking every editor, as it grows deep and then empties"
   }
 
   expect tree.root is none
+}
+
+// A chapter has some words that every book uses, some of its own book's, and some of its own.
+fn chapter_of(book: Int, edit rng: random.Rng) -> Filter {
+  of_book = random_bits(edit rng, 400, 600).map(word => scattered(1000 * (book + 1) + word))
+  common = random_bits(edit rng, 400, 600).map(word => scattered(word))
+  Filter.of([hero_of(book)] + of_book + common + random_bits(edit rng, 400, bloom.bit_count))
+}
+
+// A word that's in every chapter of one book.
+fn hero_of(book: Int) -> bloom.Position { scattered(1000 * (book + 1) + 999) }
+
+fn scattered(word: Int) -> bloom.Position { word * 162_013 % bloom.bit_count }
+
+test "a new chapter's neighbor is from the same book" {
+  var tree = Tree(), rng = random.new(2)
+  for book in 0..16 { tree.put(book, chapter_of(book, edit rng)) }
+
+  root = tree.root else panic("the tree is empty")
+  for book in 0..16 {
+    expect most_alike(root, Sketch.of(chapter_of(book, edit rng))).id == book
+  }
 }

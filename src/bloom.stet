@@ -62,6 +62,11 @@ pub fn Filter.union(self, other: Filter) -> Filter {
   Filter.of_bits(bits)
 }
 
+// How many bits the union would have set.
+pub fn Filter.union_count(self, other: Filter) -> Int {
+  @set_count + other.set_count - @bits.count_shared(other.bits.value)
+}
+
 // A filter is sent as base64. Position n is bit n % 8 of byte n / 8, and bit 0 is the lowest.
 pub fn Filter.encode(self) -> Text {
   var bytes = List<u8>()

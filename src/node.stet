@@ -39,6 +39,14 @@ pub spec fn Node.has_exact_unions(self) -> Bool {
     and every position: Int { union.has_bit(position) == @leaves_have_bit(position) }
 }
 
+pub spec fn Node.is_balanced(self) -> Bool {
+  :branch(left, right, _, height) = self else return true
+  left.is_balanced()
+    and right.is_balanced()
+    and height == max(left.height(), right.height()) + 1
+    and (left.height() - right.height()).abs() <= 1
+}
+
 // How many of the leaves belong to this editor.
 pub spec fn Node.leaf_count(self, editor: EditorId) -> Int {
   claim result >= 0

@@ -1,10 +1,11 @@
 // The tree of merged filters, with a leaf for each editor.
 import ./bloom { Filter, Fingerprint }
 import ./node { EditorId, Node, merge }
+import ./regroup { regrouped }
 import ./sketch { Sketch }
 
 pub type Tree { root: Node? = none }
-  claim if @root is some(root) { root.has_exact_unions() }
+  claim if @root is some(root) { root.has_exact_unions() and root.is_balanced() }
   claim if @root is some(root) {
     every editor: EditorId { root.leaf_count(editor) <= 1 }
   }
@@ -74,15 +75,18 @@ fn most_alike(top: Node, newcomer: Sketch) -> Match {
 
 // Adds a leaf beside the neighbor's.
 fn with_leaf(top: Node, leaf: Node, neighbor: EditorId) -> Node {
-  proved require top.has_exact_unions() and leaf.has_exact_unions()
+  proved require top.has_exact_unions() and leaf is :leaf(_, _, _)
   claim result.has_exact_unions()
   claim result.routes_as_both(top, leaf)
+  claim if top.is_balanced() {
+    result.is_balanced() and 0 <= result.height() - top.height() <= 1
+  }
 
   :branch(left, right, _, _) = top else return merge(top, leaf)
   if left.has(neighbor) {
-    merge(with_leaf(left, leaf, neighbor), right)
+    regrouped(with_leaf(left, leaf, neighbor), right)
   } else {
-    merge(with_leaf(right, leaf, neighbor), left)
+    regrouped(with_leaf(right, leaf, neighbor), left)
   }
 }
 
@@ -90,6 +94,10 @@ fn with_leaf(top: Node, leaf: Node, neighbor: EditorId) -> Node {
 fn without(top: Node, id: EditorId) -> Node? {
   proved require top.has_exact_unions() and top.leaf_count(id) == 1
   claim (result is none) == (top is :leaf(_, _, _))
+  claim if result is some(rest) and top.is_balanced() {
+    rest.is_balanced() and 0 <= top.height() - rest.height() <= 1
+  }
+
   claim if result is some(rest) {
     rest.has_exact_unions()
       and (every editor: EditorId {
@@ -105,5 +113,5 @@ fn without(top: Node, id: EditorId) -> Node? {
 
   :branch(left, right, _, _) = top else return none
   (holder, other) = if left.has(id) { (left, right) } else { (right, left) }
-  if without(holder, id) is some(rest) { merge(rest, other) } else { other }
+  if without(holder, id) is some(rest) { regrouped(rest, other) } else { other }
 }

@@ -94,3 +94,30 @@ test "a new chapter's neighbor is from the same book" {
     expect most_alike(root, Sketch.of(chapter_of(book, edit rng))).id == book
   }
 }
+
+// How many filters a search looks at.
+fn search_cost(top: Node, form: Fingerprint) -> Int {
+  :branch(left, right, union, _) = top else return 1
+  if union.contains(form) { 1 + search_cost(left, form) + search_cost(right, form) } else { 1 }
+}
+
+// A book's 16 chapters cost 39 looks if they have a branch to themselves, and about 135 if they're
+// scattered at random.
+test "a book's chapters stay close together as editors come, go and change books" {
+  var tree = Tree(), rng = random.new(3), ids = List.filled_by(256, i => i)
+  for book_stride in [1, 16, 4] {
+    rng.shuffle(edit ids)
+    for id in ids { tree.put(id, chapter_of(id / book_stride % 16, edit rng)) }
+
+    root = tree.root else panic("the tree is empty")
+    costs = List.filled_by(16, book => search_cost(root, [hero_of(book)]))
+    expect costs.sum() / 16 <= 50
+  }
+}
+
+test "the tree stays shallow when every filter is the same" {
+  var tree = Tree()
+  for id in 0..500 { tree.put(id, Filter.of([1, 2, 3])) }
+
+  expect tree.root is some(root) and root.height() <= 12
+}

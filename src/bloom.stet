@@ -52,6 +52,12 @@ pub fn Filter.contains_any(self, forms: [Fingerprint]) -> Bool {
   forms.any(form => @contains(form))
 }
 
+// With a third of its bits set, a filter contains about one in 80 of the words that it shouldn't.
+pub fn Filter.is_overfull(self) -> Bool { @set_count > bit_count / 3 }
+
+// This rounds up, so that an overfull filter never shows as under a third.
+pub fn Filter.percent_full(self) -> Int { (100 * @set_count).ceil_div(bit_count) }
+
 pub fn Filter.union(self, other: Filter) -> Filter {
   claim every position: Int {
     result.has_bit(position) == (@has_bit(position) or other.has_bit(position))

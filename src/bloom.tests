@@ -34,3 +34,9 @@ test "a chapter's filter doesn't contain a phrase whose words it only uses apart
   expect filter.contains(fingerprint("building site"))
   expect not filter.contains(fingerprint(each("web site", "building-site", "spiders")))
 }
+
+fn filter_with(set_count: Size) -> Filter { Filter.of(List.filled_by(set_count, i => Position(i))) }
+
+expect not filter_with(87_381).is_overfull()
+expect filter_with(87_382).is_overfull()
+expect [0, 1, 87_382, 262_144].map(count => filter_with(count).percent_full()) == [0, 1, 34, 100]

@@ -84,3 +84,20 @@ pub fn Broker.take_outbox(edit self, id: EditorId) -> Outbox {
   edit editor = @editors.get_to_edit(id) else return []
   replace(edit editor.outbox, [])
 }
+
+pub data Overfull { name: Text, percent_full: Int }
+
+// The fullest filter comes first.
+pub data Report { editor_count: Size, overfull: List<Overfull> }
+
+pub fn Broker.report(self) -> Report {
+  var overfull = List<Overfull>()
+  @editors.each((_, editor) => {
+    if editor.filter.is_overfull() {
+      overfull.push(Overfull { name: editor.name, percent_full: editor.filter.percent_full() })
+    }
+  })
+
+  overfull.sort_by(entry => (-entry.percent_full, entry.name[..]))
+  Report { editor_count: @editors.size(), overfull }
+}

@@ -157,10 +157,39 @@ test "an editor who is counted as a recipient gets the ruling, even during a shu
   })
 }
 
+fn subscribe_with_bits(name: Str, set_count: Size) -> Text {
+  filter = Filter.of(List.filled_by(set_count, i => bloom.Position(i)))
+  send(name, "subscribe {name} {filter.encode()}\n")
+}
+
+test "an overfull filter is reported to its editor, and to publishers until it's gone" {
+  with_server(() => {
+    expect subscribe_with_bits("ann", 87_381) == "subscribed\n"
+    expect subscribe_with_bits("bob", 87_382) == "subscribed overfull 34%\n"
+    expect subscribe_with_bits("cat", 131_072) == "subscribed overfull 50%\n"
+    log_in("pat")
+    expect send("pat", "report\n") == "editors 3 overfull 2\noverfull cat 50%\noverfull bob 34%\n"
+
+    subscribe("bob", "a shorter chapter")
+    close("cat")
+    wait(1s)
+    expect send("pat", "report\n") == "editors 2 overfull 0\n"
+  })
+}
+
+test "an overfull filter still gets its rulings, once each" {
+  with_server(() => {
+    expect subscribe_with_bits("ann", 262_144) == "subscribed overfull 100%\n"
+    log_in("pat")
+    expect send("pat", "rule anything: A.\n") == "ruled 1 1\n"
+    expect receive("ann") == "ruling 1 anything: A.\n"
+  })
+}
+
 test "a publisher's commands need a login on the same connection" {
   with_server(() => {
     log_in("pat")
-    for command in ["forms email", "rule email: Close it up."] {
+    for command in ["forms email", "rule email: Close it up.", "report"] {
       expect send("stranger", "{command}\n").starts_with("error not_logged_in ")
     }
   })

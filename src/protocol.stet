@@ -19,7 +19,10 @@ pub type Command =
   | publisher(PublisherCommand)
 
 // These need a login.
-pub type PublisherCommand = forms(List<Spelling>) | rule(spellings: List<Spelling>, text: Text)
+pub type PublisherCommand =
+  | forms(List<Spelling>)
+  | rule(spellings: List<Spelling>, text: Text)
+  | report
 
 // Why a line was refused. The client is sent the case's name and its advice. The connection is
 // closed if the client may be guessing tokens, or speaking some other protocol.
@@ -41,6 +44,7 @@ pub fn parse(line: [u8]) -> Command {
     ("login", some(token)) => :login(token)
     ("forms", some(rest)) => :publisher(:forms(parse_spellings(rest)))
     ("rule", some(rest)) => :publisher(parse_ruling(rest.trim()))
+    ("report", none) => :publisher(:report)
     else => fail Refusal.bad_command
   }
 }

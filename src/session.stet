@@ -75,7 +75,11 @@ fn Session.run(
     :subscribe(name, filter) => {
       shared_state.change(Shared, (state, _) => state.subscribe(@id, name, filter))
       connection.idle_timeout = forever
-      "subscribed\n"
+      if filter.is_overfull() {
+        "subscribed overfull {filter.percent_full()}%\n"
+      } else {
+        "subscribed\n"
+      }
     }
     :login(token) => {
       name = token_owner(connection.socket, token, publishers)
@@ -106,7 +110,15 @@ fn run_for_publisher(command: PublisherCommand) -> Text {
       receipt = shared_state.change(Shared, (state, tx) => state.publish(edit tx, text, prints))
       "ruled {receipt.number} {receipt.recipient_count}\n"
     }
+    :report => report_text(shared_state.read(Shared, state => state.report()))
   }
+}
+
+fn report_text(report: broker.Report) -> Text {
+  var text = "editors {report.editor_count} overfull {report.overfull.size}\n"
+  for entry in report.overfull { text.add("overfull {entry.name} {entry.percent_full}%\n") }
+
+  text
 }
 
 // The listener calls this whenever a connection ends, unless handle_connection returned normally.

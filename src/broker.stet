@@ -6,6 +6,8 @@ import ./bloom { Filter, Fingerprint }
 import ./node { EditorId }
 import ./tree { Tree }
 
+const max_editors = 10_000
+const max_outbox_size = 1000
 const ruling_queued = tasks.Notify.new()
 
 pub shared port Shared = SharedState<Broker>
@@ -15,12 +17,17 @@ pub data Ruling { number: Int, text: Text }
 // The rulings that an editor has yet to be sent, oldest first.
 pub type Outbox = List<Frozen<Ruling>>
 
+// A full outbox ends a subscription. The editor is sent all that it holds and then told, so there's
+// never a gap in what they get.
+pub fn is_full(outbox: Outbox) -> Bool { outbox.size >= max_outbox_size }
+
 // An editor is known by their connection's id. Their name is only a label for reports.
 data Editor { name: Text, filter: Filter, outbox: Outbox }
 
 pub type Broker {
   editors: Table<EditorId, Editor> = Table(),
   tree: Tree = Tree(),
+  capacity: Size = max_editors,
   last_id: EditorId = 0,
   ruling_count: Int = 0,
 }
@@ -44,8 +51,11 @@ pub fn Broker.new_id(edit self) -> EditorId {
   @last_id
 }
 
+pub data TooManyEditors {}
+
 // An editor who has already subscribed replaces their filter, and keeps their outbox.
 pub fn Broker.subscribe(edit self, id: EditorId, name: Str, filter: Filter) {
+  if @editors.size() >= @capacity and not @editors.has(id) { fail TooManyEditors {} }
   @editors.put(id, Editor { name, filter, outbox: @outbox(id) })
   @tree.put(id, filter)
 }
@@ -63,7 +73,7 @@ pub data Receipt { number: Int, recipient_count: Size }
 pub fn Broker.publish(edit self, edit tx: Tx, text: Str, forms: [Fingerprint]) -> Receipt {
   @ruling_count += 1
   ruling = Frozen.of(Ruling { number: @ruling_count, text })
-  recipients = @tree.search(forms)
+  recipients = @tree.search(forms).filter(id => not is_full(@editors.at(id).outbox))
   for id in recipients {
     @editors.at_to_edit(id).outbox.push(ruling)
     tx.wake_all(outbox_changed(id))
@@ -82,6 +92,7 @@ pub fn Broker.has_rulings_for(self, id: EditorId) -> Bool {
 
 pub fn Broker.take_outbox(edit self, id: EditorId) -> Outbox {
   edit editor = @editors.get_to_edit(id) else return []
+  if is_full(editor.outbox) { return @unsubscribe(id) }
   replace(edit editor.outbox, [])
 }
 

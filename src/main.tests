@@ -1,7 +1,7 @@
 // These tests run the real main on a simulated network and clock, so a wait takes no time and a
 // race can be repeated.
 import server/scenarios {
-  CommandResult, checkpoint, close, run_command, send_sigterm, wait, write_bytes,
+  CommandResult, checkpoint, close, run_command, send_sigterm, wait, write_bytes, write_bytes_until,
 }
 
 with scenarios
@@ -154,6 +154,31 @@ test "an editor who is counted as a recipient gets the ruling, even during a shu
     )
     owed = if receipt.starts_with("ruled 1 1\n") { "ruling 1 pear: A.\n" } else { "" }
     expect receive("ann") == "{owed}bye shutdown\n"
+  })
+}
+
+fn send_until(connection: Str, text: Str, ending: Str) -> Text {
+  write_bytes_until(connection, text, 10s, reply => reply.bytes().ends_with(ending))
+    .bytes()
+    .utf8_lossy()
+}
+
+test "an editor who stops reading delays nobody, and is told where their rulings end" {
+  with_server(() => {
+    subscribe("stalled", "x")
+    subscribe("ann", "x")
+    log_in("pat")
+    text = "x: ".pad_end(300, '.')
+    for first in 1..1500 by 100 {
+      _ = send_until("pat", "rule {text}\n".repeat(100) + "report\n", "overfull 0\n")
+      expect receive("ann") == List.filled_by(100, i => "ruling {first + i} {text}\n").join("")
+    }
+
+    heard = send_until("stalled", "", "bye behind\n")
+    count = heard.count("ruling ")
+    expect 1000 < count < 1500
+    expect heard == List.filled_by(count, i => "ruling {i + 1} {text}\n").join("") + "bye behind\n"
+    expect send("pat", "report\n") == "editors 1 overfull 0\n"
   })
 }
 

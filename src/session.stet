@@ -46,7 +46,10 @@ fn send_rulings(edit connection: listener.Connection, rulings: Outbox) {
 
 fn Session.converse(edit self, edit connection: listener.Connection, publishers: config.Tokens) {
   loop {
-    send_rulings(edit connection, shared_state.change(Shared, (state, _) => state.take_outbox(@id)))
+    outbox = shared_state.change(Shared, (state, _) => state.take_outbox(@id))
+    send_rulings(edit connection, outbox)
+    if broker.is_full(outbox) { return connection.send("bye behind\n") }
+
     line = connection.read_line_or(
       protocol.max_line_size,
       broker.outbox_changed(@id),
@@ -73,7 +76,11 @@ fn Session.run(
 ) -> Text {
   match command {
     :subscribe(name, filter) => {
-      shared_state.change(Shared, (state, _) => state.subscribe(@id, name, filter))
+      if not config.has_memory_for_growth() { fail Refusal.full }
+      shared_state.change(Shared, (state, _) => state.subscribe(@id, name, filter)) catch _ {
+        fail Refusal.full
+      }
+
       connection.idle_timeout = forever
       if filter.is_overfull() {
         "subscribed overfull {filter.percent_full()}%\n"
@@ -106,6 +113,7 @@ fn run_for_publisher(command: PublisherCommand) -> Text {
   match command {
     :forms(spellings) => "forms {forms.expand(spellings).join(", ")}\n"
     :rule(spellings, text) => {
+      if not config.has_memory_for_growth() { fail Refusal.full }
       prints = forms.expand(spellings).map(form => bloom.fingerprint(form))
       receipt = shared_state.change(Shared, (state, tx) => state.publish(edit tx, text, prints))
       "ruled {receipt.number} {receipt.recipient_count}\n"

@@ -1,0 +1,174 @@
+#!/usr/bin/env python3
+"""Drives the built broker over real sockets, at its largest sizes.
+
+Filters are made here from README.md's description, and the recipients of each ruling are worked out
+by asking every filter. So this shares neither the broker's hashing nor its tree.
+"""
+import base64
+import hashlib
+import os
+import random
+import resource
+import socket
+import struct
+import subprocess
+import time
+from contextlib import contextmanager
+from functools import cache, reduce
+from itertools import compress
+from operator import and_
+
+PROGRAM = os.environ["PROGRAM"]
+PORT = int(os.environ["PORT"])
+TOKEN = "a-token-for-this-script"
+MAX_EDITORS = 10_000
+BOOKS = 500
+rng = random.Random(1)
+
+
+def positions(text):
+    """Handles just lower-case words with one space or hyphen between them."""
+    words = text.replace("-", " ").split()
+    joints = [c for c in text if c in " -"]
+    terms = words + [a + joint + b for a, joint, b in zip(words, joints, words[1:])]
+    digests = (hashlib.sha256(term.encode()).digest() for term in terms)
+    return [n % 262_144 for digest in digests for n in struct.unpack(">4I", digest[:16])]
+
+
+def filter_of(text, start=bytes(32_768)):
+    bits = bytearray(start)
+    for n in positions(text):
+        bits[n // 8] |= 1 << n % 8
+    return bits
+
+
+def concerned(editors, forms):
+    """Asks all the filters at once, through big integers that have a byte for each editor."""
+    filters = b"".join(editor.bits for editor in editors)
+    column = cache(lambda at: int.from_bytes(filters[at::32_768], "little"))
+    everyone = int.from_bytes(b"\1" * len(editors), "little")
+    found = 0
+    for form in forms:
+        found |= reduce(and_, (column(n // 8) >> n % 8 for n in positions(form)), everyone)
+    return list(compress(editors, found.to_bytes(len(editors), "little")))
+
+
+def word(size=4):
+    return "".join(rng.choices("abcdefghijklmnopqrstuvwxyz", k=size))
+
+
+def prose(word_count):
+    return " ".join(word() for _ in range(word_count))
+
+
+@contextmanager
+def timed(what):
+    start = time.monotonic()
+    yield
+    print(f"{what}: {time.monotonic() - start:.2f} s", flush=True)
+
+
+class Client:
+    def __init__(self):
+        self.socket = socket.create_connection(("127.0.0.1", PORT), timeout=60)
+        self.lines = self.socket.makefile("rb")
+
+    def send(self, line):
+        self.socket.sendall(line.encode() + b"\n")
+
+    def read(self):
+        return self.lines.readline().decode().rstrip("\n")
+
+    def ask(self, line):
+        self.send(line)
+        return self.read()
+
+    def close(self):
+        self.lines.close()
+        self.socket.close()
+
+
+class Editor(Client):
+    def __init__(self, bits, reply="subscribed"):
+        super().__init__()
+        self.bits = bits
+        answer = self.ask(f"subscribe editor {base64.b64encode(bits).decode()}")
+        assert answer == reply, answer
+
+
+def check_ruling(publisher, editors, spelling):
+    listed = publisher.ask(f"forms {spelling}").removeprefix("forms ").split(", ")
+    owed = concerned(editors, listed)
+    assert owed, f"nobody uses {spelling}"
+    text = f"{spelling}: ".ljust(2000, ".")
+    _, number, count = publisher.ask(f"rule {text}").split()
+    assert int(count) == len(owed)
+
+    # A repeated or stray ruling would be found in place of that editor's next line.
+    for editor in owed:
+        assert editor.read() == f"ruling {number} {text}"
+
+
+def check_fingerprint():
+    chapter = f"an e-mail from the café {prose(20_000)}"
+    printed = subprocess.check_output([PROGRAM, "fingerprint"], input=chapter.encode())
+    assert base64.b64decode(printed) == filter_of(chapter)
+
+
+def check_broker(server, editor_count):
+    publisher = Client()
+    assert publisher.ask(f"login {TOKEN}") == "welcome press"
+    common = filter_of(f"an e-mail {prose(1500)}")
+    compounds = [f"{word()}{rng.choice(' -')}{word()}" for _ in range(BOOKS)]
+    books = [filter_of(f"{compound} {prose(1000)}", common) for compound in compounds]
+    with timed(f"{editor_count} editors subscribe"):
+        editors = [Editor(filter_of(prose(50), books[i % BOOKS])) for i in range(editor_count - 1)]
+        editors.append(Editor(b"\xff" * 32_768, "subscribed overfull 100%"))
+    if editor_count == MAX_EDITORS:
+        Editor(common, "error full the broker has no room for that").close()
+    assert publisher.ask("report") == f"editors {editor_count} overfull 1"
+    assert publisher.read() == "overfull editor 100%"
+
+    with timed("checking a ruling that reaches everyone"):
+        check_ruling(publisher, editors, "email")
+    longest = ",".join(f"{word(47)}ma {word(48)}ma" for _ in range(8))
+    with timed("checking a ruling with the most and longest spellings"):
+        check_ruling(publisher, editors, longest)
+
+    rng.shuffle(editors)
+    with timed("a quarter of the editors leave"):
+        for _ in range(editor_count // 4):
+            editor = editors.pop()
+            editor.socket.shutdown(socket.SHUT_WR)
+            assert editor.read() == ""
+            editor.close()
+    for compound in compounds[:10]:
+        check_ruling(publisher, editors, compound.replace(" ", "").replace("-", ""))
+
+    with timed("a shutdown with a ruling on its way"):
+        assert publisher.ask("rule email: last") == f"ruled 13 {len(editors)}"
+        server.terminate()
+        for editor in editors:
+            assert editor.lines.read() == b"ruling 13 email: last\nbye shutdown\n"
+        assert server.wait(30) == 0
+
+
+def main():
+    check_fingerprint()
+    _, max_files = resource.getrlimit(resource.RLIMIT_NOFILE)
+    resource.setrlimit(resource.RLIMIT_NOFILE, (max_files, max_files))
+    server = subprocess.Popen(
+        [PROGRAM, "serve", "--listen", f"127.0.0.1:{PORT}"],
+        env={**os.environ, "PUBLISHERS": f"press:{TOKEN}"},
+        stdout=subprocess.PIPE,
+    )
+    try:
+        assert server.stdout.readline().startswith(b"listening on ")
+        check_broker(server, min(MAX_EDITORS, max_files // 2))
+    finally:
+        server.kill()
+        server.wait()
+
+
+if __name__ == "__main__":
+    main()

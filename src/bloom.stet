@@ -34,6 +34,10 @@ fn Filter.of_bits(take bits: BitSet) -> Filter {
 }
 
 pub fn Filter.of(positions: [Position]) -> Filter {
+  claim every position: Int {
+    result.has_bit(position) == positions.any(given => given == position)
+  }
+
   var bits = BitSet.new()
   for position in positions { bits.add(position) }
 
@@ -49,6 +53,10 @@ pub fn Filter.first_bit_from(self, position: Int) -> Size? { @bits.first_from(po
 pub fn Filter.contains(self, form: Fingerprint) -> Bool { form.all(position => @has_bit(position)) }
 
 pub fn Filter.contains_any(self, forms: [Fingerprint]) -> Bool {
+  claim result == any form in forms {
+    every position in form { @has_bit(position) }
+  }
+
   forms.any(form => @contains(form))
 }
 

@@ -23,9 +23,10 @@ pub fn is_full(outbox: Outbox) -> Bool { outbox.size >= max_outbox_size }
 
 // An editor is known by their connection's id. Their name is only a label for reports.
 data Editor { name: Text, filter: Filter, outbox: Outbox }
+type Editors = Table<EditorId, Editor>
 
 pub type Broker {
-  editors: Table<EditorId, Editor> = Table(),
+  editors: Editors = Table(),
   tree: Tree = Tree(),
   capacity: Size = max_editors,
   last_id: EditorId = 0,
@@ -38,8 +39,14 @@ pub type Broker {
     }
   }
 
-spec fn is_concerned(editors: Table<EditorId, Editor>, id: EditorId, forms: [Fingerprint]) -> Bool {
+spec fn is_concerned(editors: Editors, id: EditorId, forms: [Fingerprint]) -> Bool {
   editors.get(id) is some(editor) and editor.filter.contains_any(forms)
+}
+
+spec fn are_others_unchanged(before: Editors, after: Editors, id: EditorId) -> Bool {
+  every other: EditorId {
+    other == id or identical(after.get(other), before.get(other))
+  }
 }
 
 fn Broker.visit_tables(edit self, edit visitor: Visitor) { @editors.visit(edit visitor) }
@@ -55,6 +62,14 @@ pub data TooManyEditors {}
 
 // An editor who has already subscribed replaces their filter, and keeps their outbox.
 pub fn Broker.subscribe(edit self, id: EditorId, name: Str, filter: Filter) {
+  claim fails == (old @editors.size() >= @capacity and not (old @editors).has(id))
+  claim if succeeds {
+    @editors.get(id) is some(editor) and identical(editor.filter, filter)
+  }
+
+  claim @outbox(id) == (old self).outbox(id)
+  claim are_others_unchanged(old @editors, @editors, id)
+
   if @editors.size() >= @capacity and not @editors.has(id) { fail TooManyEditors {} }
   @editors.put(id, Editor { name, filter, outbox: @outbox(id) })
   @tree.put(id, filter)
@@ -62,6 +77,9 @@ pub fn Broker.subscribe(edit self, id: EditorId, name: Str, filter: Filter) {
 
 // Returns the rulings that the editor is still owed.
 pub fn Broker.unsubscribe(edit self, id: EditorId) -> Outbox {
+  claim result == (old self).outbox(id) and not @editors.has(id)
+  claim are_others_unchanged(old @editors, @editors, id)
+
   owed = @outbox(id)
   @editors.remove(id)
   @tree.remove(id)
@@ -71,10 +89,30 @@ pub fn Broker.unsubscribe(edit self, id: EditorId) -> Outbox {
 pub data Receipt { number: Int, recipient_count: Size }
 
 pub fn Broker.publish(edit self, edit tx: Tx, text: Str, forms: [Fingerprint]) -> Receipt {
+  // Each editor whose filter contains a form gets the ruling once, after those that they're owed.
+  // Nobody else gets it.
+  claim every id: EditorId {
+    if is_concerned(old @editors, id, forms) and (old self).outbox(id).size < 1000 {
+      has_gained(old @editors, @editors, id, Ruling { number: result.number, text })
+    } else {
+      identical(@editors.get(id), (old @editors).get(id))
+    }
+  }
+
   @ruling_count += 1
   ruling = Frozen.of(Ruling { number: @ruling_count, text })
   recipients = @tree.search(forms).filter(id => not is_full(@editors.at(id).outbox))
-  for id in recipients {
+  prove every id: EditorId { recipients.count_of(id) <= 1 }
+  for at, id in recipients {
+    invariant every other: EditorId {
+      if recipients[..at].has(other) {
+        has_gained(old @editors, @editors, other, ruling)
+      } else {
+        identical(@editors.get(other), (old @editors).get(other))
+      }
+    }
+
+    prove not recipients[..at].has(id)
     @editors.at_to_edit(id).outbox.push(ruling)
     tx.wake_all(outbox_changed(id))
   }
@@ -82,15 +120,34 @@ pub fn Broker.publish(edit self, edit tx: Tx, text: Str, forms: [Fingerprint]) -
   Receipt { number: @ruling_count, recipient_count: recipients.size }
 }
 
+spec fn has_gained(before: Editors, after: Editors, id: EditorId, ruling: Ruling) -> Bool {
+  before.get(id) is some(was)
+    and after.get(id) is some(now)
+    and identical(now.filter, was.filter)
+    and now.outbox == was.outbox + [Frozen.of(ruling)]
+}
+
 pub fn outbox_changed(id: EditorId) -> tasks.Notify { ruling_queued.derive(id) }
 
-fn Broker.outbox(self, id: EditorId) -> Outbox { @editors.get(id)?.outbox else [] }
+fn Broker.outbox(self, id: EditorId) -> Outbox {
+  claim if @editors.get(id) is some(editor) { result == editor.outbox } else { result.is_empty() }
+
+  @editors.get(id)?.outbox else []
+}
 
 pub fn Broker.has_rulings_for(self, id: EditorId) -> Bool {
   @editors.get(id) is some(editor) and not editor.outbox.is_empty()
 }
 
 pub fn Broker.take_outbox(edit self, id: EditorId) -> Outbox {
+  claim result == (old self).outbox(id) and @outbox(id).is_empty()
+  claim every forms: List<Fingerprint> {
+    is_concerned(@editors, id, forms)
+      == (is_concerned(old @editors, id, forms) and not is_full(result))
+  }
+
+  claim are_others_unchanged(old @editors, @editors, id)
+
   edit editor = @editors.get_to_edit(id) else return []
   if is_full(editor.outbox) { return @unsubscribe(id) }
   replace(edit editor.outbox, [])

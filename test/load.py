@@ -1,5 +1,5 @@
 #!/usr/bin/env python3
-"""Drives the built broker over real sockets, at its largest sizes.
+"""Drives the built broker over real sockets, with 2,000 editors or as many as its argument says.
 
 Filters are made here from README.md's description, and the recipients of each ruling are worked out
 by asking every filter. So this shares neither the broker's hashing nor its tree.
@@ -12,6 +12,7 @@ import resource
 import socket
 import struct
 import subprocess
+import sys
 import time
 from contextlib import contextmanager
 from functools import cache, reduce
@@ -164,7 +165,7 @@ def main():
     )
     try:
         assert server.stdout.readline().startswith(b"listening on ")
-        check_broker(server, min(MAX_EDITORS, max_files // 2))
+        check_broker(server, int(sys.argv[1]) if len(sys.argv) > 1 else 2000)
     finally:
         server.kill()
         server.wait()

@@ -14,8 +14,7 @@ import ./protocol { Command, PublisherCommand, Refusal }
 
 pub const options: listener.Options = listener.Options {
   read_timeout: 60s,
-  drain_timeout: 20s,  // A full broker takes a few seconds to see all of its editors off.
-  shutdown_timeout: 25s,
+  shutdown_timeout: 25s,  // A full broker takes a few seconds to see all of its editors off.
   files_per_connection: 0,
   memory_per_connection: 128 << 10,
   limits: tasks.Limits { cpu: :per_slice(10s), memory: 32 << 20 },

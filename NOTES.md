@@ -12,3 +12,11 @@
 5. Regrouping never changes who receives a ruling, and nor does another editor's coming or going.
 6. If my filter is overfull I'm told so, and I still get my rulings.
 7. An editor who stops reading holds up nobody else.
+
+## Other rules
+- Rule 1 has a limit, which rule 7 needs. A subscription ends once 1,000 rulings are waiting for it, and the editor gets all of those and then `bye behind`. A connection that blocks the broker's writes for 60 s is reset.
+- An editor's name is only a label. Two connections with the same name are two subscriptions, and each gets its own copy of a ruling.
+- Each `rule` is a new ruling, even if its text was sent before. Numbers start again at 1 when the broker restarts.
+- A ruling that matched an editor's old filter may arrive just after the reply to their new one.
+- An editor who closes just their sending side, or is there at a shutdown, is first sent the rulings that they're owed. A shutdown allows about 25 s for that.
+- A client that has neither subscribed nor logged in is dropped after 60 s of silence.

@@ -1,3 +1,75 @@
 # Style Rulings by Fingerprint
 
-A broker that routes spelling rulings to editors through Bloom filters of their chapters, so that the manuscripts themselves are never uploaded.
+A broker that routes spelling rulings to editors through Bloom filters of their chapters, so that the manuscripts themselves are never uploaded. A ruling on "email" reaches the editor whose chapter says "E-mails", and leaves the others in peace.
+
+## Running it
+`stet build` writes the program to tmp/main. Start the broker with a `name:token` pair for each publisher, separated by commas:
+
+    PUBLISHERS=press:use-a-long-random-token tmp/main serve --listen 127.0.0.1:7400
+
+An editor makes a filter from UTF-8 text on their own machine, subscribes with it, and stays connected. In bash:
+
+    filter=$(echo 'She sent two E-mails.' | tmp/main fingerprint)
+    exec 3<>/dev/tcp/127.0.0.1/7400
+    echo "subscribe ann $filter" >&3
+    head -n 1 <&3    # subscribed
+
+A publisher makes a ruling:
+
+    exec 4<>/dev/tcp/127.0.0.1/7400
+    echo 'login use-a-long-random-token' >&4
+    echo 'rule email: One word, no hyphen.' >&4
+    head -n 2 <&4    # welcome press, and then: ruled 1 1
+
+And the editor hears it:
+
+    head -n 1 <&3    # ruling 1 email: One word, no hyphen.
+
+Nothing is saved, so an editor misses the rulings that are made while they're away. A filter holds no text, but anyone who has one can test guesses at words and pairs of words. There's no TLS, so use a private network or a tunnel.
+
+## The protocol
+Commands and replies are lines of UTF-8 over TCP. The last three commands need a login.
+
+| Command | Reply |
+|-|-|
+| `subscribe NAME FILTER` | `subscribed`, or `subscribed overfull 41%` if over a third of the bits are set. Then `ruling NUMBER SPELLINGS: DECISION` for each ruling that concerns it. Send it again to replace the filter. |
+| `login TOKEN` | `welcome NAME` |
+| `rule SPELLINGS: DECISION` | `ruled NUMBER RECIPIENT_COUNT` |
+| `forms SPELLINGS` | `forms FORM, FORM, …`, which lists what such a ruling would look for |
+| `report` | `editors COUNT overfull COUNT`, and then `overfull NAME 41%` for each, fullest first |
+
+SPELLINGS is 1 to 8 words or phrases of up to 100 bytes, as in `color, colour`. A ruling may have 2,000 bytes. There's room for 10,000 editors, who take about 850 MB. A filter is overfull at about 26,000 different words and pairs, and then gets many rulings that it doesn't need. The cure is to divide the chapters among several connections.
+
+A refusal is `error CODE ADVICE`. The connection stays open after `bad_name`, `bad_filter`, `bad_spelling`, `bad_ruling`, `not_logged_in` and `full`, and is closed after `bad_command`, `bad_token` and `try_later`. The broker may also end it with `bye` and one of `shutdown`, `behind`, `idle`, `too_long` and `full`.
+
+### Forms
+A spelling stands for itself and its English plurals, on the last word or the first ("mothers-in-law"). Give the singular, since a plural isn't turned back into one. Each of those is listed:
+- with its words closed up, hyphenated and spaced: in every mix for up to four words, and all alike for more
+- with any one word split anywhere by a hyphen or a space, so that "website" finds "web site".
+
+### Filters
+To make a filter without this program:
+1. Drop format characters (Unicode's Cf). A word is a run of letters, marks and decimal digits. Put each in NFD, fold its case fully, and put it in NFC.
+2. The terms are each word, and each pair of neighboring words. A pair is joined by `-` if there's a dash (Pd) between them, and otherwise by a space.
+3. A term sets four bits: the first four big-endian 32-bit numbers of its SHA-256, each modulo 262,144.
+4. Bit n is `1 << n % 8` in byte `n / 8`. Send all 32,768 bytes in base64.
+
+A filter *contains* a form if it has all the bits of that form's terms.
+
+## The tree
+Each editor's filter is a leaf of a balanced binary tree, and each branch holds the union of its two children. A search skips any branch that contains none of the forms. A newcomer goes beside the leaf that's most like it. Whenever an editor comes or goes, each branch above them is regrouped so that its unions have fewer bits set (src/regroup.stet).
+
+## What's proved, and what's tested
+Proved, for every call that returns:
+- A ruling is queued exactly once for each subscriber whose filter has all the bits of any of its forms, and for nobody else. The exception is an editor who already has 1,000 rulings waiting, whose subscription ends when those are taken for sending.
+- Replacing a filter keeps an editor's queue. Taking the queue for sending, or leaving, hands over all of it, in order and once. None of those touches another editor's queue or filter.
+- Every branch of the tree equals the bitwise union of the filters beneath it, and the tree stays balanced.
+- Regrouping never changes who receives a ruling, and nor does another editor's coming or going.
+
+Only tested:
+- Finding a chapter's words, listing a ruling's forms, and turning both into bits.
+- Writing the queued rulings to the right socket, even with races, a stalled editor or a shutdown.
+- That similar filters end up close together.
+- Overfull reports, counts of recipients, logins and the parsing of commands.
+
+test/load.py compares the built broker's deliveries to 2,000 editors with a separate model, and slow/full_load.sh does so for 10,000.

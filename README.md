@@ -43,9 +43,18 @@ SPELLINGS is 1 to 8 words or phrases of up to 100 bytes, as in `color, colour`. 
 A refusal is `error CODE ADVICE`. The connection stays open after `bad_name`, `bad_filter`, `bad_spelling`, `bad_ruling`, `not_logged_in` and `full`, and is closed after `bad_command`, `bad_token` and `try_later`. The broker may also end it with `bye` and one of `shutdown`, `behind`, `idle`, `too_long` and `full`.
 
 ### Forms
-A spelling stands for itself and its English plurals, on the last word or the first ("mothers-in-law"). Give the singular, since a plural isn't turned back into one. Each of those is listed:
+A spelling is read as words, just as a chapter is (see Filters). It stands for itself and its plurals, on the last word or the first ("mothers-in-law"). Each of those is listed:
+- with its joints as they were given
 - with its words closed up, hyphenated and spaced: in every mix for up to four words, and all alike for more
-- with any one word split anywhere by a hyphen or a space, so that "website" finds "web site".
+- with any one word split between any two characters by a hyphen or a space, so that "website" finds "web site". Its other joints stay as they were given, and a letter keeps its accents.
+
+A word's regular plural adds "es" after s, x, z, ch or sh. It turns a final y into "ies", except in ay, ey, oy, buy or guy. Otherwise it adds "s". The word also has a plural for each of these endings that it has:
+
+    a/ae  by/bys  ch/chs  child/children  eau/eaux  enon/ena  ex/ices  f/ves  fe/ves  foot/feet
+    goose/geese  is/es  ix/ices  louse/lice  ma/mata  man/men  mouse/mice  o/oes  ox/oxen
+    person/people  rion/ria  tooth/teeth  um/a  us/i  z/zzes
+
+Give the singular, since a plural isn't turned back into one. Give any other plural as a spelling of its own, as in `corpus, corpora`.
 
 ### Filters
 To make a filter without this program:

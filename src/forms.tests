@@ -23,6 +23,74 @@ test "the joints of a long phrase vary together" {
 expect forms_of(["email address"]).has("e-mail addresses")
 expect forms_of(["mother in law"]).has("mothers-in-law")
 expect forms_of(["éclair"]).has("é-clair")
+expect not forms_of(["x\u{301}y"]).has("x-\u{301}y")
+
+// With so few words, two ways of making a form often give the same one.
+type SampleWord = a | s | ox | key | foot
+type Gap = hyphen | space
+type LaterWords = List<(Gap, SampleWord)> where it.size <= 5
+
+// The model follows README.md. A phrase is a list of its words with the gaps between them, as in
+// ["web", "-", "site"].
+fn model_forms(phrase: [Text]) -> Set<Text> {
+  var found = model_variants(phrase)
+  for at in [0, phrase.size - 1] {
+    for text in plural.plurals(phrase[at]) {
+      found.add_all(model_variants(phrase[..at] + [text] + phrase[at + 1..]))
+    }
+  }
+
+  found
+}
+
+fn model_variants(phrase: [Text]) -> Set<Text> {
+  var found = Set.of([phrase.join("")])
+  gap_count = phrase.size / 2
+  for mix in 0..Int(3).pow(gap_count) {
+    choices = List.filled_by(gap_count, i => mix / Int(3).pow(i) % 3)
+    if gap_count >= 4 and Set.of(choices).size > 1 { continue }
+    var parts = copy phrase
+    for i, choice in choices { parts[2 * i + 1] = ["", "-", " "][choice] }
+
+    found.add(parts.join(""))
+  }
+
+  letters = phrase.join("").char_list().map(c => "{c}")
+  for cut in 1..letters.size {
+    if letters[cut - 1..cut + 1].any(c => c is "-" | " ") { continue }
+    for gap in ["-", " "] {
+      found.add(letters[..cut].join("") + gap + letters[cut..].join(""))
+    }
+  }
+
+  found
+}
+
+fn check_forms(phrase: [Text]) {
+  expect forms_of([phrase.join("")]).sorted() == model_forms(phrase).keys().sorted()
+}
+
+test "a spelling has all the forms that README.md gives, and no others" (
+  first: SampleWord,
+  rest: LaterWords,
+) {
+  var phrase: List<Text> = [first.name]
+  for (gap, word) in rest {
+    phrase.append([if gap is :hyphen { "-" } else { " " }, word.name])
+  }
+
+  check_forms(phrase)
+}
+
+test "that holds for each length of phrase, on both sides of the limit on mixing" {
+  phrase: List<Text> = ["man", " ", "of", "-", "the", " ", "sea", "-", "bed", " ", "ivy"]
+  check_forms(phrase[..2 * each(1..=6) - 1])
+}
+
+test "a ruling has the forms of all of its spellings" {
+  expect Set.of(forms_of(["pen", "ox cart", "ink"]))
+    == Set.of(forms_of(["pen"]) + forms_of(["ox cart"]) + forms_of(["ink"]))
+}
 
 test "a form that several spellings lead to is listed once" {
   expect forms_of(["email", "e-mail", "EMAIL"]).count(form => form == "e-mails") == 1

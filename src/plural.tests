@@ -1,6 +1,43 @@
-expect plurals("mail") == ["mails"]
-expect plurals("key") == ["keys"]
-expect plurals("index") == ["indexes", "indices"]
+// There's a case for each rule and each ending in README.md.
+test plurals {
+  "mail"        => ["mails"]
+  "month"       => ["months"]
+  "dress"       => ["dresses"]
+  "tax"         => ["taxes"]
+  "brush"       => ["brushes"]
+  "story"       => ["stories"]
+  "soliloquy"   => ["soliloquies"]
+  "day"         => ["days"]
+  "key"         => ["keys"]
+  "toy"         => ["toys"]
+  "buy"         => ["buys"]
+  "guy"         => ["guys"]
+  "formula"     => ["formulas", "formulae"]
+  "standby"     => ["standbies", "standbys"]
+  "epoch"       => ["epoches", "epochs"]
+  "child"       => ["childs", "children"]
+  "bureau"      => ["bureaus", "bureaux"]
+  "phenomenon"  => ["phenomenons", "phenomena"]
+  "index"       => ["indexes", "indices"]
+  "shelf"       => ["shelfs", "shelves"]
+  "wife"        => ["wifes", "wives"]
+  "foot"        => ["foots", "feet"]
+  "goose"       => ["gooses", "geese"]
+  "thesis"      => ["thesises", "theses"]
+  "appendix"    => ["appendixes", "appendices"]
+  "woodlouse"   => ["woodlouses", "woodlice"]
+  "schema"      => ["schemas", "schemae", "schemata"]
+  "woman"       => ["womans", "women"]
+  "mouse"       => ["mouses", "mice"]
+  "hero"        => ["heros", "heroes"]
+  "ox"          => ["oxes", "oxen"]
+  "salesperson" => ["salespersons", "salespeople"]
+  "criterion"   => ["criterions", "criteria"]
+  "tooth"       => ["tooths", "teeth"]
+  "addendum"    => ["addendums", "addenda"]
+  "cactus"      => ["cactuses", "cacti"]
+  "quiz"        => ["quizes", "quizzes"]
+}
 
 test "the dictionary's plural is among those given" {
   pairs = """

@@ -1,16 +1,12 @@
 #!/usr/bin/env python3
 """Drives the built broker over real sockets, with 2,000 editors or as many as its argument says.
 
-Filters are made here from README.md's description, and the recipients of each ruling are worked out
-by asking every filter. So this shares neither the broker's hashing nor its tree.
+Filters and forms come from model.py, and the recipients of each ruling are worked out by asking
+every filter. So this shares neither the broker's forms, its hashing nor its tree.
 """
 import base64
-import hashlib
-import os
 import random
-import resource
 import socket
-import struct
 import subprocess
 import sys
 import time
@@ -19,28 +15,13 @@ from functools import cache, reduce
 from itertools import compress
 from operator import and_
 
-PROGRAM = os.environ["PROGRAM"]
-PORT = int(os.environ["PORT"])
-TOKEN = "a-token-for-this-script"
+import model
+from harness import PROGRAM, Editor, Publisher, running_broker
+from model import filter_of, positions
+
 MAX_EDITORS = 10_000
 BOOKS = 500
 rng = random.Random(1)
-
-
-def positions(text):
-    """Handles just lower-case words with one space or hyphen between them."""
-    words = text.replace("-", " ").split()
-    joints = [c for c in text if c in " -"]
-    terms = words + [a + joint + b for a, joint, b in zip(words, joints, words[1:])]
-    digests = (hashlib.sha256(term.encode()).digest() for term in terms)
-    return [n % 262_144 for digest in digests for n in struct.unpack(">4I", digest[:16])]
-
-
-def filter_of(text, start=bytes(32_768)):
-    bits = bytearray(start)
-    for n in positions(text):
-        bits[n // 8] |= 1 << n % 8
-    return bits
 
 
 def concerned(editors, forms):
@@ -69,37 +50,8 @@ def timed(what):
     print(f"{what}: {time.monotonic() - start:.2f} s", flush=True)
 
 
-class Client:
-    def __init__(self):
-        self.socket = socket.create_connection(("127.0.0.1", PORT), timeout=60)
-        self.lines = self.socket.makefile("rb")
-
-    def send(self, line):
-        self.socket.sendall(line.encode() + b"\n")
-
-    def read(self):
-        return self.lines.readline().decode().rstrip("\n")
-
-    def ask(self, line):
-        self.send(line)
-        return self.read()
-
-    def close(self):
-        self.lines.close()
-        self.socket.close()
-
-
-class Editor(Client):
-    def __init__(self, bits, reply="subscribed"):
-        super().__init__()
-        self.bits = bits
-        answer = self.ask(f"subscribe editor {base64.b64encode(bits).decode()}")
-        assert answer == reply, answer
-
-
 def check_ruling(publisher, editors, spelling):
-    listed = publisher.ask(f"forms {spelling}").removeprefix("forms ").split(", ")
-    owed = concerned(editors, listed)
+    owed = concerned(editors, model.forms(spelling))
     assert owed, f"nobody uses {spelling}"
     text = f"{spelling}: ".ljust(2000, ".")
     _, number, count = publisher.ask(f"rule {text}").split()
@@ -117,8 +69,7 @@ def check_fingerprint():
 
 
 def check_broker(server, editor_count):
-    publisher = Client()
-    assert publisher.ask(f"login {TOKEN}") == "welcome press"
+    publisher = Publisher()
     common = filter_of(f"an e-mail {prose(1500)}")
     compounds = [f"{word()}{rng.choice(' -')}{word()}" for _ in range(BOOKS)]
     books = [filter_of(f"{compound} {prose(1000)}", common) for compound in compounds]
@@ -156,19 +107,8 @@ def check_broker(server, editor_count):
 
 def main():
     check_fingerprint()
-    _, max_files = resource.getrlimit(resource.RLIMIT_NOFILE)
-    resource.setrlimit(resource.RLIMIT_NOFILE, (max_files, max_files))
-    server = subprocess.Popen(
-        [PROGRAM, "serve", "--listen", f"127.0.0.1:{PORT}"],
-        env={**os.environ, "PUBLISHERS": f"press:{TOKEN}"},
-        stdout=subprocess.PIPE,
-    )
-    try:
-        assert server.stdout.readline().startswith(b"listening on ")
+    with running_broker() as server:
         check_broker(server, int(sys.argv[1]) if len(sys.argv) > 1 else 2000)
-    finally:
-        server.kill()
-        server.wait()
 
 
 if __name__ == "__main__":

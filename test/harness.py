@@ -1,0 +1,62 @@
+"""Starts the built broker, and talks to it over real sockets."""
+import base64
+import os
+import resource
+import socket
+import subprocess
+from contextlib import contextmanager
+
+PROGRAM = os.environ["PROGRAM"]
+PORT = int(os.environ["PORT"])
+TOKEN = "a-token-for-these-scripts"
+
+
+@contextmanager
+def running_broker(**settings):
+    _, max_files = resource.getrlimit(resource.RLIMIT_NOFILE)
+    resource.setrlimit(resource.RLIMIT_NOFILE, (max_files, max_files))
+    server = subprocess.Popen(
+        [PROGRAM, "serve", "--listen", f"127.0.0.1:{PORT}"],
+        env={**os.environ, "PUBLISHERS": f"press:{TOKEN}", **settings},
+        stdout=subprocess.PIPE,
+    )
+    try:
+        assert server.stdout.readline().startswith(b"listening on ")
+        yield server
+    finally:
+        server.kill()
+        server.wait()
+
+
+class Client:
+    def __init__(self):
+        self.socket = socket.create_connection(("127.0.0.1", PORT), timeout=60)
+        self.lines = self.socket.makefile("rb")
+
+    def send(self, line):
+        self.socket.sendall(line.encode() + b"\n")
+
+    def read(self):
+        return self.lines.readline().decode().rstrip("\n")
+
+    def ask(self, line):
+        self.send(line)
+        return self.read()
+
+    def close(self):
+        self.lines.close()
+        self.socket.close()
+
+
+class Editor(Client):
+    def __init__(self, bits, reply="subscribed"):
+        super().__init__()
+        self.bits = bits
+        answer = self.ask(f"subscribe editor {base64.b64encode(bits).decode()}")
+        assert answer == reply, answer
+
+
+class Publisher(Client):
+    def __init__(self):
+        super().__init__()
+        assert self.ask(f"login {TOKEN}") == "welcome press"

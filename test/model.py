@@ -1,0 +1,89 @@
+"""README.md's recipes for a filter and for a ruling's forms. It shares no code with the program."""
+import hashlib
+import re
+import struct
+import unicodedata
+from itertools import groupby, product
+from pathlib import Path
+
+README = (Path(__file__).parent.parent / "README.md").read_text(encoding="utf-8")
+FORMS_SECTION = README.split("### Forms")[1].split("###")[0]
+ENDINGS = re.findall(r"(\w+)/(\w+)", FORMS_SECTION)
+
+
+def fold(word):
+    return unicodedata.normalize("NFC", unicodedata.normalize("NFD", word).casefold())
+
+
+def is_word_char(c):
+    category = unicodedata.category(c)
+    return category[0] in "LM" or category == "Nd"
+
+
+def read(text):
+    """Returns a text's words, and the joints between them."""
+    visible = (c for c in text if unicodedata.category(c) != "Cf")
+    words, joints = [], []
+    for is_word, run in groupby(visible, is_word_char):
+        if is_word:
+            words.append(fold("".join(run)))
+        elif words:
+            joints.append("-" if any(unicodedata.category(c) == "Pd" for c in run) else " ")
+    return words, joints[: len(words) - 1]
+
+
+def positions(text):
+    words, joints = read(text)
+    terms = words + [a + joint + b for a, joint, b in zip(words, joints, words[1:])]
+    digests = (hashlib.sha256(term.encode()).digest() for term in terms)
+    return [n % 262_144 for digest in digests for n in struct.unpack(">4I", digest[:16])]
+
+
+def filter_of(text, start=bytes(32_768)):
+    bits = bytearray(start)
+    for n in positions(text):
+        bits[n // 8] |= 1 << n % 8
+    return bits
+
+
+def plurals(word):
+    if re.search("(s|x|z|ch|sh)$", word):
+        yield word + "es"
+    elif re.search("(?<![aeo])(?<![bg]u)y$", word):
+        yield word[:-1] + "ies"
+    else:
+        yield word + "s"
+    for singular, plural in ENDINGS:
+        if word.endswith(singular):
+            yield word.removesuffix(singular) + plural
+
+
+def written(words, joints):
+    return words[0] + "".join(joint + word for joint, word in zip(joints, words[1:]))
+
+
+def variants(words, joints):
+    """Splits a word anywhere but before a mark, which is right for Latin, Greek and Cyrillic."""
+    given = written(words, joints)
+    yield given
+    if len(words) <= 4:
+        yield from (written(words, mix) for mix in product(["", "-", " "], repeat=len(joints)))
+    else:
+        yield from (joint.join(words) for joint in ["", "-", " "])
+    for cut in range(1, len(given)):
+        before, after = given[:cut], given[cut:]
+        if before[-1] not in "- " and after[0] not in "- ":
+            if not unicodedata.category(after[0]).startswith("M"):
+                yield from (before + joint + after for joint in "- ")
+
+
+def forms(spellings):
+    found = set()
+    for spelling in spellings.split(","):
+        words, joints = read(spelling)
+        phrases = [words]
+        phrases += [[plural] + words[1:] for plural in plurals(words[0])]
+        phrases += [words[:-1] + [plural] for plural in plurals(words[-1])]
+        for phrase in phrases:
+            found.update(variants(phrase, joints))
+    return found

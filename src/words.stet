@@ -16,7 +16,7 @@ fn is_mark(c: Char) -> Bool {
   unicode.category(c) is :nonspacing_mark | :spacing_mark | :enclosing_mark
 }
 
-fn is_word_char(c: Char) -> Bool { unicode.is_letter(c) or unicode.is_digit(c) or is_mark(c) }
+fn starts_word(c: Char) -> Bool { unicode.is_letter(c) or unicode.is_digit(c) }
 
 // A gap with a dash in it counts as a hyphen, and any other gap as a space. So markup, a possessive
 // or a line break can't hide a word or a phrase.
@@ -25,7 +25,9 @@ pub fn each_word(text: Str, visit: fn(take Word)) {
   for c in text.chars {
     // An invisible character, such as a soft hyphen, doesn't end a word.
     if unicode.category(c) is :format { continue }
-    if is_word_char(c) {
+
+    // A mark belongs to what's before it, so one on an emoji is no part of the next word.
+    if starts_word(c) or (is_mark(c) and not letters.is_empty()) {
       letters.push_char(c)
       continue
     }

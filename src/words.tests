@@ -17,6 +17,12 @@ test "what's attached to a word doesn't hide it" {
   expect terms(text).has("email")
 }
 
+// U+FE0F is the mark that makes a symbol an emoji, and "=" with U+0338 is a way to type "≠".
+test "a mark on a symbol doesn't hide the next word, or part a phrase" {
+  expect listed("{each("\u{2714}\u{fe0f}", "=\u{338}", "\u{301}")}Email") == "email"
+  expect listed("web\u{2122}\u{fe0f} site") == listed("web\u{2122} site")
+}
+
 test "case, ligatures and the way that an accent is typed don't matter, but accents do" {
   expect listed("CAFE\u{301}") == "café"
   expect listed("\u{fb01}ord") == "fiord"

@@ -3,7 +3,7 @@ import hashlib
 import re
 import struct
 import unicodedata
-from itertools import groupby, product
+from itertools import product
 from pathlib import Path
 
 README = (Path(__file__).parent.parent / "README.md").read_text(encoding="utf-8")
@@ -15,21 +15,20 @@ def fold(word):
     return unicodedata.normalize("NFC", unicodedata.normalize("NFD", word).casefold())
 
 
-def is_word_char(c):
+def kind(c):
+    """Returns "w" for a letter or a digit, "m" for a mark, "-" for a dash, and otherwise " "."""
     category = unicodedata.category(c)
-    return category[0] in "LM" or category == "Nd"
+    return {"L": "w", "M": "m"}.get(category[0]) or {"Nd": "w", "Pd": "-"}.get(category, " ")
 
 
 def read(text):
     """Returns a text's words, and the joints between them."""
-    visible = (c for c in text if unicodedata.category(c) != "Cf")
-    words, joints = [], []
-    for is_word, run in groupby(visible, is_word_char):
-        if is_word:
-            words.append(fold("".join(run)))
-        elif words:
-            joints.append("-" if any(unicodedata.category(c) == "Pd" for c in run) else " ")
-    return words, joints[: len(words) - 1]
+    visible = "".join(c for c in text if unicodedata.category(c) != "Cf")
+    kinds = "".join(map(kind, visible))
+    runs = list(re.finditer("w[wm]*", kinds))
+    words = [fold(visible[run.start() : run.end()]) for run in runs]
+    joints = ["-" if "-" in kinds[a.end() : b.start()] else " " for a, b in zip(runs, runs[1:])]
+    return words, joints
 
 
 def positions(text):
@@ -72,9 +71,8 @@ def variants(words, joints):
         yield from (joint.join(words) for joint in ["", "-", " "])
     for cut in range(1, len(given)):
         before, after = given[:cut], given[cut:]
-        if before[-1] not in "- " and after[0] not in "- ":
-            if not unicodedata.category(after[0]).startswith("M"):
-                yield from (before + joint + after for joint in "- ")
+        if kind(before[-1]) in "wm" and kind(after[0]) == "w":
+            yield from (before + joint + after for joint in "- ")
 
 
 def forms(spellings):

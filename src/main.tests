@@ -1,5 +1,6 @@
 // These tests run the real main on a simulated network and clock, so a wait takes no time and a
 // race can be repeated.
+import fake_net
 import server/scenarios {
   CommandResult, checkpoint, close, run_command, send_sigterm, wait, write_bytes, write_bytes_until,
 }
@@ -182,6 +183,74 @@ test "an editor who stops reading delays nobody, and is told where their rulings
   })
 }
 
+// Fails if the connection is reset, which a named connection can't tell from a normal close.
+fn read_to_end(connection: net.Conn) -> Text {
+  var heard = List<u8>()
+  while connection.next() is some(bytes) { heard.extend(bytes) }
+
+  heard.utf8_lossy()
+}
+
+test "an editor who blocks writes for 60 s is reset, and leaves the tree" {
+  with_server(() => {
+    stalled = net.connect("127.0.0.1", 8090)
+    stalled.add(subscription("stalled", "x"))
+    subscribe("ann", "y")
+    log_in("pat")
+
+    // That's more than a socket holds, and far less than fills an outbox.
+    _ = send_until("pat", "rule {"x: ".pad_end(2000, '.')}\n".repeat(100), "ruled 100 1\n")
+    wait(58s)
+    expect send("pat", "report\nrule x: A.\n") == "editors 2 overfull 0\nruled 101 1\n"
+    wait(3s)
+    expect send("pat", "report\nrule x, y: B.\n") == "editors 1 overfull 0\nruled 102 1\n"
+    expect receive("ann") == "ruling 102 x, y: B.\n"
+    expect read_to_end(stalled) fails _
+  })
+}
+
+test "an editor who blocks writes for under 60 s loses nothing" {
+  with_server(() => {
+    subscribe("slow", "x")
+    log_in("pat")
+    text = "x: ".pad_end(2000, '.')
+    _ = send_until("pat", "rule {text}\n".repeat(100), "ruled 100 1\n")
+    wait(58s)
+    expect send_until("slow", "", "ruling 100 {text}\n")
+      == List.filled_by(100, i => "ruling {i + 1} {text}\n").join("")
+  })
+}
+
+test "an editor whose connection is reset leaves the tree, whatever it was doing" {
+  with_server(() => {
+    for name in ["waiting", "mid_line"] { subscribe(name, "pears") }
+
+    subscribe("stalled", "pears, x")
+    expect send("mid_line", "subscribe mid_line AAAA") == ""
+    log_in("pat")
+    _ = send_until("pat", "rule {"x: ".pad_end(2000, '.')}\n".repeat(100), "ruled 100 1\n")
+    expect send("pat", "report\n") == "editors 3 overfull 0\n"
+
+    fake_net.reset_connections()
+    log_in("sam")
+    expect send("sam", "report\nrule pear: A.\n") == "editors 0 overfull 0\nruled 101 0\n"
+  })
+}
+
+test "an editor gets rulings while partway through sending a new filter" {
+  with_server(() => {
+    subscribe("ann", "pears")
+    line = subscription("ann", "plums")
+    expect send("ann", line[..20_000]) == ""
+    log_in("pat")
+    expect send("pat", "rule pear: A.\n") == "ruled 1 1\n"
+    expect receive("ann") == "ruling 1 pear: A.\n"
+    expect send("ann", line[20_000..]) == "subscribed\n"
+    expect send("pat", "rule pear: B.\nrule plum: C.\n") == "ruled 2 0\nruled 3 1\n"
+    expect receive("ann") == "ruling 3 plum: C.\n"
+  })
+}
+
 fn subscribe_with_bits(name: Str, set_count: Size) -> Text {
   filter = Filter.of(List.filled_by(set_count, i => bloom.Position(i)))
   send(name, "subscribe {name} {filter.encode()}\n")
@@ -228,6 +297,29 @@ test "a wrong token closes the connection" {
   })
 }
 
+// A named connection comes from this machine, whose guesses aren't limited.
+fn log_in_from(address: Str, guess: Str) -> Text {
+  fake_net.at(address)
+  connection = net.connect("127.0.0.1", 8090)
+  connection.add("login {guess}\nreport\ngoodbye\n")
+  read_to_end(connection)
+}
+
+test "an address that guesses too often is refused for a while, but nobody else is" {
+  with_server(() => {
+    guesser = "93.184.216.34"
+    wrong = "error bad_token that isn't a publisher's token\n"
+    for i in 0..30 { expect log_in_from(guesser, "guess{i}") == wrong }
+
+    expect log_in_from(guesser, "guess")
+      == "error try_later there have been too many wrong tokens\n"
+    expect log_in_from(guesser, token).starts_with("welcome press\neditors 0 overfull 0\n")
+    expect log_in_from("93.184.216.35", "guess") == wrong
+    wait(2s)
+    expect log_in_from(guesser, "guess") == wrong
+  })
+}
+
 test "an editor can try again after a bad name or a bad filter" {
   with_server(() => {
     filter = Filter.of([1, 2, 3]).encode()
@@ -235,6 +327,16 @@ test "an editor can try again after a bad name or a bad filter" {
     expect send("ann", "subscribe {"a".repeat(65)} {filter}\n").starts_with("error bad_name ")
     expect send("ann", "subscribe ann AAAA\n").starts_with("error bad_filter ")
     expect send("ann", "subscribe {"a".repeat(64)} {filter}\r\n") == "subscribed\n"
+  })
+}
+
+test "a refused filter leaves an editor subscribed with their old one" {
+  with_server(() => {
+    subscribe("ann", "pears")
+    expect send("ann", "subscribe ann AAAA\n").starts_with("error bad_filter ")
+    log_in("pat")
+    expect send("pat", "rule pear: A.\n") == "ruled 1 1\n"
+    expect receive("ann") == "ruling 1 pear: A.\n"
   })
 }
 
@@ -250,8 +352,16 @@ test "forms lists what a ruling would look for" {
 }
 
 test "a line that isn't a command closes the connection" {
+  lines: List<List<u8>> = [
+    copy "HELO there".bytes,
+    copy "subscribe ann".bytes,
+    copy "subscribe ann AAAA AAAA".bytes,
+    copy "report now".bytes,
+    concat(["login ", [0xe9]]),
+  ]
+  line = lines[each(0..5)]
   with_server(() => {
-    reply = write_bytes("stranger", "HELO there\nsubscribe ann AAAA\n", 1s)
+    reply = write_bytes("stranger", concat([line, "\nsubscribe ann AAAA\n"]), 1s)
     expect reply.bytes() == "error bad_command that isn't a command\n"
     expect reply.is_closed()
   })

@@ -29,8 +29,14 @@ def running_broker(**settings):
 
 
 class Client:
-    def __init__(self):
-        self.socket = socket.create_connection(("127.0.0.1", PORT), timeout=60)
+    def __init__(self, narrow=False):
+        """A narrow socket holds little, so that what's unread soon backs up into the broker."""
+        self.socket = socket.socket()
+        if narrow:
+            self.socket.setsockopt(socket.SOL_SOCKET, socket.SO_RCVBUF, 4096)
+            self.socket.setsockopt(socket.IPPROTO_TCP, socket.TCP_MAXSEG, 1024)
+        self.socket.settimeout(60)
+        self.socket.connect(("127.0.0.1", PORT))
         self.lines = self.socket.makefile("rb")
 
     def send(self, line):
@@ -49,8 +55,8 @@ class Client:
 
 
 class Editor(Client):
-    def __init__(self, bits, reply="subscribed"):
-        super().__init__()
+    def __init__(self, bits, reply="subscribed", narrow=False):
+        super().__init__(narrow)
         self.bits = bits
         answer = self.ask(f"subscribe editor {base64.b64encode(bits).decode()}")
         assert answer == reply, answer

@@ -1,4 +1,6 @@
 // Bloom filters. They all have the same size, so that any two can be merged.
+part bloom_lemmas
+
 import bitset { BitSet }
 import codec
 import sha256
@@ -10,6 +12,13 @@ const bits_per_term = 4
 
 // The bits are frozen, so copies of a filter share them.
 pub type Filter { bits: Frozen<BitSet>, pub readonly set_count: Size }
+  claim is_in_range(@bits)
+
+spec fn is_in_range(bits: BitSet) -> Bool {
+  every position: Int {
+    if bits.has(position) { 0 <= position < bit_count }
+  }
+}
 
 pub type Position = Int where 0 <= it < bit_count
 
@@ -30,6 +39,8 @@ pub fn fingerprint(text: Str) -> Fingerprint {
 }
 
 fn Filter.of_bits(take bits: BitSet) -> Filter {
+  proved require is_in_range(bits)
+
   Filter { set_count: bits.count(), bits: Frozen.of(bits) }
 }
 
@@ -82,19 +93,48 @@ pub fn Filter.union_count(self, other: Filter) -> Int {
 }
 
 // A filter is sent as base64. Position n is bit n % 8 of byte n / 8, and bit 0 is the lowest.
-pub fn Filter.encode(self) -> Text {
-  var bytes = List<u8>()
-  for word in @bits.key() { bytes.put_le64(word) }
+pub spec fn is_set_in(bytes: [u8], position: Int) -> Bool {
+  0 <= position < 8 * bytes.size and has_bit(bytes[position / 8], position % 8)
+}
 
+pub fn Filter.encode(self) -> Text {
+  claim codec.from_base64(result) is some(bytes)
+    and bytes.size == 32_768
+    and every position in 0..262_144 { is_set_in(bytes, position) == @has_bit(position) }
+
+  words = @bits.key()
+  proof words_fit(@bits)
+  var bytes = List<u8>()
+  for at, word in words {
+    invariant bytes.size == 8 * at
+    invariant every i in 0..at { words[i] == bytes.le64(8 * i) }
+
+    bytes.put_le64(word)
+  }
+
+  proof words_have_their_bytes(words, bytes)
+  prove every n: Int { is_set_in(bytes, n) == @has_bit(n) }
   bytes.grow_to(byte_count, 0)
   codec.base64(bytes)
 }
 
 pub fn Filter.decode(text: Str) -> Filter? {
+  // Any 32,768 bytes are a filter, which has just the bits that were sent.
+  claim (result is not none) == (codec.from_base64(text) is some(bytes) and bytes.size == 32_768)
+  claim if result is some(filter) and codec.from_base64(text) is some(bytes) {
+    every position: Int { filter.has_bit(position) == is_set_in(bytes, position) }
+  }
+
   bytes = try codec.from_base64(text)
   if bytes.size != byte_count { return none }
   var words = List<u64>()
-  for at in 0..byte_count by 8 { words.push(try bytes.le64(at)) }
+  for at in 0..byte_count / 8 {
+    invariant words.size == at
+    invariant every i in 0..at { words[i] == bytes.le64(8 * i) }
 
+    words.push(try bytes.le64(8 * at))
+  }
+
+  proof words_have_their_bytes(words, bytes)
   Filter.of_bits(BitSet.of_words(words))
 }

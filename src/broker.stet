@@ -101,7 +101,7 @@ pub fn Broker.publish(edit self, edit tx: Tx, text: Str, forms: [Fingerprint]) -
 
   @ruling_count += 1
   ruling = Frozen.of(Ruling { number: @ruling_count, text })
-  recipients = @tree.search(forms).filter(id => not is_full(@editors.at(id).outbox))
+  recipients = @tree.search(forms).filter(id => has_room(@editors, id))
   prove every id: EditorId { recipients.count_of(id) <= 1 }
   for at, id in recipients {
     invariant every other: EditorId {
@@ -118,6 +118,10 @@ pub fn Broker.publish(edit self, edit tx: Tx, text: Str, forms: [Fingerprint]) -
   }
 
   Receipt { number: @ruling_count, recipient_count: recipients.size }
+}
+
+fn has_room(editors: Editors, id: EditorId) -> Bool {
+  editors.get(id) is some(editor) and not is_full(editor.outbox)
 }
 
 spec fn has_gained(before: Editors, after: Editors, id: EditorId, ruling: Ruling) -> Bool {

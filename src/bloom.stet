@@ -13,6 +13,13 @@ const bits_per_term = 4
 // The bits are frozen, so copies of a filter share them.
 pub type Filter { bits: Frozen<BitSet>, pub readonly set_count: Size }
   claim is_in_range(@bits)
+  claim @set_count == count_below(@bits, bit_count)
+
+spec fn count_below(bits: BitSet, end: Int) -> Int {
+  opaque
+
+  range_list(0, end).count(position => bits.has(position))
+}
 
 spec fn is_in_range(bits: BitSet) -> Bool {
   every position: Int {
@@ -41,7 +48,9 @@ pub fn fingerprint(text: Str) -> Fingerprint {
 fn Filter.of_bits(take bits: BitSet) -> Filter {
   proved require is_in_range(bits)
 
-  Filter { set_count: bits.count(), bits: Frozen.of(bits) }
+  // Proofs can't follow `bits.count()`, which adds up the same numbers.
+  proof words_count_the_bits(bits)
+  Filter { set_count: bits.key().sum(word => word.count_ones()), bits: Frozen.of(bits) }
 }
 
 pub fn Filter.of(positions: [Position]) -> Filter {
@@ -72,10 +81,19 @@ pub fn Filter.contains_any(self, forms: [Fingerprint]) -> Bool {
 }
 
 // With a third of its bits set, a filter contains about one in 80 of the words that it shouldn't.
-pub fn Filter.is_overfull(self) -> Bool { @set_count > bit_count / 3 }
+pub fn Filter.is_overfull(self) -> Bool {
+  claim result == (3 * count_below(@bits, 262_144) > 262_144)
+
+  @set_count > bit_count / 3
+}
 
 // This rounds up, so that an overfull filter never shows as under a third.
-pub fn Filter.percent_full(self) -> Int { (100 * @set_count).ceil_div(bit_count) }
+pub fn Filter.percent_full(self) -> Int {
+  claim (result - 1) * 262_144 < 100 * count_below(@bits, 262_144) <= result * 262_144
+  claim 0 <= result <= 100 and if @is_overfull() { result >= 34 }
+
+  (100 * @set_count).ceil_div(bit_count)
+}
 
 pub fn Filter.union(self, other: Filter) -> Filter {
   claim every position: Int {

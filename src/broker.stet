@@ -19,7 +19,11 @@ pub type Outbox = List<Frozen<Ruling>>
 
 // A full outbox ends a subscription. The editor is sent all that it holds and then told, so there's
 // never a gap in what they get.
-pub fn is_full(outbox: Outbox) -> Bool { outbox.size >= max_outbox_size }
+pub fn is_full(outbox: Outbox) -> Bool {
+  claim result == (outbox.size >= 1000)
+
+  outbox.size >= max_outbox_size
+}
 
 // An editor is known by their connection's id. Their name is only a label for reports.
 data Editor { name: Text, filter: Filter, outbox: Outbox }
@@ -38,6 +42,19 @@ pub type Broker {
       @tree.deliveries(id, forms) == Int(is_concerned(@editors, id, forms))
     }
   }
+  // No editor is owed a ruling twice, or out of order, or more than 1,000 of them.
+  claim every id: EditorId {
+    if @editors.get(id) is some(editor) { is_in_order(editor.outbox, @ruling_count) }
+  }
+  // Only a ruling uses up a number, and no connection's id is given out again.
+  claim every method except [publish] { @ruling_count == old @ruling_count }
+  claim every method { @last_id >= old @last_id }
+
+spec fn is_in_order(outbox: Outbox, last_number: Int) -> Bool {
+  outbox.size <= 1000
+    and (every ruling in outbox { ruling.number <= last_number })
+    and every i in 1..outbox.size { outbox[i - 1].number < outbox[i].number }
+}
 
 spec fn is_concerned(editors: Editors, id: EditorId, forms: [Fingerprint]) -> Bool {
   editors.get(id) is some(editor) and editor.filter.contains_any(forms)
@@ -54,6 +71,9 @@ fn Broker.visit_tables(edit self, edit visitor: Visitor) { @editors.visit(edit v
 pub fn new() -> SharedState<Broker> { shared_state.new(Broker {}, Broker.visit_tables) }
 
 pub fn Broker.new_id(edit self) -> EditorId {
+  claim result == @last_id and result > old @last_id
+  claim identical(@editors, old @editors)
+
   @last_id += 1
   @last_id
 }
@@ -92,17 +112,28 @@ pub fn Broker.publish(edit self, edit tx: Tx, text: Str, forms: [Fingerprint]) -
   // Each editor whose filter contains a form gets the ruling once, after those that they're owed.
   // Nobody else gets it.
   claim every id: EditorId {
-    if is_concerned(old @editors, id, forms) and (old self).outbox(id).size < 1000 {
+    if is_recipient(old @editors, id, forms) {
       has_gained(old @editors, @editors, id, Ruling { number: result.number, text })
     } else {
       identical(@editors.get(id), (old @editors).get(id))
     }
   }
 
+  // The ruling takes the next number, and the receipt counts just the editors who were given it.
+  claim result.number == old @ruling_count + 1 and @ruling_count == result.number
+  claim any ids: List<EditorId> {
+    ids.size == result.recipient_count and every id: EditorId {
+      ids.count_of(id) == Int(is_recipient(old @editors, id, forms))
+    }
+  }
+
   @ruling_count += 1
   ruling = Frozen.of(Ruling { number: @ruling_count, text })
   recipients = @tree.search(forms).filter(id => has_room(@editors, id))
-  prove every id: EditorId { recipients.count_of(id) <= 1 }
+  prove every id: EditorId {
+    recipients.count_of(id) == Int(is_recipient(@editors, id, forms))
+  }
+
   for at, id in recipients {
     invariant every other: EditorId {
       if recipients[..at].has(other) {
@@ -118,6 +149,10 @@ pub fn Broker.publish(edit self, edit tx: Tx, text: Str, forms: [Fingerprint]) -
   }
 
   Receipt { number: @ruling_count, recipient_count: recipients.size }
+}
+
+spec fn is_recipient(editors: Editors, id: EditorId, forms: [Fingerprint]) -> Bool {
+  is_concerned(editors, id, forms) and editors.get(id) is some(editor) and editor.outbox.size < 1000
 }
 
 fn has_room(editors: Editors, id: EditorId) -> Bool {
@@ -140,6 +175,8 @@ fn Broker.outbox(self, id: EditorId) -> Outbox {
 }
 
 pub fn Broker.has_rulings_for(self, id: EditorId) -> Bool {
+  claim result == (@outbox(id).size > 0)
+
   @editors.get(id) is some(editor) and not editor.outbox.is_empty()
 }
 

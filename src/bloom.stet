@@ -1,6 +1,7 @@
 // Bloom filters. They all have the same size, so that any two can be merged.
 part bloom_lemmas
 
+import arrays
 import bitset { BitSet }
 import codec
 import sha256
@@ -32,14 +33,46 @@ pub type Position = Int where 0 <= it < bit_count
 // The positions of the bits that a text sets, whether it's a whole chapter or one form of a word.
 pub type Fingerprint = List<Position>
 
+// A term sets the first four big-endian 32-bit numbers of its SHA-256, each modulo 262,144.
+spec fn sets_bit(term: Str, position: Int) -> Bool {
+  opaque
+
+  any at in [0, 4, 8, 12] {
+    sha256.sha256(term).be32(at) is some(number) and number % 262_144 == position
+  }
+}
+
+fn term_positions(term: Str) -> [Position; bits_per_term] {
+  claim every position: Position { result.has(position) == sets_bit(term, position) }
+
+  digest = sha256.sha256(term)
+  arrays.map([0, 4, 8, 12], at => {
+    number = digest.be32(at) else panic("a digest holds eight numbers")
+    Position(number % bit_count)
+  })
+}
+
 pub fn fingerprint(text: Str) -> Fingerprint {
+  claim every position: Position {
+    result.has(position) == any term in words.terms(text) { sets_bit(term, position) }
+  }
+
+  positions_of(words.terms(text))
+}
+
+fn positions_of(terms: Set<Text>) -> Fingerprint {
+  claim every position: Position {
+    result.has(position) == any term in terms { sets_bit(term, position) }
+  }
+
   var positions = List<Position>()
-  for term in words.terms(text) {
-    digest = sha256.sha256(term)
-    for i in 0..bits_per_term {
-      number = digest.be32(4 * i) else panic("a digest holds eight numbers")
-      positions.push(number % bit_count)
+  for term in terms {
+    invariant every position: Position {
+      positions.has(position)
+        == any done in terms { not _rest.has(done) and sets_bit(done, position) }
     }
+
+    positions.extend(term_positions(term))
   }
 
   positions
@@ -65,6 +98,13 @@ pub fn Filter.of(positions: [Position]) -> Filter {
 }
 
 pub fn Filter.of_text(text: Str) -> Filter { Filter.of(fingerprint(text)) }
+
+// A chapter's filter contains any form whose words and pairs were all found in the chapter.
+pub proof fn used_form_is_contained(chapter: Str, form: Str) {
+  claim if words.terms(chapter).has_all(words.terms(form)) {
+    Filter.of_text(chapter).contains(fingerprint(form))
+  }
+}
 
 pub fn Filter.has_bit(self, position: Int) -> Bool { @bits.has(position) }
 

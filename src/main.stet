@@ -43,6 +43,9 @@ fn serve(address: net.Address) {
 
 // This runs on the editor's own machine, and connects to nothing.
 fn print_filter() {
+  claim never uses network
+  claim never uses programs
+
   chapters = io.read_stdin().into_text() else {
     Log.line("the text isn't in UTF-8")
     tasks.quit(1)

@@ -51,6 +51,12 @@ pub fn parse(line: [u8]) -> Command {
 }
 
 fn parse_subscription(text: Str) -> Command {
+  claim if succeeds {
+    result is :subscribe(_, filter)
+      and text.word_list() is [_, sent]
+      and identical(Filter.decode(sent), some(filter))
+  }
+
   [name, filter] = text.words().list() else fail Refusal.bad_command
   :subscribe(
     Name.of(name) else fail Refusal.bad_name,

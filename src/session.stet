@@ -24,10 +24,34 @@ pub const options: listener.Options = listener.Options {
 unique type Session { id: EditorId, publisher: Text? = none } cleanup leave(id)
 
 fn leave(id: EditorId) -> Outbox {
+  claim any broker.Broker.unsubscribe(_, asked) returned owed {
+    asked == id and identical(owed, result)
+  }
+
   shared_state.change(Shared, (state, _) => state.unsubscribe(id))
 }
 
+fn take_rulings(id: EditorId) -> Outbox {
+  claim any broker.Broker.take_outbox(_, asked) returned taken {
+    asked == id and identical(taken, result)
+  }
+
+  shared_state.change(Shared, (state, _) => state.take_outbox(id))
+}
+
 pub fn handle_connection(edit connection: listener.Connection, publishers: config.Tokens) {
+  // Only a connection that has shown a publisher's token can rule, or see the report.
+  claim before run_for_publisher(_) { auth_throttle.verify_token_text returned :valid(_) }
+  claim never uses broker.Broker.publish except [run_for_publisher]
+  claim never uses broker.Broker.report except [run_for_publisher]
+
+  // Unless the connection broke, the editor is sent the rulings that they were owed as they left.
+  claim if not (fails :aborted) {
+    any leave(_) returned owed {
+      any send_rulings(_, sent) returned _ { identical(sent, owed) }
+    } or send_rulings failed _
+  }
+
   var session = Session { id: shared_state.change(Shared, (state, _) => state.new_id()) }
   session.converse(edit connection, publishers) catch reason {
     if reason is not :aborted { send_rulings(edit connection, leave(session.id)) }
@@ -38,6 +62,15 @@ pub fn handle_connection(edit connection: listener.Connection, publishers: confi
 }
 
 fn send_rulings(edit connection: listener.Connection, rulings: Outbox) {
+  // Each ruling is written once, in order, with its own number and text.
+  claim before listener.Connection.send(_, line) {
+    rulings.get(listener.Connection.send.calls.size) is some(ruling)
+      and line == "ruling {ruling.number} {ruling.text}\n"
+  }
+
+  claim if succeeds { listener.Connection.send.calls.size == rulings.size }
+  claim if succeeds { listener.Connection.flush returned _ }
+
   for ruling in rulings { connection.send("ruling {ruling.number} {ruling.text}\n") }
 
   connection.flush()
@@ -45,8 +78,19 @@ fn send_rulings(edit connection: listener.Connection, rulings: Outbox) {
 }
 
 fn Session.converse(edit self, edit connection: listener.Connection, publishers: config.Tokens) {
+  // Whatever is taken from this editor's outbox is sent, once, and nothing else is.
+  claim before take_rulings(id) {
+    id == old @id and take_rulings.calls.size == send_rulings.calls.size
+  }
+
+  claim before send_rulings(_, rulings) {
+    last take_rulings returned taken and identical(taken, rulings)
+  }
+
+  claim take_rulings.calls.size == send_rulings.calls.size
+
   loop {
-    outbox = shared_state.change(Shared, (state, _) => state.take_outbox(@id))
+    outbox = take_rulings(@id)
     send_rulings(edit connection, outbox)
     if broker.is_full(outbox) { return connection.send("bye behind\n") }
 
@@ -74,6 +118,20 @@ fn Session.run(
   edit connection: listener.Connection,
   publishers: config.Tokens,
 ) -> Text {
+  claim before broker.Broker.subscribe(_, id, _, filter) {
+    id == old @id and command is :subscribe(_, given) and identical(filter, given)
+  }
+
+  claim if succeeds and command is :subscribe(_, _) { broker.Broker.subscribe returned _ }
+  claim if succeeds and command is :subscribe(_, filter) {
+    result
+      == if filter.is_overfull() {
+        "subscribed overfull {filter.percent_full()}%\n"
+      } else {
+        "subscribed\n"
+      }
+  }
+
   match command {
     :subscribe(name, filter) => {
       if not config.has_memory_for_growth() { fail Refusal.full }
@@ -110,6 +168,19 @@ fn token_owner(socket: net.Conn, token: Str, publishers: config.Tokens) -> Text 
 }
 
 fn run_for_publisher(command: PublisherCommand) -> Text {
+  // A ruling looks for the bits of every listed form, and for no others.
+  claim before broker.Broker.publish(_, _, sent, prints) {
+    command is :rule(spellings, text)
+      and sent == text
+      and prints == forms.expand(spellings).map(form => bloom.fingerprint(form))
+  }
+
+  claim if succeeds and command is :rule(_, _) {
+    any broker.Broker.publish(_, _, _, _) returned receipt {
+      result == "ruled {receipt.number} {receipt.recipient_count}\n"
+    }
+  }
+
   match command {
     :forms(spellings) => "forms {forms.expand(spellings).join(", ")}\n"
     :rule(spellings, text) => {

@@ -1,5 +1,6 @@
 // These tests run the real main on a simulated network and clock, so a wait takes no time and a
 // race can be repeated.
+import codec
 import fake_net
 import server/scenarios {
   CommandResult, checkpoint, close, run_command, send_sigterm, wait, write_bytes, write_bytes_until,
@@ -277,6 +278,92 @@ test "an overfull filter still gets its rulings, once each" {
     log_in("pat")
     expect send("pat", "rule anything: A.\n") == "ruled 1 1\n"
     expect receive("ann") == "ruling 1 anything: A.\n"
+  })
+}
+
+type Desk = ann | bob | cat
+type Fruit = pear | plum | fig
+type Chapter = about(Fruit) | about_both(Fruit, Fruit) | blank | everything
+type Step = subscribe(Desk, Chapter) | leave(Desk) | rule(Fruit)
+type Steps = List<Step> where it.size <= 12
+
+fn Chapter.filter(self) -> Filter {
+  match self {
+    :about(fruit) => Filter.of_text("{fruit}s")
+    :about_both(a, b) => Filter.of_text("{a} and {b}")
+    :blank => Filter.of([])
+    :everything =>
+      Filter.decode(codec.base64(List.filled(32_768, u8(255)))) else panic("bad filter")
+  }
+}
+
+fn Chapter.uses_word(self, fruit: Fruit) -> Bool {
+  match self {
+    :about(a) => a == fruit
+    :about_both(a, b) => a == fruit or b == fruit
+    :blank => false
+    :everything => true
+  }
+}
+
+test "the broker agrees with a plain list of chapters" (steps: Steps) {
+  with_server(() => {
+    var chapters = Map<Desk, Chapter>(), number = 0
+    log_in("pat")
+    for step in steps {
+      match step {
+        :subscribe(desk, chapter) => {
+          expect send(desk.name, "subscribe {desk} {chapter.filter().encode()}\n")
+            == if chapter is :everything { "subscribed overfull 100%\n" } else { "subscribed\n" }
+          chapters[desk] = chapter
+        }
+        :leave(desk) => if chapters.swap_remove(desk) is not none {
+          close(desk.name)
+          wait(1s)
+        }
+        :rule(fruit) => {
+          number += 1
+          count = chapters.count((_, chapter) => chapter.uses_word(fruit))
+          expect send("pat", "rule {fruit}: A.\n") == "ruled {number} {count}\n"
+          for desk, chapter in chapters {
+            expect receive(desk.name)
+              == if chapter.uses_word(fruit) { "ruling {number} {fruit}: A.\n" } else { "" }
+          }
+        }
+      }
+
+      overfull = Desk.all.filter(desk => chapters.get(desk) is some(:everything))
+      expect send("pat", "report\n")
+        == "editors {chapters.size} overfull {overfull.size}\n"
+          + overfull.map(desk => "overfull {desk} 100%\n").join("")
+    }
+  })
+}
+
+// Whichever chapter Ann has, if any, Eve is sent the very same bytes.
+test "an outsider learns nothing of another editor's chapter, or of the token" {
+  near_miss = token[..token.size - 1]
+  secret: Chapter? =
+    each(none, some(Chapter.about(:pear)), some(Chapter.about(:fig)), some(Chapter.everything))
+  with_server(() => {
+    since = checkpoint()
+    if secret is some(chapter) {
+      expect send("ann", "subscribe ann {chapter.filter().encode()}\n").starts_with("subscribed")
+    }
+
+    log_in("pat")
+    var heard = send("eve", subscription("ann", "pears"))
+    _ = send("pat", "rule fig: A.\nrule pear: B.\n")
+    for line in ["report", "forms fig", "rule fig: C.", "subscribe ann AAAA", "login {near_miss}"] {
+      heard.add(send("eve", "{line}\n"))
+    }
+
+    expect heard
+      == "subscribed\nruling 2 pear: B.\n"
+        + "error not_logged_in only a publisher may do that\n".repeat(3)
+        + "error bad_filter a filter is 32768 bytes, in base64\n"
+        + "error bad_token that isn't a publisher's token\n"
+    expect since.places_reached(near_miss).is_empty()
   })
 }
 

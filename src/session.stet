@@ -47,8 +47,9 @@ pub fn handle_connection(edit connection: listener.Connection, publishers: confi
 
   // Unless the connection broke, the editor is sent the rulings that they were owed as they left.
   claim if not (fails :aborted) {
-    any leave(_) returned owed {
-      any send_rulings(_, sent) returned _ { identical(sent, owed) }
+    any leave(id) returned owed {
+      broker.Broker.new_id returned id
+        and any send_rulings(_, sent) returned _ { identical(sent, owed) }
     } or send_rulings failed _
   }
 

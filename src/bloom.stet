@@ -66,14 +66,7 @@ fn positions_of(terms: Set<Text>) -> Fingerprint {
   }
 
   var positions = List<Position>()
-  for term in terms {
-    invariant every position: Position {
-      positions.has(position)
-        == any done in terms { not _rest.has(done) and sets_bit(done, position) }
-    }
-
-    positions.extend(term_positions(term))
-  }
+  for term in terms { positions.extend(term_positions(term)) }
 
   positions
 }
@@ -186,12 +179,7 @@ pub fn Filter.decode(text: Str) -> Filter? {
   bytes = try codec.from_base64(text)
   if bytes.size != byte_count { return none }
   var words = List<u64>()
-  for at in 0..byte_count / 8 {
-    invariant words.size == at
-    invariant every i in 0..at { words[i] == bytes.le64(8 * i) }
-
-    words.push(try bytes.le64(8 * at))
-  }
+  for at in 0..byte_count / 8 { words.push(try bytes.le64(8 * at)) }
 
   proof words_have_their_bytes(words, bytes)
   Filter.of_bits(BitSet.of_words(words))

@@ -18,19 +18,12 @@ proof fn words_have_their_bytes(words: [u64], bytes: [u8]) {
 proof fn words_fit(bits: BitSet) {
   require is_in_range(bits)
   claim 64 * bits.key().size <= bit_count
-
-  if bits.key().last() is some(word) {
-    prove word != 0
-    prove has_bit(word, word.trailing_zeros())
-    prove bits.has(64 * (bits.key().size - 1) + word.trailing_zeros())
-  }
 }
 
 proof fn words_count_the_bits(bits: BitSet) {
   require is_in_range(bits)
   claim bits.key().sum(word => word.count_ones()) == count_below(bits, bit_count)
 
-  words_fit(bits)
   first_words_count(bits, bits.key(), bits.key().size)
   gap_adds_nothing(bits, 64 * bits.key().size)
 }
@@ -60,10 +53,7 @@ proof fn low_bits_count(bits: BitSet, start: Position, word: u64, size: Int) {
   claim count_below(bits, start + size)
     == count_below(bits, start) + range_list(0, size).count(k => has_bit(word, k))
 
-  if size > 0 {
-    low_bits_count(bits, start, word, size - 1)
-    prove bits.has(start + (size - 1)) == has_bit(word, size - 1)
-  }
+  if size > 0 { low_bits_count(bits, start, word, size - 1) }
 }
 
 proof fn gap_adds_nothing(bits: BitSet, start: Int) {

@@ -3,6 +3,8 @@
 ## Open questions
 - **Should an editor hear of rulings made while they were away?** SPEC.md has editors "come and go", and says nothing of saving. So a subscription lasts as long as its connection, nothing is replayed, and a restart forgets everything.
 - **Who may subscribe, and who may rule?** SPEC.md doesn't say. A publisher needs a token, since a ruling's count of recipients tells something about the manuscripts. Anyone who can reach the port may subscribe, and so can read the rulings.
+- **Which plurals count?** SPEC.md just says "plural forms". The broker goes by the endings in README.md, with no dictionary, so it doesn't list "corpora", "libretti", "automata" or "dice". An editor whose chapter has only one of those misses the ruling, unless the publisher gives it as a spelling.
+- **Who gives way when memory is short?** Today it's the publisher, which limits rule 7. If stalled editors' rulings fill 70% of the memory, `rule` and `subscribe` get `error full` until those editors read or are reset. Ending the longest backlog instead would limit rule 1.
 
 ## Rules that must always hold
 1. If my filter contains any listed form of a ruling that's made while I'm subscribed, I get that ruling, once.
@@ -15,6 +17,9 @@
 
 ## Other rules
 - Rule 1 has a limit, which rule 7 needs. A subscription ends once 1,000 rulings are waiting for it, and the editor gets all of those and then `bye behind`. A connection that blocks the broker's writes for 60 s is reset.
+- If memory runs out altogether, any connection may be reset, and the rulings that it was owed are lost.
+- A public address may send 30 wrong tokens, and then one every 2 s. Past that it gets `try_later`, unless its token has 16 bytes or more, which is always checked. Local and private addresses aren't limited.
+- A refused `subscribe` leaves the editor's old filter in place, and a refused `rule` uses no number.
 - An editor's name is only a label. Two connections with the same name are two subscriptions, and each gets its own copy of a ruling.
 - Each `rule` is a new ruling, even if its text was sent before. Numbers start again at 1 when the broker restarts.
 - A ruling that matched an editor's old filter may arrive just after the reply to their new one.

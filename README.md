@@ -38,7 +38,7 @@ Commands and replies are lines of UTF-8 over TCP. The last three commands need a
 | `forms SPELLINGS` | `forms FORM, FORM, …`, which lists what such a ruling would look for |
 | `report` | `editors COUNT overfull COUNT`, and then `overfull NAME 41%` for each, fullest first |
 
-SPELLINGS is 1 to 8 words or phrases of up to 100 bytes, as in `color, colour`. A ruling may have 2,000 bytes. There's room for 10,000 editors, who take about 850 MB. A filter is overfull at about 26,000 different words and pairs, and then gets many rulings that it doesn't need. The cure is to divide the chapters among several connections.
+SPELLINGS is 1 to 8 words or phrases of up to 100 bytes, as in `color, colour`. A ruling may have 2,000 bytes. There's room for 10,000 editors, who take about 850 MB, but the broker only lets that many connect if it may use 2.7 GB (`STET_MEMORY`, or else the machine's or container's memory). A filter is overfull at about 26,000 different words and pairs, and then gets many rulings that it doesn't need. The cure is to divide the chapters among several connections.
 
 A refusal is `error CODE ADVICE`. The connection stays open after `bad_name`, `bad_filter`, `bad_spelling`, `bad_ruling`, `not_logged_in` and `full`, and is closed after `bad_command`, `bad_token` and `try_later`. The broker may also end it with `bye` and one of `shutdown`, `behind`, `idle`, `too_long` and `full`.
 
@@ -69,16 +69,33 @@ A filter *contains* a form if it has all the bits of that form's terms.
 Each editor's filter is a leaf of a balanced binary tree, and each branch holds the union of its two children. A search skips any branch that contains none of the forms. A newcomer goes beside the leaf that's most like it. Whenever an editor comes or goes, each branch above them is regrouped so that its unions have fewer bits set (src/regroup.stet).
 
 ## What's proved, and what's tested
-Proved, for every call that returns:
-- A ruling is queued exactly once for each subscriber whose filter has all the bits of any of its forms, and for nobody else. The exception is an editor who already has 1,000 rulings waiting, whose subscription ends when those are taken for sending.
-- Replacing a filter keeps an editor's queue. Taking the queue for sending, or leaving, hands over all of it, in order and once. None of those touches another editor's queue or filter.
-- Every branch of the tree equals the bitwise union of the filters beneath it, and the tree stays balanced.
-- Regrouping never changes who receives a ruling, and nor does another editor's coming or going.
+The proofs cover calls that return, so they say nothing of a panic or of memory running out. They trust Stet's libraries for base64, SHA-256, sockets and checking a token.
 
-Only tested:
-- Finding a chapter's words, listing a ruling's forms, and turning both into bits.
-- Writing the queued rulings to the right socket, even with races, a stalled editor or a shutdown.
+Proved:
+- **Making a filter.** A text's filter has just the bits that step 3 gives for the terms that were found in it. So it contains any form whose terms were all found. Finding the terms is only tested.
+- **Sending it.** A filter is written and read as step 4 says, and any 32,768 bytes can be read as one. A `subscribe` that succeeds gives the broker just the bits that were sent.
+- **Overfull.** A filter is overfull exactly when over a third of its bits are set. The reply that's made for a `subscribe` says so, with the percentage rounded up. The list in `report` is only tested.
+- **Routing.** A ruling looks for the bits of every form that was listed for it. It's queued exactly once for each subscriber whose filter has all the bits of any of them, and for nobody else. The exception is an editor who already has 1,000 rulings waiting, whose subscription ends when those are taken for sending. Listing the forms is only tested.
+- **Receipts.** Each ruling takes the next number. The reply that's made for it has that number, and counts just the editors for whom it was queued.
+- **Queues.** A queue holds at most 1,000 rulings, in the order of their numbers, and none twice. Replacing a filter keeps it. Taking it for sending, or leaving, hands over all of it. None of those touches another editor's queue or filter.
+- **Delivery.** Unless the connection breaks, all that's taken from its queue is written to it, once and in order, with each ruling's own number and text. So is what's left in the queue when it ends. That a waiting connection wakes up to take its queue is only tested.
+- **The tree.** Every branch equals the bitwise union of the filters beneath it, and the tree stays balanced. Regrouping never changes who receives a ruling, and nor does another editor's coming or going.
+- **Logins.** A connection can't rule, list forms or get the report until a token that it sent has been found valid.
+
+The compiler checks that `fingerprint` uses no network and runs no other program. The length and characters of an editor's name are checked at run time.
+
+Only tested, besides what's named above:
+- Telling commands apart, reading a ruling's line, and sending each reply and `bye`.
+- That a stalled editor holds up nobody, is reset after 60 s, and leaves the tree when reset.
+- Races between publishers and editors, and shutdowns.
+- The refusals for too many wrong tokens, too many connections and low memory.
+- That an editor's connection shows nothing of another's chapter, and that a token isn't logged.
 - That similar filters end up close together.
-- Overfull reports, counts of recipients, logins and the parsing of commands.
 
-test/load.py compares the built broker's deliveries to 2,000 editors with a separate model, and slow/full_load.sh does so for 10,000.
+The scripts run the built program. test/model.py follows the recipes under Forms and Filters, and reads the plural endings from this page.
+
+| Script | What it checks |
+|-|-|
+| test/recipes.py | Filters match the model's for every character that Python's Unicode assigns, private ones apart, and for mixed texts. So do whole lists of forms, in Latin, Greek and Cyrillic. |
+| test/load.py | Deliveries to 2,000 editors match the model's. slow/full_load.sh does that for 10,000. |
+| test/limits.py | With 32 MB, the broker refuses new work and still delivers what it had accepted. |

@@ -1,7 +1,6 @@
 // Bloom filters. They all have the same size, so that any two can be merged.
 part bloom_lemmas
 
-import arrays
 import bitset { BitSet }
 import codec
 import sha256
@@ -46,10 +45,12 @@ fn term_positions(term: Str) -> [Position; bits_per_term] {
   claim every position: Position { result.has(position) == sets_bit(term, position) }
 
   digest = sha256.sha256(term)
-  arrays.map([0, 4, 8, 12], at => {
-    number = digest.be32(at) else panic("a digest holds eight numbers")
-    Position(number % bit_count)
-  })
+  [position_at(digest, 0), position_at(digest, 4), position_at(digest, 8), position_at(digest, 12)]
+}
+
+fn position_at(digest: [u8; 32], at: Int) -> Position {
+  number = digest.be32(at) else panic("a digest holds eight numbers")
+  number % bit_count
 }
 
 pub fn fingerprint(text: Str) -> Fingerprint {

@@ -192,6 +192,42 @@ fn read_to_end(connection: net.Conn) -> Text {
   heard.utf8_lossy()
 }
 
+type Ending = half_close | shutdown | bad_command | too_long
+
+test "an editor who has missed rulings is told so, however their connection ends" {
+  ending = each(Ending.all)
+  with_server(() => {
+    stalled = net.connect("127.0.0.1", 8090)
+    stalled.add(subscription("stalled", "x"))
+    log_in("pat")
+    text = "x: ".pad_end(300, '.')
+    var count = 0
+    for _ in 0..15 {
+      count += send_until("pat", "rule {text}\n".repeat(100) + "report\n", "overfull 0\n")
+        .count(" 1\n")
+    }
+
+    expect 1000 < count < 1500
+    match ending {
+      :half_close => _ = Net.shutdown(stalled)
+      :shutdown => {}
+      :bad_command => stalled.add("goodbye\n")
+      :too_long => stalled.add("x".repeat(44_002))
+    }
+
+    (_, heard) = tasks.all(
+      () => if ending is :shutdown { send_sigterm() },
+      () => {
+        wait(1s)
+        read_to_end(stalled)
+      },
+    )
+    expect heard.lines().last() == "bye behind"
+    expect heard.lines().filter(line => line.starts_with("ruling ")).size == count
+    expect heard.count("bye ") == 1
+  })
+}
+
 test "an editor who blocks writes for 60 s is reset, and leaves the tree" {
   with_server(() => {
     stalled = net.connect("127.0.0.1", 8090)

@@ -53,6 +53,11 @@ pub fn handle_connection(edit connection: listener.Connection, publishers: confi
     } or send_rulings failed _
   }
 
+  // An editor whose outbox filled may have missed rulings, and is told so however they leave.
+  claim if not (fails :aborted) {
+    after send_rulings(_, sent) returned _ { sent.size < 1000 or is_told_behind() }
+  }
+
   var session = Session { id: shared_state.change(Shared, (state, _) => state.new_id()) }
   session.converse(edit connection, publishers) catch reason {
     if reason is not :aborted { send_rulings(edit connection, leave(session.id)) }
@@ -60,6 +65,10 @@ pub fn handle_connection(edit connection: listener.Connection, publishers: confi
   }
 
   send_rulings(edit connection, leave(session.id))
+}
+
+spec fn is_told_behind() -> Bool {
+  any listener.Connection.send(_, line) returned _ { line == "bye behind\n" }
 }
 
 fn send_rulings(edit connection: listener.Connection, rulings: Outbox) {

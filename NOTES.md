@@ -16,7 +16,7 @@
 7. An editor who stops reading holds up nobody else.
 
 ## Other rules
-- Rule 1 has a limit, which rule 7 needs. A subscription ends once 1,000 rulings are waiting for it, and the editor gets all of those and then `bye behind`. A connection that blocks the broker's writes for 60 s is reset.
+- Rule 1 has a limit, which rule 7 needs. A subscription ends once 1,000 rulings are waiting for it, and the editor gets all of those and then `bye behind`, even if the connection was ending for another reason. A connection that blocks the broker's writes for 60 s is reset.
 - If memory runs out altogether, any connection may be reset, and the rulings that it was owed are lost.
 - A public address may send 30 wrong tokens, and then one every 2 s. Past that it gets `try_later`, unless its token has 16 bytes or more, which is always checked. Local and private addresses aren't limited.
 - A refused `subscribe` leaves the editor's old filter in place, and a refused `rule` uses no number.

@@ -78,14 +78,14 @@ Proved:
 - **Routing.** A ruling looks for the bits of every form that was listed for it. It's queued exactly once for each subscriber whose filter has all the bits of any of them, and for nobody else. The exception is an editor who already has 1,000 rulings waiting, whose subscription ends when those are taken for sending. Listing the forms is only tested.
 - **Receipts.** Each ruling takes the next number. The reply that's made for it has that number, and counts just the editors for whom it was queued.
 - **Queues.** A queue holds at most 1,000 rulings, in the order of their numbers, and none twice. Replacing a filter keeps it. Taking it for sending, or leaving, hands over all of it. None of those touches another editor's queue or filter.
-- **Delivery.** Unless the connection breaks, all that's taken from its queue is written to it, once and in order, with each ruling's own number and text. So is what's left in the queue when it ends. That a waiting connection wakes up to take its queue is only tested.
+- **Delivery.** Unless the connection breaks, all that's taken from its queue is written to it, once and in order, with each ruling's own number and text. So is what's left in the queue when it ends. A queue that filled is followed by `bye behind`. That a waiting connection wakes up to take its queue is only tested.
 - **The tree.** Every branch equals the bitwise union of the filters beneath it, and the tree stays balanced. Regrouping never changes who receives a ruling, and nor does another editor's coming or going.
 - **Logins.** A connection can't rule, list forms or get the report until a token that it sent has been found valid.
 
 The compiler checks that `fingerprint` uses no network and runs no other program. The length and characters of an editor's name are checked at run time.
 
 Only tested, besides what's named above:
-- Telling commands apart, reading a ruling's line, and sending each reply and `bye`.
+- Telling commands apart, reading a ruling's line, and sending each reply and the other `bye`s.
 - That a stalled editor holds up nobody, is reset after 60 s, and leaves the tree when reset.
 - Races between publishers and editors, and shutdowns.
 - The refusals for too many wrong tokens, too many connections and low memory.

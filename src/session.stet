@@ -54,21 +54,26 @@ pub fn handle_connection(edit connection: listener.Connection, publishers: confi
   }
 
   // An editor whose outbox filled may have missed rulings, and is told so however they leave.
-  claim if not (fails :aborted) {
-    after send_rulings(_, sent) returned _ { sent.size < 1000 or is_told_behind() }
-  }
+  claim after send_rulings(_, sent) returned _ { is_told_if_behind(sent) }
 
   var session = Session { id: shared_state.change(Shared, (state, _) => state.new_id()) }
+  var interruption: listener.EndReason? = none
   session.converse(edit connection, publishers) catch reason {
-    if reason is not :aborted { send_rulings(edit connection, leave(session.id)) }
-    fail reason
+    if reason is :aborted { fail reason }
+    interruption = reason
   }
 
-  send_rulings(edit connection, leave(session.id))
+  owed = leave(session.id)
+  send_rulings(edit connection, owed)
+  if broker.is_full(owed) { return connection.send("bye behind\n") }
+  if interruption is some(reason) { fail reason }
 }
 
-spec fn is_told_behind() -> Bool {
-  any listener.Connection.send(_, line) returned _ { line == "bye behind\n" }
+// A write only fails if the connection has broken.
+spec fn is_told_if_behind(sent: Outbox) -> Bool {
+  sent.size < 1000
+    or listener.Connection.send failed _
+    or any listener.Connection.send(_, line) returned _ { line == "bye behind\n" }
 }
 
 fn send_rulings(edit connection: listener.Connection, rulings: Outbox) {
@@ -98,6 +103,7 @@ fn Session.converse(edit self, edit connection: listener.Connection, publishers:
   }
 
   claim take_rulings.calls.size == send_rulings.calls.size
+  claim after send_rulings(_, sent) returned _ { is_told_if_behind(sent) }
 
   loop {
     outbox = take_rulings(@id)

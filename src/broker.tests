@@ -22,3 +22,19 @@ test "an editor whose outbox filled gets nothing later, even with a new filter" 
   expect broker.take_outbox(1).map(ruling => ruling.number) == List.filled_by(1000, i => i + 1)
   expect broker.publish(edit tx, "later", [[7]]).recipient_count == 0
 }
+
+test "a ruling for editors with long backlogs takes little of its publisher's memory" {
+  var broker = Broker {}, draft = Tx.for_test()
+  for id in 0..100 { broker.subscribe(id, "stalled", Filter.of([7])) }
+
+  for _ in 0..900 { _ = broker.publish(edit draft, "early", [[7]]) }
+
+  // A connection has about 3 KB for each editor that the broker can hold.
+  with Shared = shared_state.new(broker, Broker.visit_tables) {
+    receipt = tasks.isolated(
+      limits: tasks.Limits { memory: 100 * 3000 },
+      () => shared_state.change(Shared, (state, tx) => state.publish(edit tx, "late", [[7]])),
+    )
+    expect receipt.recipient_count == 100
+  }
+}

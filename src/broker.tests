@@ -1,3 +1,5 @@
+import ./session
+
 test "a full broker refuses a newcomer, but lets an editor replace their filter" {
   var broker = Broker { capacity: 3 }
   empty = Filter.of([])
@@ -23,18 +25,27 @@ test "an editor whose outbox filled gets nothing later, even with a new filter" 
   expect broker.publish(edit tx, "later", [[7]]).recipient_count == 0
 }
 
-test "a ruling for editors with long backlogs takes little of its publisher's memory" {
-  var broker = Broker {}, draft = Tx.for_test()
-  for id in 0..100 { broker.subscribe(id, "stalled", Filter.of([7])) }
+// Each of the editors gets the share of a connection's memory that they would in a full broker.
+fn within_share_of_memory<R: Owned + Copy>(editor_count: Size, work: fn() -> R) -> R {
+  memory = session.options.limits.memory / max_editors * editor_count
+  tasks.isolated(limits: tasks.Limits { memory }, work)
+}
 
-  for _ in 0..900 { _ = broker.publish(edit draft, "early", [[7]]) }
+test "whatever the editors' backlogs, a publisher's command fits in its connection's memory" {
+  var broker = Broker {}
+  overfull = Filter.of(List.filled_by(100_000, i => bloom.Position(i)))
+  for id in 0..100 { broker.subscribe(id, "x".repeat(64), overfull) }
 
-  // A connection has about 3 KB for each editor that the broker can hold.
+  text = "x".repeat(2000)
   with Shared = shared_state.new(broker, Broker.visit_tables) {
-    receipt = tasks.isolated(
-      limits: tasks.Limits { memory: 100 * 3000 },
-      () => shared_state.change(Shared, (state, tx) => state.publish(edit tx, "late", [[7]])),
-    )
-    expect receipt.recipient_count == 100
+    for backlog in 0..=1000 {
+      receipt = within_share_of_memory(
+        100,
+        () => shared_state.change(Shared, (state, tx) => state.publish(edit tx, text, [[7]])),
+      )
+      expect receipt.recipient_count == if backlog < 1000 { 100 } else { 0 }
+      report = within_share_of_memory(100, () => shared_state.read(Shared, state => state.report()))
+      expect report.overfull.size == 100
+    }
   }
 }

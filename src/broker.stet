@@ -3,6 +3,7 @@
 import shared_state { SharedState, Table, Tx, Visitor }
 import tasks
 import ./bloom { Filter, Fingerprint }
+import ./chain { Chain }
 import ./node { EditorId }
 import ./tree { Tree }
 
@@ -26,7 +27,8 @@ pub fn is_full(outbox: Outbox) -> Bool {
 }
 
 // An editor is known by their connection's id. Their name is only a label for reports.
-data Editor { name: Text, filter: Filter, outbox: Outbox }
+// A ruling copies the row of each editor that it's for, so nothing in a row may be slow to copy.
+data Editor { name: Text, filter: Filter, outbox: Chain<Frozen<Ruling>> }
 type Editors = Table<EditorId, Editor>
 
 pub type Broker {
@@ -44,13 +46,13 @@ pub type Broker {
   }
   // No editor is owed a ruling twice, or out of order, or more than 1,000 of them.
   claim every id: EditorId {
-    if @editors.get(id) is some(editor) { is_in_order(editor.outbox, @ruling_count) }
+    if @editors.get(id) is some(editor) { is_in_order(editor.outbox.items(), @ruling_count) }
   }
   // Only a ruling uses up a number, and no connection's id is given out again.
   claim every method except [publish] { @ruling_count == old @ruling_count }
   claim every method { @last_id >= old @last_id }
 
-spec fn is_in_order(outbox: Outbox, last_number: Int) -> Bool {
+spec fn is_in_order(outbox: [Frozen<Ruling>], last_number: Int) -> Bool {
   outbox.size <= 1000
     and (every ruling in outbox { ruling.number <= last_number })
     and every i in 1..outbox.size { outbox[i - 1].number < outbox[i].number }
@@ -91,7 +93,7 @@ pub fn Broker.subscribe(edit self, id: EditorId, name: Str, filter: Filter) {
   claim are_others_unchanged(old @editors, @editors, id)
 
   if @editors.size() >= @capacity and not @editors.has(id) { fail TooManyEditors {} }
-  @editors.put(id, Editor { name, filter, outbox: @outbox(id) })
+  @editors.put(id, Editor { name, filter, outbox: @editors.get(id)?.outbox else Chain() })
   @tree.put(id, filter)
 }
 
@@ -156,28 +158,32 @@ spec fn is_recipient(editors: Editors, id: EditorId, forms: [Fingerprint]) -> Bo
 }
 
 fn has_room(editors: Editors, id: EditorId) -> Bool {
-  editors.get(id) is some(editor) and not is_full(editor.outbox)
+  editors.get(id) is some(editor) and editor.outbox.size < max_outbox_size
 }
 
 spec fn has_gained(before: Editors, after: Editors, id: EditorId, ruling: Ruling) -> Bool {
   before.get(id) is some(was)
     and after.get(id) is some(now)
     and identical(now.filter, was.filter)
-    and now.outbox == was.outbox + [Frozen.of(ruling)]
+    and now.outbox.items() == was.outbox.items() + [Frozen.of(ruling)]
 }
 
 pub fn outbox_changed(id: EditorId) -> tasks.Notify { ruling_queued.derive(id) }
 
 fn Broker.outbox(self, id: EditorId) -> Outbox {
-  claim if @editors.get(id) is some(editor) { result == editor.outbox } else { result.is_empty() }
+  claim if @editors.get(id) is some(editor) {
+    result == editor.outbox.items()
+  } else {
+    result.is_empty()
+  }
 
-  @editors.get(id)?.outbox else []
+  if @editors.get(id) is some(editor) { editor.outbox.to_list() } else { [] }
 }
 
 pub fn Broker.has_rulings_for(self, id: EditorId) -> Bool {
   claim result == (@outbox(id).size > 0)
 
-  @editors.get(id) is some(editor) and not editor.outbox.is_empty()
+  @editors.get(id) is some(editor) and editor.outbox.size > 0
 }
 
 pub fn Broker.take_outbox(edit self, id: EditorId) -> Outbox {
@@ -190,8 +196,9 @@ pub fn Broker.take_outbox(edit self, id: EditorId) -> Outbox {
   claim are_others_unchanged(old @editors, @editors, id)
 
   edit editor = @editors.get_to_edit(id) else return []
-  if is_full(editor.outbox) { return @unsubscribe(id) }
-  replace(edit editor.outbox, [])
+  taken = replace(edit editor.outbox, Chain()).to_list()
+  if is_full(taken) { _ = @unsubscribe(id) }
+  taken
 }
 
 pub data Overfull { name: Text, percent_full: Int }

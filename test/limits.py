@@ -41,10 +41,10 @@ def fill_memory(publisher, editor_count):
     raise AssertionError("memory never ran short")
 
 
-def check_low_memory():
+def check_low_memory(editor_count):
     publisher, newcomer = Publisher(), Client()
     assert newcomer.ask("report").startswith("error not_logged_in ")
-    editors = [Editor(filter_of(str(at)), narrow=True) for at in range(50)]
+    editors = [Editor(filter_of(str(at)), narrow=True) for at in range(editor_count)]
     owed = fill_memory(publisher, len(editors))
     assert newcomer.ask(SUBSCRIPTION) == NO_ROOM
     assert publisher.ask("report") == f"editors {len(editors)} overfull 0"
@@ -81,9 +81,11 @@ def check_full_listener():
 
 
 def main():
-    for check in [check_low_memory, check_full_listener]:
+    for editor_count in [50, 120]:
         with running_broker(STET_MEMORY="32M"):
-            check()
+            check_low_memory(editor_count)
+    with running_broker(STET_MEMORY="32M"):
+        check_full_listener()
 
 
 if __name__ == "__main__":

@@ -81,9 +81,11 @@ def check_full_listener():
 
 
 def main():
-    for editor_count in [50, 120]:
-        with running_broker(STET_MEMORY="32M"):
-            check_low_memory(editor_count)
+    # Each megabyte lets four clients connect. Two of them are the publisher and the newcomer.
+    for megabytes in [32, 128]:
+        for share in [0.4, 0.6, 0.8, 1]:
+            with running_broker(STET_MEMORY=f"{megabytes}M"):
+                check_low_memory(int(4 * megabytes * share) - 2)
     with running_broker(STET_MEMORY="32M"):
         check_full_listener()
 

@@ -4,7 +4,7 @@
 - **Should an editor hear of rulings made while they were away?** SPEC.md has editors "come and go", and says nothing of saving. So a subscription lasts as long as its connection, nothing is replayed, and a restart forgets everything.
 - **Who may subscribe, and who may rule?** SPEC.md doesn't say. A publisher needs a token, since a ruling's count of recipients tells something about the manuscripts. Anyone who can reach the port may subscribe, and so can read the rulings.
 - **Which plurals count?** SPEC.md just says "plural forms". The broker goes by the endings in README.md, with no dictionary, so it doesn't list "corpora", "libretti", "automata" or "dice". An editor whose chapter has only one of those misses the ruling, unless the publisher gives it as a spelling.
-- **Who gives way when memory is short?** Today it's the publisher, which limits rule 7. If stalled editors' rulings fill 70% of the memory, `rule` and `subscribe` get `error full` until those editors read or are reset. Ending the longest backlog instead would limit rule 1.
+- **Who gives way when memory is short?** Today it's the publisher, which limits rule 7. If the filters, the waiting rulings and 64 KB for each editor come to 70% of the memory, `rule` and `subscribe` get `error full` until the stalled editors read or are reset. Ending the longest backlog instead would limit rule 1.
 
 ## Rules that must always hold
 1. If my filter contains any listed form of a ruling that's made while I'm subscribed, I get that ruling, once.

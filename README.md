@@ -98,4 +98,5 @@ The scripts run the built program. test/model.py follows the recipes under Forms
 |-|-|
 | test/recipes.py | Filters match the model's for every character that Python's Unicode assigns, private ones apart, and for mixed texts. So do whole lists of forms, in Latin, Greek and Cyrillic. |
 | test/load.py | Deliveries to 2,000 editors match the model's. slow/full_load.sh does that for 10,000. |
-| test/limits.py | With 32 MB, the broker refuses new work and still delivers what it had accepted. |
+| test/limits.py | With 32 MB or 128 MB, and up to as many editors as can connect, the broker refuses new work and still delivers what it had accepted. |
+| slow/stalled_editors.py | A publisher and one editor carry on while 9,999 others never read. |

@@ -80,6 +80,8 @@ pub fn Broker.new_id(edit self) -> EditorId {
   @last_id
 }
 
+pub fn Broker.editor_count(self) -> Size { @editors.size() }
+
 pub data TooManyEditors {}
 
 // An editor who has already subscribed replaces their filter, and keeps their outbox.

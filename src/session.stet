@@ -20,6 +20,9 @@ pub const options: listener.Options = listener.Options {
   limits: tasks.Limits { cpu: :per_slice(10s), memory: 32 << 20 },
 }
 
+// About what a connection holds in buffers while its writes are blocked.
+const memory_per_stalled_editor = 64 << 10
+
 // However the connection ends, its subscription ends with it.
 unique type Session { id: EditorId, publisher: Text? = none } cleanup leave(id)
 
@@ -150,7 +153,7 @@ fn Session.run(
 
   match command {
     :subscribe(name, filter) => {
-      if not config.has_memory_for_growth() { fail Refusal.full }
+      if not has_memory_to_spare() { fail Refusal.full }
       shared_state.change(Shared, (state, _) => state.subscribe(@id, name, filter)) catch _ {
         fail Refusal.full
       }
@@ -173,6 +176,12 @@ fn Session.run(
       run_for_publisher(request)
     }
   }
+}
+
+// The library counts only the shared state, so this leaves room for every editor to stall.
+fn has_memory_to_spare() -> Bool {
+  editor_count = shared_state.read(Shared, state => state.editor_count())
+  config.has_memory_for_growth(editor_count * memory_per_stalled_editor)
 }
 
 fn token_owner(socket: net.Conn, token: Str, publishers: config.Tokens) -> Text {
@@ -200,7 +209,7 @@ fn run_for_publisher(command: PublisherCommand) -> Text {
   match command {
     :forms(spellings) => "forms {forms.expand(spellings).join(", ")}\n"
     :rule(spellings, text) => {
-      if not config.has_memory_for_growth() { fail Refusal.full }
+      if not has_memory_to_spare() { fail Refusal.full }
       prints = forms.expand(spellings).map(form => bloom.fingerprint(form))
       receipt = shared_state.change(Shared, (state, tx) => state.publish(edit tx, text, prints))
       "ruled {receipt.number} {receipt.recipient_count}\n"

@@ -23,6 +23,16 @@ test "a mark on a symbol doesn't hide the next word, or part a phrase" {
   expect listed("web\u{2122}\u{fe0f} site") == listed("web\u{2122} site")
 }
 
+// A keycap is made of a digit, and U+2139 is a letter.
+test "an emoji that's made of a digit or a letter doesn't hide a word" {
+  emoji = each("1\u{fe0f}\u{20e3}", "\u{2139}\u{fe0f}")
+  expect listed("{emoji}Email") == "email"
+}
+
+test "an invisible mark that's left on a word doesn't hide it" {
+  expect listed("Email\u{fe0f}") == "email"
+}
+
 test "case, ligatures and the way that an accent is typed don't matter, but accents do" {
   expect listed("CAFE\u{301}") == "café"
   expect listed("\u{fb01}ord") == "fiord"

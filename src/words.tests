@@ -23,14 +23,29 @@ test "a mark on a symbol doesn't hide the next word, or part a phrase" {
   expect listed("web\u{2122}\u{fe0f} site") == listed("web\u{2122} site")
 }
 
-// A keycap is made of a digit, and U+2139 is a letter.
-test "an emoji that's made of a digit or a letter doesn't hide a word" {
-  emoji = each("1\u{fe0f}\u{20e3}", "\u{2139}\u{fe0f}")
-  expect listed("{emoji}Email") == "email"
+fn characters_with(property: Str) -> List<Char> {
+  ranges = unicode.property_ranges(property) else panic("{property} isn't a property")
+  var found = List<Char>()
+  for range in ranges.chunks(2) {
+    for code in range[0]..=range[1] { found.push(Char.of(u32(code)) else panic("not a character")) }
+  }
+
+  found
 }
 
-test "an invisible mark that's left on a word doesn't hide it" {
-  expect listed("Email\u{fe0f}") == "email"
+// The only emoji that start in ASCII are the keycaps, which end with U+20E3.
+test "no emoji hides a word that it touches" {
+  for c in characters_with("Emoji") {
+    emoji = if Int(c) < 128 { "{c}\u{fe0f}\u{20e3}" } else { "{c}\u{fe0f}" }
+    expect listed("{emoji}Email{emoji}") == "email"
+    expect listed("web {emoji} site").replace("-", " ") == "web|site|web site"
+  }
+}
+
+test "no invisible character changes how a text is read" {
+  for c in characters_with("Default_Ignorable_Code_Point") {
+    expect listed("{c}E{c}mail{c} {c} 2{c}") == "email|2|email 2"
+  }
 }
 
 test "case, ligatures and the way that an accent is typed don't matter, but accents do" {

@@ -58,7 +58,7 @@ Give the singular, since a plural isn't turned back into one. Give any other plu
 
 ### Filters
 To make a filter without this program:
-1. Drop format characters (Unicode's Cf). A word is a run of letters, marks and decimal digits, less any marks at its start. Put each in NFD, fold its case fully, and put it in NFC.
+1. Drop invisible characters (Unicode's Cf and Default_Ignorable_Code_Point). Read two kinds of emoji as spaces: U+2139, and 0 to 9 followed by U+20E3. A word is a run of letters, marks and decimal digits, less any marks at its start. Put each in NFD, fold its case fully, and put it in NFC.
 2. The terms are each word, and each pair of neighboring words. A pair is joined by `-` if there's a dash (Pd) between them, and otherwise by a space.
 3. A term sets four bits: the first four big-endian 32-bit numbers of its SHA-256, each modulo 262,144.
 4. Bit n is `1 << n % 8` in byte `n / 8`. Send all 32,768 bytes in base64.

@@ -16,18 +16,31 @@ fn is_mark(c: Char) -> Bool {
   unicode.category(c) is :nonspacing_mark | :spacing_mark | :enclosing_mark
 }
 
-fn starts_word(c: Char) -> Bool { unicode.is_letter(c) or unicode.is_digit(c) }
+fn is_invisible(c: Char) -> Bool {
+  unicode.category(c) is :format or unicode.is_default_ignorable(c)
+}
 
-// A gap with a dash in it counts as a hyphen, and any other gap as a space. So markup, a possessive
-// or a line break can't hide a word or a phrase.
+// Most emoji are symbols. But Unicode calls this one a letter, and a keycap is a digit with a mark.
+const information_emoji = '\u{2139}'
+const keycap_mark = '\u{20e3}'
+
+fn starts_word(c: Char) -> Bool {
+  (unicode.is_letter(c) or unicode.is_digit(c)) and c != information_emoji
+}
+
+// A gap with a dash in it counts as a hyphen, and any other gap as a space. So punctuation, an
+// emoji or a line break can't hide a word or a phrase.
 pub fn each_word(text: Str, visit: fn(take Word)) {
   var letters = "", joint = Joint.closed
   for c in text.chars {
     // An invisible character, such as a soft hyphen, doesn't end a word.
-    if unicode.category(c) is :format { continue }
+    if is_invisible(c) { continue }
 
-    // A mark belongs to what's before it, so one on an emoji is no part of the next word.
-    if starts_word(c) or (is_mark(c) and not letters.is_empty()) {
+    // A mark belongs to what's before it, so one on an emoji is no part of the next word. A
+    // keycap's mark shows that the last digit was an emoji too.
+    if c == keycap_mark and letters.bytes.last() is some('0'..='9') {
+      _ = letters.pop()
+    } else if starts_word(c) or (is_mark(c) and not letters.is_empty()) {
       letters.push_char(c)
       continue
     }

@@ -10,6 +10,11 @@ README = (Path(__file__).parent.parent / "README.md").read_text(encoding="utf-8"
 FORMS_SECTION = README.split("### Forms")[1].split("###")[0]
 ENDINGS = re.findall(r"(\w+)/(\w+)", FORMS_SECTION)
 
+# Python doesn't have Default_Ignorable_Code_Point. These are its assigned characters outside Cf.
+IGNORABLE = (
+    "[\u034f\u115f\u1160\u17b4\u17b5\u180b-\u180f\u3164\ufe00-\ufe0f\uffa0\U000e0100-\U000e01ef]"
+)
+
 
 def fold(word):
     return unicodedata.normalize("NFC", unicodedata.normalize("NFD", word).casefold())
@@ -24,6 +29,7 @@ def kind(c):
 def read(text):
     """Returns a text's words, and the joints between them."""
     visible = "".join(c for c in text if unicodedata.category(c) != "Cf")
+    visible = re.sub("\u2139|[0-9]\u20e3", " ", re.sub(IGNORABLE, "", visible))
     kinds = "".join(map(kind, visible))
     runs = list(re.finditer("w[wm]*", kinds))
     words = [fold(visible[run.start() : run.end()]) for run in runs]

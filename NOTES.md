@@ -2,8 +2,10 @@
 
 ## Open questions
 - **Should an editor hear of rulings made while they were away?** SPEC.md has editors "come and go", and says nothing of saving. So a subscription lasts as long as its connection, nothing is replayed, and a restart forgets everything.
-- **Who may subscribe, and who may rule?** SPEC.md doesn't say. A publisher needs a token, since a ruling's count of recipients tells something about the manuscripts. Anyone who can reach the port may subscribe, and so can read the rulings.
-- **Which plurals count?** SPEC.md just says "plural forms". The broker goes by the endings in README.md, with no dictionary, so it doesn't list "corpora", "libretti", "automata" or "dice". An editor whose chapter has only one of those misses the ruling, unless the publisher gives it as a spelling.
+- **Who may subscribe, and who may rule?** SPEC.md doesn't say. A publisher needs a token, since a ruling's count of recipients tells something about the manuscripts. Anyone who can reach the port may subscribe, and so can read the rulings, or take every connection and shut publishers out.
+- **Which plurals count?** SPEC.md just says "plural forms". The broker goes by the endings in README.md, with no dictionary, so it doesn't list "corpora", "libretti", "automata" or "dice". An editor whose chapter has only one of those misses the ruling, unless the publisher gives it as a spelling. The endings also make some real words by accident, so a ruling on "US" reaches every chapter that has "I".
+- **Should a long phrase's joints be mixed?** Past four words they change all alike, since each word would triple the forms. So a ruling on "state of the art design" misses "state-of-the-art design", unless the publisher gives that.
+- **Where does a word end?** The broker goes by Unicode's letters and digits, which limits rule 3. It doesn't find "email" in "email1", "emailᵃ", "emailʼs" (with U+02BC, which is a letter), "email" and "to" joined by a zero-width space, Chinese without spaces, or `<i>e</i>mail`. Splitting more finely would find some of those, but would change every filter that has one.
 - **Who gives way when memory is short?** Today it's the publisher, which limits rule 7. If the filters, the waiting rulings and 64 KB for each editor come to 70% of the memory, `rule` and `subscribe` get `error full` until the stalled editors read or are reset. Ending the longest backlog instead would limit rule 1.
 
 ## Rules that must always hold
@@ -20,6 +22,7 @@
 - If memory runs out altogether, any connection may be reset, and the rulings that it was owed are lost.
 - A public address may send 30 wrong tokens, and then one every 2 s. Past that it gets `try_later`, unless its token has 16 bytes or more, which is always checked. Local and private addresses aren't limited.
 - A refused `subscribe` leaves the editor's old filter in place, and a refused `rule` uses no number.
+- A ruling's first colon ends its spellings, and every comma divides them. So write "re:Invent" as `re Invent`, and "1,000" as `1 000`, which find the same chapters.
 - An editor's name is only a label. Two connections with the same name are two subscriptions, and each gets its own copy of a ruling.
 - Each `rule` is a new ruling, even if its text was sent before. Numbers start again at 1 when the broker restarts.
 - A ruling that matched an editor's old filter may arrive just after the reply to their new one.

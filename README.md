@@ -38,7 +38,7 @@ Commands and replies are lines of UTF-8 over TCP. The last three commands need a
 | `forms SPELLINGS` | `forms FORM, FORM, …`, which lists what such a ruling would look for |
 | `report` | `editors COUNT overfull COUNT`, and then `overfull NAME 41%` for each, fullest first |
 
-SPELLINGS is 1 to 8 words or phrases of up to 100 bytes, as in `color, colour`. A ruling may have 2,000 bytes. There's room for 10,000 editors, who take about 850 MB, but the broker only lets that many connect if it may use 2.7 GB (`STET_MEMORY`, or else the machine's or container's memory). A filter is overfull at about 26,000 different words and pairs, and then gets many rulings that it doesn't need. The cure is to divide the chapters among several connections.
+SPELLINGS is 1 to 8 words or phrases of up to 100 bytes, as in `color, colour`. A ruling may have 2,000 bytes. There's room for 10,000 editors, who take about 850 MB, or 1.3 GB if they all fall behind. But the broker only lets that many connect if it may use 2.7 GB (`STET_MEMORY`, or else the machine's or container's memory). A filter is overfull at about 26,000 different words and pairs, and then gets many rulings that it doesn't need. The cure is to divide the chapters among several connections.
 
 A refusal is `error CODE ADVICE`. The connection stays open after `bad_name`, `bad_filter`, `bad_spelling`, `bad_ruling`, `not_logged_in` and `full`, and is closed after `bad_command`, `bad_token` and `try_later`. The broker may also end it with `bye` and one of `shutdown`, `behind`, `idle`, `too_long` and `full`.
 

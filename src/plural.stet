@@ -1,5 +1,5 @@
-// English plurals, without a dictionary. A plural that doesn't exist is in nobody's chapter and
-// does no harm, so where an ending has several plurals they are all given.
+// English plurals, without a dictionary. At worst, a wrong plural sends an editor a ruling that
+// they don't need, so where an ending has several plurals they are all given.
 
 // Each ending of a singular, and what may replace it.
 const irregular_endings: List<(Text, Text)> = [

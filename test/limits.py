@@ -64,6 +64,37 @@ def check_low_memory(editor_count):
     assert newcomer.read() == f"ruling {number} pear: A."
 
 
+def check_heard(editor, owed):
+    """Reads all that's owed, or a first part and then `bye behind`. Returns true if it was all."""
+    for number, text in owed:
+        line = editor.read()
+        if line == "bye behind":
+            assert editor.lines.read() == b""
+            return False
+        assert line == f"ruling {number} {text}", (number, line[:40])
+    return True
+
+
+def check_stalled_editors():
+    publisher, ann = Publisher(), Editor(filter_of("pear"))
+    stalled = [Editor(filter_of(f"w{at}"), narrow=True) for at in range(50)]
+    rulings = [(sent + 1, ruling(f"w{sent % 50}")) for sent in range(20_000)]
+    for number, text in rulings:
+        reply = publisher.ask(f"rule {text}")
+        assert reply.startswith(f"ruled {number} "), (number, reply)
+    assert publisher.ask("rule pear: Lower case.") == "ruled 20001 1"
+    assert ann.read() == "ruling 20001 pear: Lower case."
+    assert ann.ask(SUBSCRIPTION) == "subscribed"
+    newcomer = Editor(filter_of("plums"))
+
+    # Just those who get all of their rulings are still subscribed.
+    kept = [editor for at, editor in enumerate(stalled) if check_heard(editor, rulings[at::50])]
+    assert 0 < len(kept) < 50
+    assert publisher.ask("report") == f"editors {len(kept) + 2} overfull 0"
+    for editor in kept + [newcomer]:
+        assert editor.ask(SUBSCRIPTION) == "subscribed"
+
+
 def check_full_listener():
     publisher, editors = Publisher(), []
     for _ in range(1000):
@@ -81,6 +112,8 @@ def check_full_listener():
 
 
 def main():
+    with running_broker(STET_MEMORY="32M"):
+        check_stalled_editors()
     # Each megabyte lets four clients connect. Two of them are the publisher and the newcomer.
     for megabytes in [32, 128]:
         for share in [0.4, 0.6, 0.8, 1]:

@@ -1,67 +1,22 @@
 #!/usr/bin/env python3
 """Runs the built broker short of memory, which a simulated one never is."""
 import base64
+import random
 import socket
-import struct
-import time
+from collections import defaultdict
 
 from harness import Client, Editor, Publisher, running_broker
 from model import filter_of
 
-NO_ROOM = "error full the broker has no room for that"
-SUBSCRIPTION = f"subscribe editor {base64.b64encode(filter_of('pears')).decode()}"
+rng = random.Random(1)
 
 
-def ruling(word):
-    return f"{word}: ".ljust(2000, ".")
+def subscription(chapter):
+    return f"subscribe editor {base64.b64encode(filter_of(chapter)).decode()}"
 
 
-def wait_for_editors(publisher, editor_count):
-    deadline = time.monotonic() + 30
-    while publisher.ask("report") != f"editors {editor_count} overfull 0":
-        assert time.monotonic() < deadline
-        time.sleep(0.01)
-
-
-def reset(client):
-    client.socket.setsockopt(socket.SOL_SOCKET, socket.SO_LINGER, struct.pack("ii", 1, 0))
-    client.close()
-
-
-def fill_memory(publisher, editor_count):
-    """Queues rulings for editors who aren't reading. Returns the numbers that each is owed."""
-    owed = [[] for _ in range(editor_count)]
-    for sent in range(900 * editor_count):
-        at = sent % editor_count
-        reply = publisher.ask(f"rule {ruling(at)}")
-        if reply == NO_ROOM:
-            return owed
-        assert reply == f"ruled {sent + 1} 1", reply
-        owed[at].append(sent + 1)
-    raise AssertionError("memory never ran short")
-
-
-def check_low_memory(editor_count):
-    publisher, newcomer = Publisher(), Client()
-    assert newcomer.ask("report").startswith("error not_logged_in ")
-    editors = [Editor(filter_of(str(at)), narrow=True) for at in range(editor_count)]
-    owed = fill_memory(publisher, len(editors))
-    assert newcomer.ask(SUBSCRIPTION) == NO_ROOM
-    assert publisher.ask("report") == f"editors {len(editors)} overfull 0"
-
-    # What was accepted is all delivered, and a reset editor's backlog is let go.
-    for at, editor in enumerate(editors[:10]):
-        for number in owed[at]:
-            assert editor.read() == f"ruling {number} {ruling(at)}"
-    for editor in editors[10:]:
-        reset(editor)
-    wait_for_editors(publisher, 10)
-
-    # The refused ruling took no number, and reached nobody.
-    number = sum(map(len, owed)) + 1
-    assert newcomer.ask(SUBSCRIPTION) == "subscribed"
-    assert publisher.ask("rule pear: A.") == f"ruled {number} 1"
-    assert newcomer.read() == f"ruling {number} pear: A."
+def ruling(spellings, size=2000):
+    return f"{spellings}: ".ljust(size, ".")
 
 
 def check_heard(editor, owed):
@@ -84,7 +39,7 @@ def check_stalled_editors():
         assert reply.startswith(f"ruled {number} "), (number, reply)
     assert publisher.ask("rule pear: Lower case.") == "ruled 20001 1"
     assert ann.read() == "ruling 20001 pear: Lower case."
-    assert ann.ask(SUBSCRIPTION) == "subscribed"
+    assert ann.ask(subscription("pears")) == "subscribed"
     newcomer = Editor(filter_of("plums"))
 
     # Just those who get all of their rulings are still subscribed.
@@ -92,14 +47,109 @@ def check_stalled_editors():
     assert 0 < len(kept) < 50
     assert publisher.ask("report") == f"editors {len(kept) + 2} overfull 0"
     for editor in kept + [newcomer]:
-        assert editor.ask(SUBSCRIPTION) == "subscribed"
+        assert editor.ask(subscription("pears")) == "subscribed"
+
+
+class Press(Publisher):
+    """A publisher who is never refused, and who records the rulings on each word."""
+
+    def __init__(self):
+        super().__init__()
+        self.number, self.rulings = 0, defaultdict(list)
+
+    def rule(self, word, size=2000):
+        """Returns the count of recipients."""
+        self.number += 1
+        text = ruling(word, size)
+        self.rulings[word].append((self.number, text))
+        reply = self.ask(f"rule {text}")
+        assert reply.startswith(f"ruled {self.number} "), (self.number, reply)
+        return int(reply.split()[2])
+
+    def owed(self, words):
+        return sorted(entry for word in words for entry in self.rulings[word])
+
+
+def check_low_memory(megabytes, editor_count):
+    """However the stalled editors fall behind, it costs the publisher and the others nothing."""
+    press = Press()
+    reader, idle = Editor(filter_of("pear")), Editor(filter_of("fig"))
+    slow = Editor(filter_of("plum"), narrow=True)
+    chapters = [[f"w{at}", f"book{at % 7}"] for at in range(editor_count - 4)]
+    stalled = [Editor(filter_of(" ".join(words)), narrow=True) for words in chapters]
+
+    # Nobody gives way while the rulings take only an eighth of the memory.
+    for sent in range(megabytes * 64):
+        assert press.rule(f"w{sent % len(stalled)}") == 1
+
+    # This editor is behind all along, but never the furthest.
+    for _ in range(50):
+        assert press.rule("plum") == 1
+
+    # The rulings come to about twice the memory. Their size changes, and some are shared.
+    owed_at_leaving, read_counts, gone = {}, [0] * len(stalled), set()
+    for size in [2000, 2000, 300, 1100, 2000, 2000] * 2:
+        for _ in range(megabytes * 100):
+            words = rng.choice(chapters)
+            press.rule(words[1] if rng.random() < 0.01 else words[0], size)
+        assert press.rule("pear") == 1 and check_heard(reader, press.rulings["pear"][-1:])
+        assert reader.ask(subscription("pear")) == "subscribed"
+
+        # Some read a part and stall again, and some say goodbye while they're still owed rulings.
+        for at in rng.sample(range(len(stalled)), len(stalled) // 10):
+            if at in gone or at in owed_at_leaving:
+                continue
+            owed = press.owed(chapters[at])
+            if rng.random() < 0.3:
+                stalled[at].socket.shutdown(socket.SHUT_WR)
+                owed_at_leaving[at] = len(owed)
+            part = owed[read_counts[at] :][: rng.randrange(100)]
+            read_counts[at] += len(part)
+            if not check_heard(stalled[at], part):
+                gone.add(at)
+
+    newcomer = Editor(filter_of("fig"))
+    assert press.rule("fig") == 2
+    assert check_heard(idle, press.owed(["fig"])) and check_heard(newcomer, press.owed(["fig"]))
+    assert press.rule("plum") == 1 and check_heard(slow, press.owed(["plum"]))
+
+    # One who said goodbye may also get later rulings, until the broker has read that.
+    kept_count = 0
+    for at, editor in enumerate(stalled):
+        owed = press.owed(chapters[at])
+        if at in gone or not check_heard(editor, owed[read_counts[at] : owed_at_leaving.get(at)]):
+            continue
+        if at in owed_at_leaving:
+            rest = editor.lines.read().decode().removesuffix("bye behind\n").splitlines()
+            later = owed[owed_at_leaving[at] :][: len(rest)]
+            assert rest == [f"ruling {number} {text}" for number, text in later]
+        else:
+            kept_count += 1
+    assert 0 < kept_count < len(stalled) - len(owed_at_leaving)
+    assert press.ask("report") == f"editors {kept_count + 4} overfull 0"
+
+
+def long_spelling(word_size):
+    """Takes nearly 100 bytes, and has three plurals at each end."""
+    stems = (rng.choices("abcdefgh", k=word_size - 2) for _ in range(101 // (word_size + 1)))
+    return " ".join("".join(stem) + "ma" for stem in stems)
+
+
+def check_long_spellings(megabytes, word_size):
+    """Their forms take megabytes, which the waiting rulings have to leave room for."""
+    spellings = ",".join(long_spelling(word_size) for _ in range(megabytes // 16))
+    press, reader = Press(), Editor(filter_of(spellings))
+    stalled = [Editor(filter_of(f"w{at}"), narrow=True) for at in range(2 * megabytes)]
+    for sent in range(megabytes * 400):
+        press.rule(f"w{sent % len(stalled)}")
+    assert press.rule(spellings) == 1 and check_heard(reader, press.owed([spellings]))
 
 
 def check_full_listener():
     publisher, editors = Publisher(), []
     for _ in range(1000):
         client = Client()
-        reply = client.ask(SUBSCRIPTION)
+        reply = client.ask(subscription("pears"))
         if reply != "subscribed":
             break
         editors.append(client)
@@ -114,11 +164,14 @@ def check_full_listener():
 def main():
     with running_broker(STET_MEMORY="32M"):
         check_stalled_editors()
-    # Each megabyte lets four clients connect. Two of them are the publisher and the newcomer.
+    # Each megabyte lets four clients connect. One of them is the publisher.
     for megabytes in [32, 128]:
         for share in [0.4, 0.6, 0.8, 1]:
             with running_broker(STET_MEMORY=f"{megabytes}M"):
-                check_low_memory(int(4 * megabytes * share) - 2)
+                check_low_memory(megabytes, int(4 * megabytes * share) - 1)
+        for word_size in [3, 5, 49]:
+            with running_broker(STET_MEMORY=f"{megabytes}M"):
+                check_long_spellings(megabytes, word_size)
     with running_broker(STET_MEMORY="32M"):
         check_full_listener()
 

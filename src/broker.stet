@@ -15,24 +15,21 @@ pub shared port Shared = SharedState<Broker>
 
 pub data Ruling { number: Int, text: Text }
 
-// The rulings that an editor has yet to be sent, oldest first.
-pub type Outbox = List<Frozen<Ruling>>
-
-// A full outbox ends a subscription. The editor is sent all that it holds and then told, so there's
-// never a gap in what they get.
-pub fn is_full(outbox: Outbox) -> Bool {
-  claim result == (outbox.size >= 1000)
-
-  outbox.size >= max_outbox_size
-}
-
 // An editor is known by their connection's id. Their name is only a label for reports.
-// A ruling copies the row of each editor that it's for, so nothing in a row may be slow to copy.
-data Editor { name: Text, filter: Filter, outbox: Chain<Frozen<Ruling>> }
+data Editor { name: Text, filter: Filter }
 type Editors = Table<EditorId, Editor>
+
+// The rulings that an editor has yet to be sent. One who is behind gets no more, so there's never a
+// gap in what they get. They're sent what's here, and then told.
+// A ruling copies the outbox of each editor that it's for, so nothing in one may be slow to copy.
+data Outbox { rulings: Chain<Frozen<Ruling>> = Chain(), is_behind: Bool = false }
+
+// An outbox outlasts its subscription, until the connection ends.
+type Outboxes = Table<EditorId, Outbox>
 
 pub type Broker {
   editors: Editors = Table(),
+  outboxes: Outboxes = Table(),
   tree: Tree = Tree(),
   capacity: Size = max_editors,
   last_id: EditorId = 0,
@@ -44,9 +41,15 @@ pub type Broker {
       @tree.deliveries(id, forms) == Int(is_concerned(@editors, id, forms))
     }
   }
+  claim every id: EditorId {
+    if @editors.has(id) { @outboxes.has(id) }
+  }
   // No editor is owed a ruling twice, or out of order, or more than 1,000 of them.
   claim every id: EditorId {
-    if @editors.get(id) is some(editor) { is_in_order(editor.outbox.items(), @ruling_count) }
+    if @outboxes.get(id) is some(outbox) {
+      is_in_order(outbox.rulings.items(), @ruling_count)
+        and (outbox.rulings.size < 1000 or outbox.is_behind)
+    }
   }
   // Only a ruling uses up a number, and no connection's id is given out again.
   claim every method except [publish] { @ruling_count == old @ruling_count }
@@ -62,19 +65,28 @@ spec fn is_concerned(editors: Editors, id: EditorId, forms: [Fingerprint]) -> Bo
   editors.get(id) is some(editor) and editor.filter.contains_any(forms)
 }
 
-spec fn are_others_unchanged(before: Editors, after: Editors, id: EditorId) -> Bool {
+spec fn are_others_unchanged(before: Broker, after: Broker, id: EditorId) -> Bool {
   every other: EditorId {
-    other == id or identical(after.get(other), before.get(other))
+    other == id
+      or (identical(after.editors.get(other), before.editors.get(other))
+        and identical(after.outboxes.get(other), before.outboxes.get(other)))
   }
 }
 
-fn Broker.visit_tables(edit self, edit visitor: Visitor) { @editors.visit(edit visitor) }
+spec fn waiting(outboxes: Outboxes, id: EditorId) -> [Frozen<Ruling>] {
+  if outboxes.get(id) is some(outbox) { outbox.rulings.items() } else { [] }
+}
+
+fn Broker.visit_tables(edit self, edit visitor: Visitor) {
+  @editors.visit(edit visitor)
+  @outboxes.visit(edit visitor)
+}
 
 pub fn new() -> SharedState<Broker> { shared_state.new(Broker {}, Broker.visit_tables) }
 
 pub fn Broker.new_id(edit self) -> EditorId {
   claim result == @last_id and result > old @last_id
-  claim identical(@editors, old @editors)
+  claim identical(@editors, old @editors) and identical(@outboxes, old @outboxes)
 
   @last_id += 1
   @last_id
@@ -91,23 +103,31 @@ pub fn Broker.subscribe(edit self, id: EditorId, name: Str, filter: Filter) {
     @editors.get(id) is some(editor) and identical(editor.filter, filter)
   }
 
-  claim @outbox(id) == (old self).outbox(id)
-  claim are_others_unchanged(old @editors, @editors, id)
+  claim waiting(@outboxes, id) == waiting(old @outboxes, id)
+  claim @is_behind(id) == (old self).is_behind(id)
+  claim are_others_unchanged(old self, self, id)
 
   if @editors.size() >= @capacity and not @editors.has(id) { fail TooManyEditors {} }
-  @editors.put(id, Editor { name, filter, outbox: @editors.get(id)?.outbox else Chain() })
+  if not @outboxes.has(id) { @outboxes.put(id, Outbox {}) }
+  @editors.put(id, Editor { name, filter })
   @tree.put(id, filter)
 }
 
-// Returns the rulings that the editor is still owed.
-pub fn Broker.unsubscribe(edit self, id: EditorId) -> Outbox {
-  claim result == (old self).outbox(id) and not @editors.has(id)
-  claim are_others_unchanged(old @editors, @editors, id)
+// The editor is still owed what's in their outbox.
+pub fn Broker.unsubscribe(edit self, id: EditorId) {
+  claim not @editors.has(id) and identical(@outboxes, old @outboxes)
+  claim are_others_unchanged(old self, self, id)
 
-  owed = @outbox(id)
   @editors.remove(id)
   @tree.remove(id)
-  owed
+}
+
+pub fn Broker.disconnect(edit self, id: EditorId) {
+  claim not @editors.has(id) and not @outboxes.has(id)
+  claim are_others_unchanged(old self, self, id)
+
+  @unsubscribe(id)
+  @outboxes.remove(id)
 }
 
 pub data Receipt { number: Int, recipient_count: Size }
@@ -116,91 +136,90 @@ pub fn Broker.publish(edit self, edit tx: Tx, text: Str, forms: [Fingerprint]) -
   // Each editor whose filter contains a form gets the ruling once, after those that they're owed.
   // Nobody else gets it.
   claim every id: EditorId {
-    if is_recipient(old @editors, id, forms) {
-      has_gained(old @editors, @editors, id, Ruling { number: result.number, text })
+    if is_recipient(old @editors, old @outboxes, id, forms) {
+      has_gained(old @outboxes, @outboxes, id, Ruling { number: result.number, text })
     } else {
-      identical(@editors.get(id), (old @editors).get(id))
+      identical(@outboxes.get(id), (old @outboxes).get(id))
     }
   }
+
+  claim identical(@editors, old @editors)
 
   // The ruling takes the next number, and the receipt counts just the editors who were given it.
   claim result.number == old @ruling_count + 1 and @ruling_count == result.number
   claim any ids: List<EditorId> {
     ids.size == result.recipient_count and every id: EditorId {
-      ids.count_of(id) == Int(is_recipient(old @editors, id, forms))
+      ids.count_of(id) == Int(is_recipient(old @editors, old @outboxes, id, forms))
     }
+  }
+
+  recipients = @tree.search(forms).filter(id => not @is_behind(id))
+  prove every id: EditorId {
+    recipients.count_of(id) == Int(is_recipient(@editors, @outboxes, id, forms))
   }
 
   @ruling_count += 1
   ruling = Frozen.of(Ruling { number: @ruling_count, text })
-  recipients = @tree.search(forms).filter(id => has_room(@editors, id))
-  prove every id: EditorId {
-    recipients.count_of(id) == Int(is_recipient(@editors, id, forms))
-  }
-
   for at, id in recipients {
     invariant every other: EditorId {
       if recipients[..at].has(other) {
-        has_gained(old @editors, @editors, other, ruling)
+        has_gained(old @outboxes, @outboxes, other, ruling)
       } else {
-        identical(@editors.get(other), (old @editors).get(other))
+        identical(@outboxes.get(other), (old @outboxes).get(other))
       }
     }
 
     prove not recipients[..at].has(id)
-    @editors.at_to_edit(id).outbox.push(ruling)
+    edit outbox = @outboxes.at_to_edit(id)
+    outbox.rulings.push(ruling)
+    outbox.is_behind = outbox.rulings.size >= max_outbox_size
     tx.wake_all(outbox_changed(id))
   }
 
   Receipt { number: @ruling_count, recipient_count: recipients.size }
 }
 
-spec fn is_recipient(editors: Editors, id: EditorId, forms: [Fingerprint]) -> Bool {
-  is_concerned(editors, id, forms) and editors.get(id) is some(editor) and editor.outbox.size < 1000
+spec fn is_recipient(
+  editors: Editors,
+  outboxes: Outboxes,
+  id: EditorId,
+  forms: [Fingerprint],
+) -> Bool {
+  is_concerned(editors, id, forms) and outboxes.get(id) is some(outbox) and not outbox.is_behind
 }
 
-fn has_room(editors: Editors, id: EditorId) -> Bool {
-  editors.get(id) is some(editor) and editor.outbox.size < max_outbox_size
-}
-
-spec fn has_gained(before: Editors, after: Editors, id: EditorId, ruling: Ruling) -> Bool {
+// The 1,000th waiting ruling, and no earlier one, puts an editor behind.
+spec fn has_gained(before: Outboxes, after: Outboxes, id: EditorId, ruling: Ruling) -> Bool {
   before.get(id) is some(was)
     and after.get(id) is some(now)
-    and identical(now.filter, was.filter)
-    and now.outbox.items() == was.outbox.items() + [Frozen.of(ruling)]
+    and now.rulings.items() == was.rulings.items() + [Frozen.of(ruling)]
+    and now.is_behind == (now.rulings.size >= 1000)
 }
 
 pub fn outbox_changed(id: EditorId) -> tasks.Notify { ruling_queued.derive(id) }
 
-fn Broker.outbox(self, id: EditorId) -> Outbox {
-  claim if @editors.get(id) is some(editor) {
-    result == editor.outbox.items()
+pub fn Broker.waiting_count(self, id: EditorId) -> Size {
+  claim result == waiting(@outboxes, id).size
+
+  if @outboxes.get(id) is some(outbox) { outbox.rulings.size } else { 0 }
+}
+
+pub fn Broker.is_behind(self, id: EditorId) -> Bool {
+  @outboxes.get(id) is some(outbox) and outbox.is_behind
+}
+
+pub fn Broker.take_ruling(edit self, id: EditorId) -> Frozen<Ruling>? {
+  claim if result is some(ruling) {
+    waiting(old @outboxes, id) == [ruling] + waiting(@outboxes, id)
   } else {
-    result.is_empty()
+    waiting(old @outboxes, id).is_empty() and waiting(@outboxes, id).is_empty()
   }
 
-  if @editors.get(id) is some(editor) { editor.outbox.to_list() } else { [] }
-}
+  claim @is_behind(id) == (old self).is_behind(id) and identical(@editors, old @editors)
+  claim are_others_unchanged(old self, self, id)
 
-pub fn Broker.has_rulings_for(self, id: EditorId) -> Bool {
-  claim result == (@outbox(id).size > 0)
-
-  @editors.get(id) is some(editor) and editor.outbox.size > 0
-}
-
-pub fn Broker.take_outbox(edit self, id: EditorId) -> Outbox {
-  claim result == (old self).outbox(id) and @outbox(id).is_empty()
-  claim every forms: List<Fingerprint> {
-    is_concerned(@editors, id, forms)
-      == (is_concerned(old @editors, id, forms) and not is_full(result))
-  }
-
-  claim are_others_unchanged(old @editors, @editors, id)
-
-  edit editor = @editors.get_to_edit(id) else return []
-  taken = replace(edit editor.outbox, Chain()).to_list()
-  if is_full(taken) { _ = @unsubscribe(id) }
-  taken
+  edit outbox = @outboxes.get_to_edit(id) else return none
+  outbox.rulings.pop()
 }
 
 pub data Overfull { name: Text, percent_full: Int }

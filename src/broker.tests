@@ -7,7 +7,7 @@ test "a full broker refuses a newcomer, but lets an editor replace their filter"
 
   expect broker.subscribe(3, "newcomer", empty) fails TooManyEditors {}
   broker.subscribe(0, "editor", Filter.of([1]))
-  _ = broker.unsubscribe(1)
+  broker.disconnect(1)
   broker.subscribe(3, "newcomer", empty)
   expect broker.report().editor_count == 3
 }
@@ -21,8 +21,10 @@ test "an editor whose outbox filled gets nothing later, even with a new filter" 
 
   broker.subscribe(1, "ann", Filter.of([7, 8]))
   expect broker.publish(edit tx, "late", [[7]]).recipient_count == 0
-  expect broker.take_outbox(1).map(ruling => ruling.number) == List.filled_by(1000, i => i + 1)
+  for number in 1..=1000 { expect broker.take_ruling(1)?.number == number }
+
   expect broker.publish(edit tx, "later", [[7]]).recipient_count == 0
+  expect broker.take_ruling(1) is none
 }
 
 // Each of the editors gets the share of a connection's memory that they would in a full broker.

@@ -1,47 +1,65 @@
-// A list that grows at its end, and whose copies share their items. Copying one, or adding to it,
-// takes the same time and memory whatever its size.
+// A first-in, first-out queue whose copies share their items. Copying one, or adding to it, takes
+// the same time and memory whatever its size.
 
-pub type Chain<T: Owned + Copy> { links: Frozen<Links<T>>, pub readonly size: Size }
-  claim @size == @links.items().size
+// Items are added to the back, and taken from the front, which is refilled when it runs out.
+pub type Chain<T: Owned + Copy> {
+  front: Frozen<Links<T>>,
+  back: Frozen<Links<T>>,
+  pub readonly size: Size,
+}
+  claim @size == @front.top_first().size + @back.top_last().size
 
-type Links<T: Owned + Copy> = empty | link(earlier: Frozen<Links<T>>, last: T)
+type Links<T: Owned + Copy> = empty | link(top: T, below: Frozen<Links<T>>)
 
-spec fn Links.items(self) -> [T] {
-  :link(earlier, last) = self else return []
-  earlier.items() + [last]
+spec fn Links.top_first(self) -> [T] {
+  :link(top, below) = self else return []
+  [top] + below.top_first()
+}
+
+spec fn Links.top_last(self) -> [T] {
+  :link(top, below) = self else return []
+  below.top_last() + [top]
 }
 
 pub fn Chain.new<T: Owned + Copy>() -> Chain<T> {
   claim result.items().is_empty()
 
-  Chain { links: Frozen.of(Links.empty), size: 0 }
+  Chain { front: Frozen.of(Links.empty), back: Frozen.of(Links.empty), size: 0 }
 }
 
 // The oldest comes first.
 pub spec fn Chain.items(self) -> [T] {
   claim result.size == @size
 
-  @links.items()
+  @front.top_first() + @back.top_last()
 }
 
 pub fn Chain.push(edit self, take item: T) {
   claim @items() == (old self).items() + [old item]
 
-  @links = Frozen.of(Links.link(@links, item))
+  @back = Frozen.of(Links.link(item, @back))
   @size += 1
 }
 
-pub fn Chain.to_list(self) -> List<T> {
-  claim result == @items()
+pub fn Chain.pop(edit self) -> T? {
+  claim if result is some(item) {
+    (old self).items() == [item] + @items()
+  } else {
+    old @size == 0 and @size == 0
+  }
 
-  @links.to_list()
-}
+  if @front is :empty {
+    while @back is :link(top, below) {
+      invariant @back.top_last() + @front.top_first() == (old self).items()
 
-fn Links.to_list(self) -> List<T> {
-  claim result == @items()
+      @front = Frozen.of(Links.link(top, @front))
+      @back = below
+    }
+  }
 
-  :link(earlier, last) = self else return []
-  var items = earlier.to_list()
-  items.push(last)
-  items
+  front = copy @front
+  :link(oldest, rest) = front else return none
+  @front = rest
+  @size -= 1
+  oldest
 }

@@ -7,7 +7,7 @@ import server/auth_throttle
 import server/config
 import server/listener
 import ./bloom
-import ./broker { Outbox, Shared }
+import ./broker { Ruling, Shared }
 import ./forms
 import ./node { EditorId }
 import ./protocol { Command, PublisherCommand, Refusal }
@@ -23,23 +23,31 @@ pub const options: listener.Options = listener.Options {
 // About what a connection holds in buffers while its writes are blocked.
 const memory_per_stalled_editor = 64 << 10
 
-// However the connection ends, its subscription ends with it.
-unique type Session { id: EditorId, publisher: Text? = none } cleanup leave(id)
+// However the connection ends, its subscription and its outbox end with it.
+unique type Session { id: EditorId, publisher: Text? = none } cleanup disconnect(id)
 
-fn leave(id: EditorId) -> Outbox {
-  claim any broker.Broker.unsubscribe(_, asked) returned owed {
-    asked == id and identical(owed, result)
-  }
-
-  shared_state.change(Shared, (state, _) => state.unsubscribe(id))
+fn disconnect(id: EditorId) {
+  shared_state.change(Shared, (state, _) => state.disconnect(id))
 }
 
-fn take_rulings(id: EditorId) -> Outbox {
-  claim any broker.Broker.take_outbox(_, asked) returned taken {
+fn waiting_count(id: EditorId) -> Size {
+  claim any broker.Broker.waiting_count(_, asked) returned count { asked == id and count == result }
+
+  shared_state.read(Shared, state => state.waiting_count(id))
+}
+
+fn is_behind(id: EditorId) -> Bool {
+  claim any broker.Broker.is_behind(_, asked) returned answer { asked == id and answer == result }
+
+  shared_state.read(Shared, state => state.is_behind(id))
+}
+
+fn take_ruling(id: EditorId) -> Frozen<Ruling>? {
+  claim any broker.Broker.take_ruling(_, asked) returned taken {
     asked == id and identical(taken, result)
   }
 
-  shared_state.change(Shared, (state, _) => state.take_outbox(id))
+  shared_state.change(Shared, (state, _) => state.take_ruling(id))
 }
 
 pub fn handle_connection(edit connection: listener.Connection, publishers: config.Tokens) {
@@ -48,16 +56,14 @@ pub fn handle_connection(edit connection: listener.Connection, publishers: confi
   claim never uses broker.Broker.publish except [run_for_publisher]
   claim never uses broker.Broker.report except [run_for_publisher]
 
-  // Unless the connection broke, the editor is sent the rulings that they were owed as they left.
-  claim if not (fails :aborted) {
-    any leave(id) returned owed {
-      broker.Broker.new_id returned id
-        and any send_rulings(_, sent) returned _ { identical(sent, owed) }
-    } or send_rulings failed _
-  }
+  // A ruling is only taken from an outbox to be sent.
+  claim never uses broker.Broker.take_ruling except [send_rulings]
 
-  // An editor whose outbox filled may have missed rulings, and is told so however they leave.
-  claim after send_rulings(_, sent) returned _ { is_told_if_behind(sent) }
+  // Unless the connection is reset, the editor is seen off, however they leave.
+  claim before see_off(_, _) { send_rulings never failed }
+  claim if not (fails :aborted) {
+    see_off failed _ or any see_off(_, id) returned _ { broker.Broker.new_id returned id }
+  }
 
   var session = Session { id: shared_state.change(Shared, (state, _) => state.new_id()) }
   var interruption: listener.EndReason? = none
@@ -66,57 +72,84 @@ pub fn handle_connection(edit connection: listener.Connection, publishers: confi
     interruption = reason
   }
 
-  owed = leave(session.id)
-  send_rulings(edit connection, owed)
-  if broker.is_full(owed) { return connection.send("bye behind\n") }
-  if interruption is some(reason) { fail reason }
+  was_behind = see_off(edit connection, session.id)
+  if not was_behind and interruption is some(reason) { fail reason }
 }
 
-// A write only fails if the connection has broken.
-spec fn is_told_if_behind(sent: Outbox) -> Bool {
-  sent.size < 1000
-    or listener.Connection.send failed _
-    or any listener.Connection.send(_, line) returned _ { line == "bye behind\n" }
+// Ends any subscription, and sends the rulings that it's owed. Returns true if the editor was
+// behind, and so may have missed some. They're then told so.
+fn see_off(edit connection: listener.Connection, id: EditorId) -> Bool {
+  claim before send_rulings(_, asked) {
+    asked == id and broker.Broker.unsubscribe(_, id) returned _
+  }
+
+  claim before is_behind(asked) { asked == id and send_rulings returned _ }
+  claim if succeeds { last is_behind returned result }
+  claim if succeeds and result {
+    last listener.Connection.send(_, line) returned _ and line == "bye behind\n"
+  }
+
+  shared_state.change(Shared, (state, _) => state.unsubscribe(id))
+  send_rulings(edit connection, id)
+  if not is_behind(id) { return false }
+  connection.send("bye behind\n")
+  true
 }
 
-fn send_rulings(edit connection: listener.Connection, rulings: Outbox) {
-  // Each ruling is written once, in order, with its own number and text.
+// Sends the rulings that are waiting now. Later ones are left, so that a command gets its turn.
+// Each stays in the outbox until its own turn comes, so a blocked write holds only one.
+fn send_rulings(edit connection: listener.Connection, id: EditorId) {
+  // Each ruling that's taken from this editor's outbox is written before the next is taken, once,
+  // with its own number and text. Nothing else is written.
+  claim before take_ruling(asked) {
+    asked == id and take_ruling.calls.size == listener.Connection.send.calls.size
+  }
+
   claim before listener.Connection.send(_, line) {
-    rulings.get(listener.Connection.send.calls.size) is some(ruling)
+    take_ruling.calls.size == listener.Connection.send.calls.size + 1
+      and last take_ruling returned some(ruling)
       and line == "ruling {ruling.number} {ruling.text}\n"
   }
 
-  claim if succeeds { listener.Connection.send.calls.size == rulings.size }
-  claim if succeeds { listener.Connection.flush returned _ }
+  // All that were waiting are written, unless the outbox turns out to be empty.
+  claim if succeeds {
+    (last take_ruling returned none)
+      or (take_ruling.calls.size == listener.Connection.send.calls.size
+        and any waiting_count(asked) returned count {
+          asked == id and count == take_ruling.calls.size
+        })
+  }
 
-  for ruling in rulings { connection.send("ruling {ruling.number} {ruling.text}\n") }
+  // If a write fails the connection is reset, since a later ruling would leave a hole.
+  claim if succeeds { listener.Connection.flush returned _ } else { fails :aborted }
+
+  for sent_count in 0..waiting_count(id) {
+    invariant take_ruling.calls.size == sent_count == listener.Connection.send.calls.size
+
+    ruling = take_ruling(id) else break
+    connection.send("ruling {ruling.number} {ruling.text}\n") catch _ {
+      fail listener.EndReason.aborted
+    }
+  }
 
   connection.flush()
   connection.mark_idle()
 }
 
 fn Session.converse(edit self, edit connection: listener.Connection, publishers: config.Tokens) {
-  // Whatever is taken from this editor's outbox is sent, once, and nothing else is.
-  claim before take_rulings(id) {
-    id == old @id and take_rulings.calls.size == send_rulings.calls.size
-  }
-
-  claim before send_rulings(_, rulings) {
-    last take_rulings returned taken and identical(taken, rulings)
-  }
-
-  claim take_rulings.calls.size == send_rulings.calls.size
-  claim after send_rulings(_, sent) returned _ { is_told_if_behind(sent) }
+  // Only this editor's rulings are sent, and if that fails the connection is reset.
+  claim before send_rulings(_, id) { id == old @id and send_rulings never failed }
+  claim if send_rulings failed _ { fails :aborted }
+  claim @id == old @id
 
   loop {
-    outbox = take_rulings(@id)
-    send_rulings(edit connection, outbox)
-    if broker.is_full(outbox) { return connection.send("bye behind\n") }
+    send_rulings(edit connection, @id)
+    if is_behind(@id) { return }
 
     line = connection.read_line_or(
       protocol.max_line_size,
       broker.outbox_changed(@id),
-      () => shared_state.read(Shared, state => state.has_rulings_for(@id)),
+      () => waiting_count(@id) > 0 or is_behind(@id),
     ) else continue
 
     reply = @run(protocol.parse(line), edit connection, publishers) catch refusal {

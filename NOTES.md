@@ -6,7 +6,6 @@
 - **Which plurals count?** SPEC.md just says "plural forms". The broker goes by the endings in README.md, with no dictionary, so it doesn't list "corpora", "libretti", "automata" or "dice". An editor whose chapter has only one of those misses the ruling, unless the publisher gives it as a spelling. The endings also make some real words by accident, so a ruling on "US" reaches every chapter that has "I".
 - **Should a long phrase's joints be mixed?** Past four words they change all alike, since each word would triple the forms. So a ruling on "state of the art design" misses "state-of-the-art design", unless the publisher gives that.
 - **Where does a word end?** The broker goes by Unicode's letters and digits, which limits rule 3. It doesn't find "email" in "email1", "emailᵃ", "emailʼs" (with U+02BC, which is a letter), "email" and "to" joined by a zero-width space, Chinese without spaces, or `<i>e</i>mail`. Splitting more finely would find some of those, but would change every filter that has one.
-- **Who gives way when memory is short?** Today it's the publisher, which limits rule 7. If the filters, the waiting rulings and 64 KB for each editor come to 70% of the memory, `rule` and `subscribe` get `error full` until the stalled editors read or are reset. Ending the longest backlog instead would limit rule 1.
 
 ## Rules that must always hold
 1. If my filter contains any listed form of a ruling that's made while I'm subscribed, I get that ruling, once.
@@ -16,9 +15,13 @@
 5. Regrouping never changes who receives a ruling, and nor does another editor's coming or going.
 6. If my filter is overfull I'm told so, and I still get my rulings.
 7. An editor who stops reading holds up nobody else.
+8. I never miss a ruling unawares. What I get has no hole in it, and if it stops short I get `bye behind` or my connection is reset.
 
 ## Other rules
-- Rule 1 has a limit, which rule 7 needs. A subscription ends once 1,000 rulings are waiting for it, and the editor gets all of those and then `bye behind`, even if the connection was ending for another reason. A connection that blocks the broker's writes for 60 s is reset.
+- Rule 1 has the limits under "Falling behind" in README.md, which rule 7 needs. `bye behind` is sent even if the connection was ending for another reason.
+- Memory is short when the filters, the waiting rulings, 64 KB for each connection and the forms of the command in hand would come to 70% of it. That's checked at each new connection, `subscribe`, `rule` and `forms`. Memory is freed by the page, so several editors may have to give way at once.
+- The editor who is furthest behind is the one with the most rulings waiting, whatever their sizes. One who has left, but is still being sent what they're owed, gives way like any other.
+- If memory is over half full, and clients who have stopped partway through a line hold an eighth of it, some of them get `bye full`. That takes about half of all the connections.
 - If memory runs out altogether, any connection may be reset, and the rulings that it was owed are lost.
 - A public address may send 30 wrong tokens, and then one every 2 s. Past that it gets `try_later`, unless its token has 16 bytes or more, which is always checked. Local and private addresses aren't limited.
 - A refused `subscribe` leaves the editor's old filter in place, and a refused `rule` uses no number.

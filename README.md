@@ -42,6 +42,13 @@ SPELLINGS is 1 to 8 words or phrases of up to 100 bytes, as in `color, colour`. 
 
 A refusal is `error CODE ADVICE`. The connection stays open after `bad_name`, `bad_filter`, `bad_spelling`, `bad_ruling`, `not_logged_in` and `full`, and is closed after `bad_command`, `bad_token` and `try_later`. The broker may also end it with `bye` and one of `shutdown`, `behind`, `idle`, `too_long` and `full`.
 
+### Falling behind
+An editor who stops reading holds up nobody else, and waiting rulings never get a `rule` or a `subscribe` refused. Instead, that editor may lose their subscription:
+- Once 1,000 rulings are waiting for them, they get those and no more.
+- When memory is short, the editors who have the most rulings waiting give way until there's room, and those rulings are dropped. Nobody gives way who has fewer than 16 waiting, since an editor who is reading may have a few.
+
+Either way they get an unbroken first part of their rulings, and then `bye behind`. A connection that blocks the broker's writes for 60 s is reset.
+
 ### Forms
 A spelling is read as words, just as a chapter is (see Filters). It stands for itself and its plurals, on the last word or the first ("mothers-in-law"). Each of those is listed:
 - with its joints as they were given
@@ -75,10 +82,11 @@ Proved:
 - **Making a filter.** A text's filter has just the bits that step 3 gives for the terms that were found in it. So it contains any form whose terms were all found. Finding the terms is only tested.
 - **Sending it.** A filter is written and read as step 4 says, and any 32,768 bytes can be read as one. A `subscribe` that succeeds gives the broker just the bits that were sent.
 - **Overfull.** A filter is overfull exactly when over a third of its bits are set. The reply that's made for a `subscribe` says so, with the percentage rounded up. The list in `report` is only tested.
-- **Routing.** A ruling looks for the bits of every form that was listed for it. It's queued exactly once for each subscriber whose filter has all the bits of any of them, and for nobody else. The exception is an editor who already has 1,000 rulings waiting, whose subscription ends when those are taken for sending. Listing the forms is only tested.
+- **Routing.** A ruling looks for the bits of every form that was listed for it. It's queued exactly once for each subscriber whose filter has all the bits of any of them, and for nobody else. The exception is an editor who has fallen behind, by having 1,000 rulings waiting or by giving way. Nothing is ever queued for them again. Listing the forms is only tested.
 - **Receipts.** Each ruling takes the next number. The reply that's made for it has that number, and counts just the editors for whom it was queued.
-- **Queues.** A queue holds at most 1,000 rulings, in the order of their numbers, and none twice. Replacing a filter keeps it. Taking it for sending, or leaving, hands over all of it. None of those touches another editor's queue or filter.
-- **Delivery.** Unless the connection breaks, all that's taken from its queue is written to it, once and in order, with each ruling's own number and text. So is what's left in the queue when it ends. A queue that filled is followed by `bye behind`. That a waiting connection wakes up to take its queue is only tested.
+- **Queues.** A queue holds at most 1,000 rulings, in the order of their numbers, and none twice. Its oldest ruling is taken first. Replacing a filter keeps the queue, and so does leaving, until the connection ends. None of those touches another editor's queue or filter.
+- **Giving way.** An editor only gives way after memory was found to be short. It's one who has the most rulings waiting, and at least 16, and nobody else's queue or filter is touched. An editor who loses a waiting ruling is marked as behind. Measuring the memory, and that this frees enough, are only tested.
+- **Delivery.** Unless the connection breaks, each ruling that's taken from its queue is written to it, once and in order, with its own number and text. So is what's left in the queue when it ends, and then `bye behind` if the editor is marked as behind. No ruling follows one whose write failed. That a waiting connection wakes up to take its queue is only tested.
 - **The tree.** Every branch equals the bitwise union of the filters beneath it, and the tree stays balanced. Regrouping never changes who receives a ruling, and nor does another editor's coming or going.
 - **Logins.** A connection can't rule, list forms or get the report until a token that it sent has been found valid.
 
@@ -88,7 +96,7 @@ Only tested, besides what's named above:
 - Telling commands apart, reading a ruling's line, and sending each reply and the other `bye`s.
 - That a stalled editor holds up nobody, is reset after 60 s, and leaves the tree when reset.
 - Races between publishers and editors, and shutdowns.
-- The refusals for too many wrong tokens, too many connections and low memory.
+- The refusals for too many wrong tokens and too many connections.
 - That an editor's connection shows nothing of another's chapter, and that a token isn't logged.
 - That similar filters end up close together.
 
@@ -98,5 +106,5 @@ The scripts run the built program. test/model.py follows the recipes under Forms
 |-|-|
 | test/recipes.py | Filters match the model's for every character that Python's Unicode assigns, private ones apart, and for mixed texts. So do whole lists of forms, in Latin, Greek and Cyrillic. |
 | test/load.py | Deliveries to 2,000 editors match the model's. slow/full_load.sh does that for 10,000. |
-| test/limits.py | With 32 MB or 128 MB, and up to as many editors as can connect, the broker refuses new work and still delivers what it had accepted. |
+| test/limits.py | With 32 MB, and up to as many editors as can connect, those who are furthest behind give way and nobody else is held up. slow/low_memory.sh does that with 128 MB. |
 | slow/stalled_editors.py | A publisher and one editor carry on while 9,999 others never read. |

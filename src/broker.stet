@@ -9,6 +9,10 @@ import ./tree { Tree }
 
 const max_editors = 10_000
 const max_outbox_size = 1000
+
+// An editor who is reading may have a few rulings waiting, until their connection's turn comes.
+const min_backlog_to_give_way = 16
+
 const ruling_queued = tasks.Notify.new()
 
 pub shared port Shared = SharedState<Broker>
@@ -32,6 +36,7 @@ pub type Broker {
   outboxes: Outboxes = Table(),
   tree: Tree = Tree(),
   capacity: Size = max_editors,
+  pub readonly connection_count: Int = 0,
   last_id: EditorId = 0,
   ruling_count: Int = 0,
 }
@@ -49,6 +54,20 @@ pub type Broker {
     if @outboxes.get(id) is some(outbox) {
       is_in_order(outbox.rulings.items(), @ruling_count)
         and (outbox.rulings.size < 1000 or outbox.is_behind)
+    }
+  }
+  // There's never a hole in what an editor gets. One who loses a waiting ruling is behind, and one
+  // who is behind stays so, and gets no later ruling.
+  claim every method except [take_ruling, disconnect] {
+    every id: EditorId {
+      @is_behind(id) or waiting(@outboxes, id).starts_with(waiting(old @outboxes, id))
+    }
+  }
+  claim every method except [disconnect] {
+    every id: EditorId {
+      if (old self).is_behind(id) {
+        @is_behind(id) and waiting(old @outboxes, id).ends_with(waiting(@outboxes, id))
+      }
     }
   }
   // Only a ruling uses up a number, and no connection's id is given out again.
@@ -84,15 +103,14 @@ fn Broker.visit_tables(edit self, edit visitor: Visitor) {
 
 pub fn new() -> SharedState<Broker> { shared_state.new(Broker {}, Broker.visit_tables) }
 
-pub fn Broker.new_id(edit self) -> EditorId {
+pub fn Broker.connect(edit self) -> EditorId {
   claim result == @last_id and result > old @last_id
   claim identical(@editors, old @editors) and identical(@outboxes, old @outboxes)
 
+  @connection_count += 1
   @last_id += 1
   @last_id
 }
-
-pub fn Broker.editor_count(self) -> Size { @editors.size() }
 
 pub data TooManyEditors {}
 
@@ -128,6 +146,7 @@ pub fn Broker.disconnect(edit self, id: EditorId) {
 
   @unsubscribe(id)
   @outboxes.remove(id)
+  @connection_count -= 1
 }
 
 pub data Receipt { number: Int, recipient_count: Size }
@@ -220,6 +239,34 @@ pub fn Broker.take_ruling(edit self, id: EditorId) -> Frozen<Ruling>? {
 
   edit outbox = @outboxes.get_to_edit(id) else return none
   outbox.rulings.pop()
+}
+
+// Ends the subscription of the editor who has the most rulings waiting, and drops those rulings.
+// Returns none if nobody has enough to give way.
+pub fn Broker.give_way(edit self, edit tx: Tx) -> EditorId? {
+  claim if result is some(id) {
+    waiting(old @outboxes, id).size >= 16
+      and (every other: EditorId {
+        waiting(old @outboxes, other).size <= waiting(old @outboxes, id).size
+      })
+      and not @editors.has(id)
+      and @is_behind(id)
+      and waiting(@outboxes, id).is_empty()
+      and are_others_unchanged(old self, self, id)
+  } else {
+    identical(self, old self) and every id: EditorId { waiting(@outboxes, id).size < 16 }
+  }
+
+  ids = @outboxes.keys_where((_, outbox) => outbox.rulings.size >= min_backlog_to_give_way)
+  prove every id: EditorId {
+    if waiting(@outboxes, id).size >= 16 { ids.has(id) }
+  }
+
+  id = try ids.max_by(id => @waiting_count(id))
+  @unsubscribe(id)
+  @outboxes.put(id, Outbox { is_behind: true })
+  tx.wake_all(outbox_changed(id))
+  id
 }
 
 pub data Overfull { name: Text, percent_full: Int }

@@ -27,6 +27,23 @@ test "an editor whose outbox filled gets nothing later, even with a new filter" 
   expect broker.take_ruling(1) is none
 }
 
+test "editors give way in order of their backlogs, even after leaving, but not for a few rulings" {
+  var broker = Broker {}, tx = Tx.for_test()
+  for id, backlog in [17, 0, 20, 16, 19, 15] {
+    forms: List<Fingerprint> = [[bloom.Position(id)]]
+    broker.subscribe(id, "editor", Filter.of(forms[0]))
+    for _ in 0..backlog { _ = broker.publish(edit tx, "A.", forms) }
+  }
+
+  broker.unsubscribe(4)
+  for _ in 0..2 { _ = broker.take_ruling(2) }
+
+  for id in [4, 2, 0, 3] { expect broker.give_way(edit tx) == id }
+
+  expect broker.give_way(edit tx) is none
+  expect broker.report().editor_count == 2
+}
+
 // Each of the editors gets the share of a connection's memory that they would in a full broker.
 fn within_share_of_memory<R: Owned + Copy>(editor_count: Size, work: fn() -> R) -> R {
   memory = session.options.limits.memory / max_editors * editor_count

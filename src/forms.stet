@@ -32,6 +32,14 @@ pub fn expand(spellings: [Spelling]) -> List<Text> {
   forms.keys()
 }
 
+// About the most memory that it takes to list the forms and look for them. A phrase has two forms
+// for each letter, and each was measured at under 256 bytes a word, and 512 besides.
+pub fn memory_needed(spellings: [Spelling]) -> Size {
+  spellings
+    .flat_map(spelling => spelling.with_plurals())
+    .sum(phrase => 2 * written(phrase).size * (256 * phrase.size + 512))
+}
+
 // The plural may fall on the last word, as in "web sites", or the first, as in "mothers-in-law".
 fn Spelling.with_plurals(self) -> List<List<Word>> {
   var phrases: List<List<Word>> = [@words]

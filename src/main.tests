@@ -2,6 +2,7 @@
 // race can be repeated.
 import codec
 import fake_net
+import runtime
 import server/scenarios {
   CommandResult, checkpoint, close, run_command, send_sigterm, wait, write_bytes, write_bytes_until,
 }
@@ -194,6 +195,24 @@ fn read_to_end(connection: net.Conn) -> Text {
 
 type Ending = half_close | shutdown | bad_command | too_long
 
+fn end_and_read(connection: net.Conn, ending: Ending) -> Text {
+  match ending {
+    :half_close => _ = Net.shutdown(connection)
+    :shutdown => {}
+    :bad_command => connection.add("goodbye\n")
+    :too_long => connection.add("x".repeat(44_002))
+  }
+
+  (_, heard) = tasks.all(
+    () => if ending is :shutdown { send_sigterm() },
+    () => {
+      wait(1s)
+      read_to_end(connection)
+    },
+  )
+  heard
+}
+
 test "an editor who has missed rulings is told so, however their connection ends" {
   ending = each(Ending.all)
   with_server(() => {
@@ -208,23 +227,53 @@ test "an editor who has missed rulings is told so, however their connection ends
     }
 
     expect 1000 < count < 1500
-    match ending {
-      :half_close => _ = Net.shutdown(stalled)
-      :shutdown => {}
-      :bad_command => stalled.add("goodbye\n")
-      :too_long => stalled.add("x".repeat(44_002))
-    }
-
-    (_, heard) = tasks.all(
-      () => if ending is :shutdown { send_sigterm() },
-      () => {
-        wait(1s)
-        read_to_end(stalled)
-      },
-    )
+    heard = end_and_read(stalled, ending)
     expect heard.lines().last() == "bye behind"
     expect heard.lines().filter(line => line.starts_with("ruling ")).size == count
     expect heard.count("bye ") == 1
+  })
+}
+
+// A simulated shortage never eases, so everyone who has a backlog gives way.
+test "an editor who gives way is told so, however their connection ends" {
+  ending = each(Ending.all)
+  with_server(() => {
+    stalled = net.connect("127.0.0.1", 8090)
+    stalled.add(subscription("stalled", "x"))
+    subscribe("ann", "y")
+    log_in("pat")
+    text = "x: ".pad_end(2000, '.')
+    _ = send_until("pat", "rule {text}\n".repeat(100), "ruled 100 1\n")
+
+    runtime.simulate_memory_shortage(true)
+    expect send("pat", "rule x, y: A.\nreport\n") == "ruled 101 1\neditors 1 overfull 0\n"
+    expect receive("ann") == "ruling 101 x, y: A.\n"
+    runtime.simulate_memory_shortage(false)
+    expect send("pat", "rule x: B.\n") == "ruled 102 0\n"
+
+    heard = end_and_read(stalled, ending)
+    count = heard.count("ruling ")
+    expect 0 < count < 100
+    expect heard
+      == "subscribed\n"
+        + List.filled_by(count, i => "ruling {i + 1} {text}\n").join("")
+        + "bye behind\n"
+  })
+}
+
+test "publishers who rule at once in a shortage cost a reading editor nothing" {
+  with_server(() => {
+    for name in ["stalled", "ann"] { subscribe(name, "x") }
+
+    for name in ["pat", "sam"] { log_in(name) }
+
+    subscribe("ann", "y")
+    _ = send_until("pat", "rule {"x: ".pad_end(2000, '.')}\n".repeat(100), "ruled 100 1\n")
+    runtime.simulate_memory_shortage(true)
+    replies =
+      simulate(only: [], () => tasks.map(["pat", "sam"], name => send(name, "rule x, y: A.\n")))
+    expect replies.sorted() == ["ruled 101 1\n", "ruled 102 1\n"]
+    expect receive("ann") == "ruling 101 x, y: A.\nruling 102 x, y: A.\n"
   })
 }
 

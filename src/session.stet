@@ -20,8 +20,8 @@ pub const options: listener.Options = listener.Options {
   limits: tasks.Limits { cpu: :per_slice(10s), memory: 32 << 20 },
 }
 
-// About what a connection holds in buffers while its writes are blocked.
-const memory_per_stalled_editor = 64 << 10
+// About what a connection holds in buffers while it reads a filter, or its writes are blocked.
+const buffer_memory = 64 << 10
 
 // However the connection ends, its subscription and its outbox end with it.
 unique type Session { id: EditorId, publisher: Text? = none } cleanup disconnect(id)
@@ -62,10 +62,12 @@ pub fn handle_connection(edit connection: listener.Connection, publishers: confi
   // Unless the connection is reset, the editor is seen off, however they leave.
   claim before see_off(_, _) { send_rulings never failed }
   claim if not (fails :aborted) {
-    see_off failed _ or any see_off(_, id) returned _ { broker.Broker.new_id returned id }
+    see_off failed _ or any see_off(_, id) returned _ { broker.Broker.connect returned id }
   }
 
-  var session = Session { id: shared_state.change(Shared, (state, _) => state.new_id()) }
+  var session = Session { id: shared_state.change(Shared, (state, _) => state.connect()) }
+  make_room(0)
+
   var interruption: listener.EndReason? = none
   session.converse(edit connection, publishers) catch reason {
     if reason is :aborted { fail reason }
@@ -186,7 +188,7 @@ fn Session.run(
 
   match command {
     :subscribe(name, filter) => {
-      if not has_memory_to_spare() { fail Refusal.full }
+      make_room(0)
       shared_state.change(Shared, (state, _) => state.subscribe(@id, name, filter)) catch _ {
         fail Refusal.full
       }
@@ -211,10 +213,21 @@ fn Session.run(
   }
 }
 
-// The library counts only the shared state, so this leaves room for every editor to stall.
-fn has_memory_to_spare() -> Bool {
-  editor_count = shared_state.read(Shared, state => state.editor_count())
-  config.has_memory_for_growth(editor_count * memory_per_stalled_editor)
+// The editors who are furthest behind give way, until there's room for `bytes` more or nobody has a
+// backlog. Nothing is refused even then, since the limit on connections bounds all that's left.
+fn make_room(bytes: Size) {
+  claim before broker.Broker.give_way(_, _) { last has_memory_for returned false }
+
+  while not has_memory_for(bytes) {
+    if shared_state.change(Shared, (state, tx) => state.give_way(edit tx)) is none { return }
+    _ = tasks.yield_now()
+  }
+}
+
+// The library counts only the shared state, so this leaves room for every connection's buffers.
+fn has_memory_for(bytes: Size) -> Bool {
+  connection_count = shared_state.read(Shared, state => state.connection_count)
+  config.has_memory_for_growth(bytes + connection_count * buffer_memory)
 }
 
 fn token_owner(socket: net.Conn, token: Str, publishers: config.Tokens) -> Text {
@@ -240,9 +253,12 @@ fn run_for_publisher(command: PublisherCommand) -> Text {
   }
 
   match command {
-    :forms(spellings) => "forms {forms.expand(spellings).join(", ")}\n"
+    :forms(spellings) => {
+      make_room(forms.memory_needed(spellings))
+      "forms {forms.expand(spellings).join(", ")}\n"
+    }
     :rule(spellings, text) => {
-      if not has_memory_to_spare() { fail Refusal.full }
+      make_room(forms.memory_needed(spellings))
       prints = forms.expand(spellings).map(form => bloom.fingerprint(form))
       receipt = shared_state.change(Shared, (state, tx) => state.publish(edit tx, text, prints))
       "ruled {receipt.number} {receipt.recipient_count}\n"

@@ -1,9 +1,12 @@
 #!/usr/bin/env python3
-"""Runs the built broker short of memory, which a simulated one never is."""
+"""Runs the built broker short of memory: with 32 MB, or as many as its argument says."""
 import base64
 import random
 import socket
+import sys
+import time
 from collections import defaultdict
+from functools import partial
 
 from harness import Client, Editor, Publisher, running_broker
 from model import filter_of
@@ -145,6 +148,25 @@ def check_long_spellings(megabytes, word_size):
     assert press.rule(spellings) == 1 and check_heard(reader, press.owed([spellings]))
 
 
+def check_crowd(megabytes):
+    """Newcomers who all pause partway through their filters need room too.
+
+    The listener itself turns away such clients once their lines hold an eighth of the memory, as
+    NOTES.md says. These hold a little less.
+    """
+    press, line = Press(), subscription("pears")
+    stalled = [Editor(filter_of(f"w{at}"), narrow=True) for at in range(megabytes // 2)]
+    for sent in range(900 * len(stalled)):
+        press.rule(f"w{sent % len(stalled)}")
+    newcomers = [Client() for _ in range(7 * megabytes // 4)]
+    for newcomer in newcomers:
+        newcomer.socket.sendall(line[:-1].encode())
+    time.sleep(0.5)
+    for newcomer in newcomers:
+        assert newcomer.ask(line[-1]) == "subscribed"
+    assert press.rule("pear") == len(newcomers)
+
+
 def check_full_listener():
     publisher, editors = Publisher(), []
     for _ in range(1000):
@@ -162,17 +184,21 @@ def check_full_listener():
 
 
 def main():
+    megabytes = int(sys.argv[1]) if len(sys.argv) > 1 else 32
+    small_broker = partial(running_broker, STET_MEMORY=f"{megabytes}M")
     with running_broker(STET_MEMORY="32M"):
         check_stalled_editors()
+
     # Each megabyte lets four clients connect. One of them is the publisher.
-    for megabytes in [32, 128]:
-        for share in [0.4, 0.6, 0.8, 1]:
-            with running_broker(STET_MEMORY=f"{megabytes}M"):
-                check_low_memory(megabytes, int(4 * megabytes * share) - 1)
-        for word_size in [3, 5, 49]:
-            with running_broker(STET_MEMORY=f"{megabytes}M"):
-                check_long_spellings(megabytes, word_size)
-    with running_broker(STET_MEMORY="32M"):
+    for share in [0.4, 0.6, 0.8, 1]:
+        with small_broker():
+            check_low_memory(megabytes, int(4 * megabytes * share) - 1)
+    for word_size in [3, 5, 49]:
+        with small_broker():
+            check_long_spellings(megabytes, word_size)
+    with small_broker():
+        check_crowd(megabytes)
+    with small_broker():
         check_full_listener()
 
 

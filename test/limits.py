@@ -11,6 +11,8 @@ from functools import partial
 from harness import Client, Editor, Publisher, running_broker
 from model import filter_of
 
+NO_ROOM = "error full the broker has no room for that"
+
 rng = random.Random(1)
 
 
@@ -167,6 +169,32 @@ def check_crowd(megabytes):
     assert press.rule("pear") == len(newcomers)
 
 
+def check_refused():
+    """Returns the refused client, who hasn't closed their own end."""
+    client = Client()
+    assert client.ask(subscription("email")) == "bye full"
+    assert client.lines.read() == b""
+    return client
+
+
+def check_places():
+    editors = [Editor(filter_of("email")) for _ in range(120)]
+    refused = [check_refused() for _ in range(20)]
+    publisher = Publisher()
+    assert publisher.ask("rule email: One word.") == "ruled 1 120"
+    for editor in editors:
+        assert editor.read() == "ruling 1 email: One word."
+
+    assert publisher.ask(subscription("email")) == NO_ROOM
+    assert publisher.ask("report") == "editors 120 overfull 0"
+    assert editors[0].ask(subscription("pears")) == "subscribed"
+    editors.pop().close()
+    deadline = time.monotonic() + 30
+    while publisher.ask("report") != "editors 119 overfull 0":
+        assert time.monotonic() < deadline
+    Editor(filter_of("email"))
+
+
 def check_full_listener():
     publisher, editors = Publisher(), []
     for _ in range(1000):
@@ -186,8 +214,9 @@ def check_full_listener():
 def main():
     megabytes = int(sys.argv[1]) if len(sys.argv) > 1 else 32
     small_broker = partial(running_broker, STET_MEMORY=f"{megabytes}M")
-    with running_broker(STET_MEMORY="32M"):
-        check_stalled_editors()
+    for check in [check_places, check_stalled_editors]:
+        with running_broker(STET_MEMORY="32M"):
+            check()
 
     # Each megabyte lets four clients connect. One of them is the publisher.
     for share in [0.4, 0.6, 0.8, 1]:

@@ -49,6 +49,8 @@ pub type Broker {
   claim every id: EditorId {
     if @editors.has(id) { @outboxes.has(id) }
   }
+  // Editors hold no more connections than there are places, counting those who are being seen off.
+  claim @outboxes.size() <= @capacity
   // No editor is owed a ruling twice, or out of order, or more than 1,000 of them.
   claim every id: EditorId {
     if @outboxes.get(id) is some(outbox) {

@@ -12,13 +12,14 @@ TOKEN = "a-token-for-these-scripts"
 
 
 @contextmanager
-def running_broker(**settings):
-    _, max_files = resource.getrlimit(resource.RLIMIT_NOFILE)
-    resource.setrlimit(resource.RLIMIT_NOFILE, (max_files, max_files))
+def running_broker(max_files=None, **settings):
+    _, all_files = resource.getrlimit(resource.RLIMIT_NOFILE)
+    resource.setrlimit(resource.RLIMIT_NOFILE, (all_files, all_files))
     server = subprocess.Popen(
         [PROGRAM, "serve", "--listen", f"127.0.0.1:{PORT}"],
         env={**os.environ, "PUBLISHERS": f"press:{TOKEN}", **settings},
         stdout=subprocess.PIPE,
+        preexec_fn=lambda: resource.setrlimit(resource.RLIMIT_NOFILE, [max_files or all_files] * 2),
     )
     try:
         assert server.stdout.readline().startswith(b"listening on ")

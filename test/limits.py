@@ -195,20 +195,32 @@ def check_places():
     Editor(filter_of("email"))
 
 
-def check_full_listener():
-    publisher, editors = Publisher(), []
-    for _ in range(1000):
-        client = Client()
-        reply = client.ask(subscription("pears"))
-        if reply != "subscribed":
-            break
-        editors.append(client)
-    assert reply == "bye full" and len(editors) > 100, reply
+def check_spare_connections(connection_count):
+    """Whatever becomes of the editors, they hold all but eight connections, and no more."""
+    press, others = Press(), []
 
-    # No editor lost their place to a newcomer.
-    assert publisher.ask("rule pear: A.") == f"ruled 1 {len(editors)}"
-    for editor in editors:
-        assert editor.read() == "ruling 1 pear: A."
+    # Of each kind there are more than eight, and each keeps its connection by not reading.
+    for word, backlog in [("behind", 1200), ("leaving", 200), ("stalled", 200)]:
+        for at in range(9):
+            editor = Editor(filter_of(f"{word}{at}"), narrow=True)
+            for _ in range(backlog):
+                press.rule(f"{word}{at}")
+            if word == "leaving":
+                editor.socket.shutdown(socket.SHUT_WR)
+                check_heard(editor, press.owed([f"{word}{at}"])[:100])
+            others.append(editor)
+    readers = [Publisher() for _ in range(9)]
+    for reader in readers:
+        assert reader.ask(subscription("pears")) == "subscribed"
+    while len(others) + len(readers) < connection_count - 8:
+        readers.append(Editor(filter_of("pears")))
+    others += [check_refused() for _ in range(20)]
+
+    for number, publisher in enumerate([press] + [Publisher() for _ in range(7)], press.number + 1):
+        assert publisher.ask(subscription("pears")) == NO_ROOM
+        assert publisher.ask("rule pear: A.") == f"ruled {number} {len(readers)}"
+        for reader in readers:
+            assert reader.read() == f"ruling {number} pear: A."
 
 
 def main():
@@ -228,7 +240,11 @@ def main():
     with small_broker():
         check_crowd(megabytes)
     with small_broker():
-        check_full_listener()
+        check_spare_connections(4 * megabytes)
+
+    # Here it's files that are short. With 400, the listener logs a limit of 250 connections.
+    with running_broker(max_files=400):
+        check_spare_connections(250)
 
 
 if __name__ == "__main__":

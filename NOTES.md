@@ -2,10 +2,10 @@
 
 ## Open questions
 - **Should an editor hear of rulings made while they were away?** SPEC.md has editors "come and go", and says nothing of saving. So a subscription lasts as long as its connection, nothing is replayed, and a restart forgets everything.
-- **Who may subscribe, and who may rule?** SPEC.md doesn't say. A publisher needs a token, since a ruling's count of recipients tells something about the manuscripts. Anyone who can reach the port may subscribe, and so can read the rulings, or take every connection and shut publishers out.
 - **Which plurals count?** SPEC.md just says "plural forms". The broker goes by the endings in README.md, with no dictionary, so it doesn't list "corpora", "libretti", "automata" or "dice". An editor whose chapter has only one of those misses the ruling, unless the publisher gives it as a spelling. The endings also make some real words by accident, so a ruling on "US" reaches every chapter that has "I".
 - **Should a long phrase's joints be mixed?** Past four words they change all alike, since each word would triple the forms. So a ruling on "state of the art design" misses "state-of-the-art design", unless the publisher gives that.
 - **Where does a word end?** The broker goes by Unicode's letters and digits, which limits rule 3. It doesn't find "email" in "email1", "emailᵃ", "emailʼs" (with U+02BC, which is a letter), "email" and "to" joined by a zero-width space, Chinese without spaces, or `<i>e</i>mail`. Splitting more finely would find some of those, but would change every filter that has one.
+- **Should a newcomer get the place of an editor who gave way, but whose connection is still blocked?** Today that editor holds it until they've been sent `bye behind` or are reset, since the ticket allows a reset only to free memory. So in a full broker a newcomer can get `bye full` for about a minute, while `report` counts fewer editors than there are places.
 
 ## Rules that must always hold
 1. If my filter contains any listed form of a ruling that's made while I'm subscribed, I get that ruling, once.
@@ -14,13 +14,15 @@
 4. Every branch of the tree equals the bitwise union of the filters beneath it.
 5. Regrouping never changes who receives a ruling, and nor does another editor's coming or going.
 6. If my filter is overfull I'm told so, and I still get my rulings.
-7. An editor who stops reading holds up nobody else.
+7. An editor who stops reading holds up nobody else. However many editors subscribe, and however far behind they fall, a publisher can log in and rule, and the editors who are reading get their rulings, once.
 8. I never miss a ruling unawares. What I get has no hole in it, and if it stops short I get `bye behind` or my connection is reset.
 
 ## Other rules
 - Rule 1 has the limits under "Falling behind" in README.md, which rule 7 needs. `bye behind` is sent even if the connection was ending for another reason.
 - Memory is short when the filters, the waiting rulings, 64 KB for each connection and the forms of the command in hand would come to 70% of it. That's checked at each new connection, `subscribe`, `rule` and `forms`. Memory is freed by the page, so several editors may have to give way at once.
 - The editor who is furthest behind is the one with the most rulings waiting, whatever their sizes. One who has left, but is still being sent what they're owed, gives way like any other.
+- An editor holds their place until their connection ends. That may be up to 2 s after `bye behind`, unless they close it first.
+- Once three quarters of the connections are taken, a public address that holds many of them is refused more, even for a publisher. Local and private addresses aren't limited.
 - If memory is over half full, and clients who have stopped partway through a line hold an eighth of it, some of them get `bye full`. That takes about half of all the connections.
 - If memory runs out altogether, any connection may be reset, and the rulings that it was owed are lost.
 - A public address may send 30 wrong tokens, and then one every 2 s. Past that it gets `try_later`, unless its token has 16 bytes or more, which is always checked. Local and private addresses aren't limited.

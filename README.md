@@ -25,7 +25,7 @@ And the editor hears it:
 
     head -n 1 <&3    # ruling 1 email: One word, no hyphen.
 
-Nothing is saved, so an editor misses the rulings that are made while they're away. A filter holds no text, but anyone who has one can test guesses at words and pairs of words. There's no TLS, so use a private network or a tunnel.
+Nothing is saved, so an editor misses the rulings that are made while they're away. A filter holds no text, but anyone who has one can test guesses at words and pairs of words. Anyone who can reach the port may subscribe, and so read the rulings, but only a publisher may rule. There's no TLS, and hostile clients can crowd the port, so use a private network or a tunnel.
 
 ## The protocol
 Commands and replies are lines of UTF-8 over TCP. The last three commands need a login.
@@ -38,9 +38,14 @@ Commands and replies are lines of UTF-8 over TCP. The last three commands need a
 | `forms SPELLINGS` | `forms FORM, FORM, …`, which lists what such a ruling would look for |
 | `report` | `editors COUNT overfull COUNT`, and then `overfull NAME 41%` for each, fullest first |
 
-SPELLINGS is 1 to 8 words or phrases of up to 100 bytes, as in `color, colour`. A ruling may have 2,000 bytes. There's room for 10,000 editors, who take about 850 MB, or 1.3 GB if they all fall behind. But the broker only lets that many connect if it may use 2.7 GB (`STET_MEMORY`, or else the machine's or container's memory). A filter is overfull at about 26,000 different words and pairs, and then gets many rulings that it doesn't need. The cure is to divide the chapters among several connections.
+SPELLINGS is 1 to 8 words or phrases of up to 100 bytes, as in `color, colour`. A ruling may have 2,000 bytes. A filter is overfull at about 26,000 different words and pairs, and then gets many rulings that it doesn't need. The cure is to divide the chapters among several connections.
 
 A refusal is `error CODE ADVICE`. The connection stays open after `bad_name`, `bad_filter`, `bad_spelling`, `bad_ruling`, `not_logged_in` and `full`, and is closed after `bad_command`, `bad_token` and `try_later`. The broker may also end it with `bye` and one of `shutdown`, `behind`, `idle`, `too_long` and `full`.
+
+### Places
+The broker allows four connections for each MB that it may use (`STET_MEMORY`, or else the machine's or container's memory), or fewer if it's short of files. Editors may take all but 8 of those, so that a publisher can always get in, and 10,000 at most. That many need a limit of 2.7 GB. They take about 850 MB, or 1.3 GB if they all fall behind on the same rulings.
+
+A `subscribe` that finds no place gets `bye full` and is closed. If the connection has logged in, it gets `error full` and stays open. An editor who has a place may always replace their filter, and never loses the place to a newcomer.
 
 ### Falling behind
 An editor who stops reading holds up nobody else, and waiting rulings never get a `rule` or a `subscribe` refused. Instead, that editor may lose their subscription:
@@ -87,6 +92,7 @@ Proved:
 - **Queues.** A queue holds at most 1,000 rulings, in the order of their numbers, and none twice. Its oldest ruling is taken first. Replacing a filter keeps the queue, and so does leaving, until the connection ends. None of those touches another editor's queue or filter.
 - **Giving way.** An editor only gives way after memory was found to be short. It's one who has the most rulings waiting, and at least 16, and nobody else's queue or filter is touched. An editor who loses a waiting ruling is marked as behind. Measuring the memory, and that this frees enough, are only tested.
 - **Delivery.** Unless the connection breaks, each ruling that's taken from its queue is written to it, once and in order, with its own number and text. So is what's left in the queue when it ends, and then `bye behind` if the editor is marked as behind. No ruling follows one whose write failed. That a waiting connection wakes up to take its queue is only tested.
+- **Places.** There are 8 fewer places than the connections that the listener says it allows, and 10,000 at most. The broker refuses a `subscribe` just when it's a newcomer's and all of them are held. An editor keeps their place until they disconnect. That a publisher then gets in is only tested.
 - **The tree.** Every branch equals the bitwise union of the filters beneath it, and the tree stays balanced. Regrouping never changes who receives a ruling, and nor does another editor's coming or going.
 - **Logins.** A connection can't rule, list forms or get the report until a token that it sent has been found valid.
 
@@ -106,5 +112,5 @@ The scripts run the built program. test/model.py follows the recipes under Forms
 |-|-|
 | test/recipes.py | Filters match the model's for every character that Python's Unicode assigns, private ones apart, and for mixed texts. So do whole lists of forms, in Latin, Greek and Cyrillic. |
 | test/load.py | Deliveries to 2,000 editors match the model's. slow/full_load.sh does that for 10,000. |
-| test/limits.py | With 32 MB, and up to as many editors as can connect, those who are furthest behind give way and nobody else is held up. slow/low_memory.sh does that with 128 MB. |
+| test/limits.py | With 32 MB, and up to as many editors as can connect, those who are furthest behind give way and nobody else is held up. A full broker still lets eight publishers in. slow/low_memory.sh does that with 128 MB. |
 | slow/stalled_editors.py | A publisher and one editor carry on while 9,999 others never read. |

@@ -8,6 +8,7 @@ import ./node { EditorId }
 import ./tree { Tree }
 
 const max_editors = 10_000
+const spare_connections = 8
 const max_outbox_size = 1000
 
 // An editor who is reading may have a few rulings waiting, until their connection's turn comes.
@@ -28,7 +29,7 @@ type Editors = Table<EditorId, Editor>
 // A ruling copies the outbox of each editor that it's for, so nothing in one may be slow to copy.
 data Outbox { rulings: Chain<Frozen<Ruling>> = Chain(), is_behind: Bool = false }
 
-// An outbox outlasts its subscription, until the connection ends.
+// To have an outbox is to hold a place. It outlasts its subscription, until the connection ends.
 type Outboxes = Table<EditorId, Outbox>
 
 pub type Broker {
@@ -72,6 +73,13 @@ pub type Broker {
       }
     }
   }
+  // An editor keeps their place until they disconnect, and the number of places never changes.
+  claim every method except [disconnect] {
+    every id: EditorId {
+      if (old @outboxes).has(id) { @outboxes.has(id) }
+    }
+  }
+  claim every method { @capacity == old @capacity }
   // Only a ruling uses up a number, and no connection's id is given out again.
   claim every method except [publish] { @ruling_count == old @ruling_count }
   claim every method { @last_id >= old @last_id }
@@ -103,7 +111,17 @@ fn Broker.visit_tables(edit self, edit visitor: Visitor) {
   @outboxes.visit(edit visitor)
 }
 
-pub fn new() -> SharedState<Broker> { shared_state.new(Broker {}, Broker.visit_tables) }
+pub fn new(max_connections: Int) -> SharedState<Broker> {
+  shared_state.new(Broker { capacity: place_count(max_connections) }, Broker.visit_tables)
+}
+
+// Editors leave some connections free, so that a publisher can always get in.
+fn place_count(max_connections: Int) -> Size {
+  claim result == 0 or result + 8 <= max_connections
+  claim result <= 10_000 and (result == 10_000 or result + 8 >= max_connections)
+
+  (max_connections - spare_connections).clamp(0, max_editors)
+}
 
 pub fn Broker.connect(edit self) -> EditorId {
   claim result == @last_id and result > old @last_id
@@ -118,7 +136,7 @@ pub data TooManyEditors {}
 
 // An editor who has already subscribed replaces their filter, and keeps their outbox.
 pub fn Broker.subscribe(edit self, id: EditorId, name: Str, filter: Filter) {
-  claim fails == (old @editors.size() >= @capacity and not (old @editors).has(id))
+  claim fails == (old @outboxes.size() >= @capacity and not (old @outboxes).has(id))
   claim if succeeds {
     @editors.get(id) is some(editor) and identical(editor.filter, filter)
   }
@@ -127,8 +145,11 @@ pub fn Broker.subscribe(edit self, id: EditorId, name: Str, filter: Filter) {
   claim @is_behind(id) == (old self).is_behind(id)
   claim are_others_unchanged(old self, self, id)
 
-  if @editors.size() >= @capacity and not @editors.has(id) { fail TooManyEditors {} }
-  if not @outboxes.has(id) { @outboxes.put(id, Outbox {}) }
+  if not @outboxes.has(id) {
+    if @outboxes.size() >= @capacity { fail TooManyEditors {} }
+    @outboxes.put(id, Outbox {})
+  }
+
   @editors.put(id, Editor { name, filter })
   @tree.put(id, filter)
 }

@@ -7,6 +7,8 @@ test "a full broker refuses a newcomer, but lets an editor replace their filter"
 
   expect broker.subscribe(3, "newcomer", empty) fails TooManyEditors {}
   broker.subscribe(0, "editor", Filter.of([1]))
+  broker.unsubscribe(1)
+  expect broker.subscribe(3, "newcomer", empty) fails TooManyEditors {}
   broker.disconnect(1)
   broker.subscribe(3, "newcomer", empty)
   expect broker.report().editor_count == 3

@@ -28,7 +28,7 @@ fn main() {
 
 fn serve(address: net.Address) {
   publishers = config.tokens_from_env("PUBLISHERS")
-  with Shared = broker.new() {
+  with Shared = broker.new(session.options.effective_max_connections()) {
     has_listened = listener.serve(
       address.host,
       address.port,

@@ -95,7 +95,24 @@ fn see_off(edit connection: listener.Connection, id: EditorId) -> Bool {
   send_rulings(edit connection, id)
   if not is_behind(id) { return false }
   connection.send("bye behind\n")
+  connection.flush()
+  hang_up(connection.socket)
   true
+}
+
+// Closes as the listener would, once the client has had time to read the last line. Many editors
+// fall behind at once, and if the listener did this after they had given up their places, they
+// would hold the connections that are left for publishers.
+fn hang_up(socket: net.Conn) {
+  Net.shutdown(socket)
+
+  // To close with unread input would reset the connection.
+  var ignored = List<u8>()
+  tasks.limit_waits(options.close_wait, () => {
+    while Net.read(socket, edit ignored, 4096) is :ok(_) { ignored.clear() }
+  })
+
+  Net.close(socket)
 }
 
 // Sends the rulings that are waiting now. Later ones are left, so that a command gets its turn.
@@ -155,6 +172,8 @@ fn Session.converse(edit self, edit connection: listener.Connection, publishers:
     ) else continue
 
     reply = @run(protocol.parse(line), edit connection, publishers) catch refusal {
+      // A refused editor mustn't keep one of the connections that are left for publishers.
+      if refusal is :full and @publisher is none { fail listener.EndReason.full }
       connection.send("error {refusal.name} {refusal.advice}\n")
       if refusal.closes { return }
       continue

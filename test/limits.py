@@ -200,14 +200,13 @@ def check_spare_connections(connection_count):
     press, others = Press(), []
 
     # Of each kind there are more than eight, and each keeps its connection by not reading.
-    for word, backlog in [("behind", 1200), ("leaving", 200), ("stalled", 200)]:
+    for word in ["leaving", "stalled"]:
         for at in range(9):
             editor = Editor(filter_of(f"{word}{at}"), narrow=True)
-            for _ in range(backlog):
+            for _ in range(120):
                 press.rule(f"{word}{at}")
             if word == "leaving":
                 editor.socket.shutdown(socket.SHUT_WR)
-                check_heard(editor, press.owed([f"{word}{at}"])[:100])
             others.append(editor)
     readers = [Publisher() for _ in range(9)]
     for reader in readers:
@@ -216,24 +215,48 @@ def check_spare_connections(connection_count):
         readers.append(Editor(filter_of("pears")))
     others += [check_refused() for _ in range(20)]
 
-    for number, publisher in enumerate([press] + [Publisher() for _ in range(7)], press.number + 1):
+    publishers = [press] + [Publisher() for _ in range(7)]
+    assert Client().ask("report") == "bye full"
+    for number, publisher in enumerate(publishers, press.number + 1):
         assert publisher.ask(subscription("pears")) == NO_ROOM
         assert publisher.ask("rule pear: A.") == f"ruled {number} {len(readers)}"
         for reader in readers:
             assert reader.read() == f"ruling {number} pear: A."
 
 
+def check_turnover():
+    """Many editors give way at once, and newcomers take each place as it comes free."""
+    press, line = Press(), subscription("pears")
+    words = ["email"] * 60 + [f"w{at}" for at in range(60)]
+    editors = [Editor(filter_of(word), narrow=True) for word in words]
+    for word in ["email"] * 400 + words[60:] * 150:
+        press.rule(word)
+
+    # Their connections end within a few seconds, and a publisher can get in all the while.
+    deadline = time.monotonic() + 4
+    while time.monotonic() < deadline:
+        client = Client()
+        reply = client.ask(line)
+        if reply == "subscribed":
+            editors.append(client)
+        else:
+            assert reply == "bye full"
+            client.close()
+            Publisher().close()
+            time.sleep(0.01)
+
+
 def main():
     megabytes = int(sys.argv[1]) if len(sys.argv) > 1 else 32
     small_broker = partial(running_broker, STET_MEMORY=f"{megabytes}M")
-    for check in [check_places, check_stalled_editors]:
+    for check in [check_stalled_editors, check_places, check_turnover]:
         with running_broker(STET_MEMORY="32M"):
             check()
 
-    # Each megabyte lets four clients connect. One of them is the publisher.
+    # Each megabyte lets four clients connect, and editors may take all but eight of those.
     for share in [0.4, 0.6, 0.8, 1]:
         with small_broker():
-            check_low_memory(megabytes, int(4 * megabytes * share) - 1)
+            check_low_memory(megabytes, int((4 * megabytes - 8) * share))
     for word_size in [3, 5, 49]:
         with small_broker():
             check_long_spellings(megabytes, word_size)

@@ -77,7 +77,7 @@ def check_broker(server, editor_count):
         editors = [Editor(filter_of(prose(50), books[i % BOOKS])) for i in range(editor_count - 1)]
         editors.append(Editor(b"\xff" * 32_768, "subscribed overfull 100%"))
     if editor_count == MAX_EDITORS:
-        Editor(common, "error full the broker has no room for that").close()
+        Editor(common, "bye full").close()
     assert publisher.ask("report") == f"editors {editor_count} overfull 1"
     assert publisher.read() == "overfull editor 100%"
 

@@ -64,6 +64,50 @@ test "a ruling can name several spellings, and rulings arrive in order" {
   })
 }
 
+test "a comma between two digits is part of a spelling" {
+  with_server(() => {
+    subscribe("ann", "1000 cats")
+    subscribe("bob", "1,000 cats")
+    subscribe("cat", "Chapter 1")
+    log_in("pat")
+    expect send("pat", "rule 1,000: Use the comma.\n") == "ruled 1 2\n"
+    for name in ["ann", "bob"] { expect receive(name) == "ruling 1 1,000: Use the comma.\n" }
+
+    expect send("pat", "forms 1,000\n") == send("pat", "forms 1 000\n")
+    expect send("pat", "rule 1, 000: Two spellings.\n") == "ruled 2 2\n"
+    for name in ["bob", "cat"] { expect receive(name) == "ruling 2 1, 000: Two spellings.\n" }
+
+    expect receive("ann") == ""
+  })
+}
+
+test "the spellings end at the first colon that has a space after it" {
+  with_server(() => {
+    subscribe("ann", "We met at 9.30.")
+    subscribe("bob", "Chapter 9")
+    subscribe("cat", "We reinvent it.")
+    subscribe("dan", "They re-enter.")
+    log_in("pat")
+    text = "re:Invent, reinvent: Write it so: re:Invent."
+    expect send("pat", "rule 9:30: Use a colon.\nrule {text}\n") == "ruled 1 1\nruled 2 1\n"
+    expect receive("ann") == "ruling 1 9:30: Use a colon.\n"
+    expect receive("cat") == "ruling 2 {text}\n"
+    for name in ["bob", "dan"] { expect receive(name) == "" }
+  })
+}
+
+test "a ruling needs a space after its colon, but not after its commas" {
+  with_server(() => {
+    subscribe("ann", "colour")
+    log_in("pat")
+    for text in ["color:No u.", "9:30"] {
+      expect send("pat", "rule {text}\n").starts_with("error bad_ruling ")
+    }
+
+    expect send("pat", "rule color,colour: No u.\n") == "ruled 1 1\n"
+  })
+}
+
 test "subscribing again replaces a filter, and disconnecting removes it" {
   with_server(() => {
     subscribe("ann", "apples")

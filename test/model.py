@@ -83,7 +83,7 @@ def variants(words, joints):
 
 def forms(spellings):
     found = set()
-    for spelling in spellings.split(","):
+    for spelling in re.split("(?<![0-9]),|,(?![0-9])", spellings):
         words, joints = read(spelling)
         phrases = [words]
         phrases += [[plural] + words[1:] for plural in plurals(words[0])]

@@ -16,10 +16,10 @@ LETTERS = [
     *"a E y S ch sh ay buy guy 7 é É ß ẞ ﬁ ǅ İ ı Σ ς ᾳ ᾼ ΐ Å Ж ё".split(),
     *["e\u0301", "e\u0301\u0323", "α\u0345\u0301", "\u212b", "o\u00ad", "n\u200d"],
 ]
-GAPS = [*" -\u2011\u2014\u00a0’_²™", "  ", " - ", ". ", " \u00ad ", "1\ufe0f\u20e3"]
+GAPS = [*" -\u2011\u2014\u00a0’_²™:", "  ", " - ", ". ", " \u00ad ", "1\ufe0f\u20e3"]
 
 # What only a chapter may have: line breaks, other scripts, and marks in odd places.
-OTHERS = [*"\n\t\0,:漢कि٣Ⅳ😀≠\u11ab\u0301\ufe0f\ufeff", "\r\n", "-\n", "\u1112\u1161"]
+OTHERS = [*"\n\t\0,漢कि٣Ⅳ😀≠\u11ab\u0301\ufe0f\ufeff", "\r\n", "-\n", "\u1112\u1161"]
 OTHERS += ["\u20e3", "\u2139"]
 
 
@@ -54,6 +54,7 @@ def spelling():
 
 def check_forms(publisher):
     cases = [f"{singular}, grand{singular}" for singular, _ in model.ENDINGS]
+    cases += ["1,000", "1, 000", "1 ,000", "1,a,2,3:4,٣,5", "9:30,re:Invent", "7,1\ufe0f\u20e3a"]
     cases += [", ".join(spelling() for _ in range(rng.choice([1, 1, 2, 8]))) for _ in range(500)]
     for spellings in cases:
         listed = publisher.ask(f"forms {spellings}").removeprefix("forms ").split(", ")

@@ -27,7 +27,6 @@
 - If memory runs out altogether, any connection may be reset, and the rulings that it was owed are lost.
 - A public address may send 30 wrong tokens, and then one every 2 s. Past that it gets `try_later`, unless its token has 16 bytes or more, which is always checked. Local and private addresses aren't limited.
 - A refused `subscribe` leaves the editor's old filter in place, and a refused `rule` uses no number.
-- A ruling's first colon ends its spellings, and every comma divides them. So write "re:Invent" as `re Invent`, and "1,000" as `1 000`, which find the same chapters.
 - An editor's name is only a label. Two connections with the same name are two subscriptions, and each gets its own copy of a ruling.
 - Each `rule` is a new ruling, even if its text was sent before. Numbers start again at 1 when the broker restarts.
 - A ruling that matched an editor's old filter may arrive just after the reply to their new one.

@@ -38,7 +38,9 @@ Commands and replies are lines of UTF-8 over TCP. The last three commands need a
 | `forms SPELLINGS` | `forms FORM, FORM, …`, which lists what such a ruling would look for |
 | `report` | `editors COUNT overfull COUNT`, and then `overfull NAME 41%` for each, fullest first |
 
-SPELLINGS is 1 to 8 words or phrases of up to 100 bytes, as in `color, colour`. A ruling may have 2,000 bytes. A filter is overfull at about 26,000 different words and pairs, and then gets many rulings that it doesn't need. The cure is to divide the chapters among several connections.
+SPELLINGS is 1 to 8 words or phrases of up to 100 bytes, as in `color, colour`. Commas divide them, except for one that has 0 to 9 straight before and after it, so `1,000` is one spelling and `1, 000` is two. They end at the first colon that has a space after it, so `9:30` and `re:Invent` are read whole, and a ruling with no such colon gets `bad_ruling`. Inside a spelling, a comma or a colon is read as it is in a chapter. A ruling may have 2,000 bytes, and editors get it as it was sent.
+
+A filter is overfull at about 26,000 different words and pairs, and then gets many rulings that it doesn't need. The cure is to divide the chapters among several connections.
 
 A refusal is `error CODE ADVICE`. The connection stays open after `bad_name`, `bad_filter`, `bad_spelling`, `bad_ruling`, `not_logged_in` and `full`, and is closed after `bad_command`, `bad_token` and `try_later`. The broker may also end it with `bye` and one of `shutdown`, `behind`, `idle`, `too_long` and `full`.
 

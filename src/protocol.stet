@@ -66,7 +66,7 @@ fn parse_subscription(text: Str) -> Command {
 
 fn parse_ruling(text: Str) -> PublisherCommand {
   if text.size > max_ruling_size or text.chars.any(is_line_control) { fail Refusal.bad_ruling }
-  (spellings, some(decision)) = text.cut(':') else fail Refusal.bad_ruling
+  (spellings, some(decision)) = text.cut_text(": ") else fail Refusal.bad_ruling
   if decision.is_blank() { fail Refusal.bad_ruling }
   :rule(parse_spellings(spellings), text)
 }
@@ -77,7 +77,23 @@ fn is_line_control(c: Char) -> Bool {
 }
 
 fn parse_spellings(text: Str) -> List<Spelling> {
-  parts = text.split(',').list()
+  parts = split_spellings(text)
   if parts.size > max_spellings { fail Refusal.bad_spelling }
   parts.map(part => Spelling.parse(part.trim()) else fail Refusal.bad_spelling)
 }
+
+// A comma divides spellings, unless it's between two digits, as in "1,000".
+fn split_spellings(text: Str) -> List<Str> {
+  var parts = List<Str>(), start = 0
+  for at, byte in text.bytes {
+    if byte == ',' and not (is_digit_at(text, at - 1) and is_digit_at(text, at + 1)) {
+      parts.push(text[start..at])
+      start = at + 1
+    }
+  }
+
+  parts.push(text[start..])
+  parts
+}
+
+fn is_digit_at(text: Str, at: Int) -> Bool { text.get(at) is some('0'..='9') }

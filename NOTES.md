@@ -1,16 +1,12 @@
 # Notes
 
 ## Open questions
-- **Should an editor hear of rulings made while they were away?** SPEC.md has editors "come and go", and says nothing of saving. So a subscription lasts as long as its connection, nothing is replayed, and a restart forgets everything.
-- **Which plurals count?** SPEC.md just says "plural forms". The broker goes by the endings in README.md, with no dictionary, so it doesn't list "corpora", "libretti", "automata" or "dice". An editor whose chapter has only one of those misses the ruling, unless the publisher gives it as a spelling. The endings also make some real words by accident, so a ruling on "US" reaches every chapter that has "I".
-- **Should a long phrase's joints be mixed?** Past four words they change all alike, since each word would triple the forms. So a ruling on "state of the art design" misses "state-of-the-art design", unless the publisher gives that.
-- **Where does a word end?** The broker goes by Unicode's letters and digits, which limits rule 3. It doesn't find "email" in "email1", "emailᵃ", "emailʼs" (with U+02BC, which is a letter), "email" and "to" joined by a zero-width space, Chinese without spaces, or `<i>e</i>mail`. Splitting more finely would find some of those, but would change every filter that has one.
 - **Should a newcomer get the place of an editor who gave way, but whose connection is still blocked?** Today that editor holds it until they've been sent `bye behind` or are reset, since the ticket allows a reset only to free memory. So in a full broker a newcomer can get `bye full` for about a minute, while `report` counts fewer editors than there are places.
 
 ## Rules that must always hold
 1. If my filter contains any listed form of a ruling that's made while I'm subscribed, I get that ruling, once.
 2. I get no ruling unless my filter contains one of its forms.
-3. If my chapter uses a form, the filter that's made from my chapter contains it.
+3. If my chapter uses a form, as README.md divides words, the filter that's made from my chapter contains it.
 4. Every branch of the tree equals the bitwise union of the filters beneath it.
 5. Regrouping never changes who receives a ruling, and nor does another editor's coming or going.
 6. If my filter is overfull I'm told so, and I still get my rulings.
@@ -18,6 +14,7 @@
 8. I never miss a ruling unawares. What I get has no hole in it, and if it stops short I get `bye behind` or my connection is reset.
 
 ## Other rules
+- A subscription lasts as long as its connection, and nothing is replayed. The owner wants editors to hear of rulings made while they were away, but that isn't built yet.
 - Rule 1 has the limits under "Falling behind" in README.md, which rule 7 needs. `bye behind` is sent even if the connection was ending for another reason.
 - Memory is short when the filters, the waiting rulings, 64 KB for each connection and the forms of the command in hand would come to 70% of it. That's checked at each new connection, `subscribe`, `rule` and `forms`. Memory is freed by the page, so several editors may have to give way at once.
 - The editor who is furthest behind is the one with the most rulings waiting, whatever their sizes. One who has left, but is still being sent what they're owed, gives way like any other.

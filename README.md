@@ -68,7 +68,11 @@ A word's regular plural adds "es" after s, x, z, ch or sh. It turns a final y in
     goose/geese  is/es  ix/ices  louse/lice  ma/mata  man/men  mouse/mice  o/oes  ox/oxen
     person/people  rion/ria  tooth/teeth  um/a  us/i  z/zzes
 
-Give the singular, since a plural isn't turned back into one. Give any other plural as a spelling of its own, as in `corpus, corpora`.
+That has some limits:
+- Give the singular, since a plural isn't turned back into one.
+- There are no other plurals. Give one such as "corpora" as a spelling of its own, as in `corpus, corpora`. The endings also make some real words by accident, so a ruling on "US" reaches every chapter that has "I".
+- Past four words, a phrase's joints change all alike. So a ruling on "state of the art design" misses "state-of-the-art design", unless that's given too.
+- A word ends only where step 1 below says. So "email" isn't found in "email1", "emailʼs" (with U+02BC, which is a letter), or a run of text with no gaps, such as Chinese.
 
 ### Filters
 To make a filter without this program:

@@ -151,21 +151,22 @@ def check_long_spellings(megabytes, word_size):
 
 
 def check_crowd(megabytes):
-    """Newcomers who all pause partway through their filters need room too.
-
-    The listener itself turns away such clients once their lines hold an eighth of the memory, as
-    NOTES.md says. These hold a little less.
-    """
+    """Newcomers need room for their lines before they have subscribed."""
     press, line = Press(), subscription("pears")
     stalled = [Editor(filter_of(f"w{at}"), narrow=True) for at in range(megabytes // 2)]
     for sent in range(900 * len(stalled)):
         press.rule(f"w{sent % len(stalled)}")
-    newcomers = [Client() for _ in range(7 * megabytes // 4)]
+    newcomers = [Client() for _ in range(3 * megabytes)]
     for newcomer in newcomers:
+        assert newcomer.ask(line[:-4]).startswith("error bad_filter ")
+
+    # As many pause partway as the listener puts up with, which NOTES.md gives.
+    paused_count = 2 * megabytes // 3
+    for newcomer in newcomers[:paused_count]:
         newcomer.socket.sendall(line[:-1].encode())
-    time.sleep(0.5)
-    for newcomer in newcomers:
-        assert newcomer.ask(line[-1]) == "subscribed"
+    time.sleep(1)
+    for at, newcomer in enumerate(newcomers):
+        assert newcomer.ask(line[-1] if at < paused_count else line) == "subscribed"
     assert press.rule("pear") == len(newcomers)
 
 

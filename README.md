@@ -98,7 +98,7 @@ Proved:
 - **Queues.** A queue holds at most 1,000 rulings, in the order of their numbers, and none twice. Its oldest ruling is taken first. Replacing a filter keeps the queue, and so does leaving, until the connection ends. None of those touches another editor's queue or filter.
 - **Giving way.** An editor only gives way after memory was found to be short. It's one who has the most rulings waiting, and at least 16, and nobody else's queue or filter is touched. An editor who loses a waiting ruling is marked as behind. Measuring the memory, and that this frees enough, are only tested.
 - **Delivery.** Unless the connection breaks, each ruling that's taken from its queue is written to it, once and in order, with its own number and text. So is what's left in the queue when it ends, and then `bye behind` if the editor is marked as behind. No ruling follows one whose write failed. That a waiting connection wakes up to take its queue is only tested.
-- **Places.** There are 8 fewer places than the connections that the listener says it allows, and 10,000 at most. The broker refuses a `subscribe` just when it's a newcomer's and all of them are held. An editor keeps their place until they disconnect. That a publisher then gets in is only tested.
+- **Places.** The places that are worked out from a limit on connections are 8 fewer than it, and 10,000 at most. The broker refuses a `subscribe` just when it's a newcomer's and all of them are held. An editor keeps their place until they disconnect. That the limit is the listener's own, and that a publisher then gets in, are only tested.
 - **The tree.** Every branch equals the bitwise union of the filters beneath it, and the tree stays balanced. Regrouping never changes who receives a ruling, and nor does another editor's coming or going.
 - **Logins.** A connection can't rule, list forms or get the report until a token that it sent has been found valid.
 
@@ -118,5 +118,5 @@ The scripts run the built program. test/model.py follows the recipes under Forms
 |-|-|
 | test/recipes.py | Filters match the model's for every character that Python's Unicode assigns, private ones apart, and for mixed texts. So do whole lists of forms, in Latin, Greek and Cyrillic. |
 | test/load.py | Deliveries to 2,000 editors match the model's. slow/full_load.sh does that for 10,000. |
-| test/limits.py | With 32 MB, and up to as many editors as can connect, those who are furthest behind give way and nobody else is held up. A full broker still lets eight publishers in. slow/low_memory.sh does that with 128 MB. |
+| test/limits.py | With 32 MB, and up to as many editors as can connect, those who are furthest behind give way and nobody else is held up. A full broker still lets eight publishers in. slow/low_memory.sh tries 128 MB. |
 | slow/stalled_editors.py | A publisher and one editor carry on while 9,999 others never read. |

@@ -56,8 +56,9 @@ pub fn handle_connection(edit connection: listener.Connection, publishers: confi
   claim never uses broker.Broker.publish except [run_for_publisher]
   claim never uses broker.Broker.report except [run_for_publisher]
 
-  // A ruling is only taken from an outbox to be sent.
+  // A ruling is only taken from an outbox to be sent, or to make room.
   claim never uses broker.Broker.take_ruling except [send_rulings]
+  claim never uses broker.Broker.give_way except [make_room]
 
   // Unless the connection is reset, the editor is seen off, however they leave.
   claim before see_off(_, _) { send_rulings never failed }

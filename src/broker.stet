@@ -150,6 +150,7 @@ pub fn Broker.subscribe(edit self, id: EditorId, name: Str, filter: Filter) {
     @outboxes.put(id, Outbox {})
   }
 
+  prove @outboxes.size() <= @capacity  // Without this step, the proof takes a long search.
   @editors.put(id, Editor { name, filter })
   @tree.put(id, filter)
 }

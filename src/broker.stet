@@ -150,7 +150,6 @@ pub fn Broker.subscribe(edit self, id: EditorId, name: Str, filter: Filter) {
     @outboxes.put(id, Outbox {})
   }
 
-  prove @outboxes.size() <= @capacity  // Without this step, the proof takes a long search.
   @editors.put(id, Editor { name, filter })
   @tree.put(id, filter)
 }
@@ -204,6 +203,7 @@ pub fn Broker.publish(edit self, edit tx: Tx, text: Str, forms: [Fingerprint]) -
   @ruling_count += 1
   ruling = Frozen.of(Ruling { number: @ruling_count, text })
   for at, id in recipients {
+    invariant @outboxes.size() == (old @outboxes).size()
     invariant every other: EditorId {
       if recipients[..at].has(other) {
         has_gained(old @outboxes, @outboxes, other, ruling)
@@ -288,7 +288,7 @@ pub fn Broker.give_way(edit self, edit tx: Tx) -> EditorId? {
 
   id = try ids.max_by(id => @waiting_count(id))
   @unsubscribe(id)
-  @outboxes.put(id, Outbox { is_behind: true })
+  @outboxes.at_to_edit(id) = Outbox { is_behind: true }
   tx.wake_all(outbox_changed(id))
   id
 }

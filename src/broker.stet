@@ -203,7 +203,6 @@ pub fn Broker.publish(edit self, edit tx: Tx, text: Str, forms: [Fingerprint]) -
   @ruling_count += 1
   ruling = Frozen.of(Ruling { number: @ruling_count, text })
   for at, id in recipients {
-    invariant @outboxes.size() == (old @outboxes).size()
     invariant every other: EditorId {
       if recipients[..at].has(other) {
         has_gained(old @outboxes, @outboxes, other, ruling)

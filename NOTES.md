@@ -1,8 +1,7 @@
 # Notes
 
 ## Open questions
-- **Should a newcomer get the place of an editor who gave way, but whose connection is still blocked?** Today that editor holds it until they've been sent `bye behind` or are reset, since the ticket allows a reset only to free memory. So in a full broker a newcomer can get `bye full` for about a minute, while `report` counts fewer editors than there are places.
-- **Does a broker with under 96 MB have to take the longest rulings?** Eight spellings of 100 bytes, each of many short words, need about 30 MB for their forms. Editors give way for that, but if it still doesn't fit, the publisher's connection is reset and no ruling is made, which limits rule 7. With 32 MB that happens even with no editors.
+- **What should a publisher be told when the disk is full or failing?** The spec doesn't say. Today a `rule` or a `withdraw` that can't be saved gets `error not_saved`, reaches nobody and leaves the connection open, which limits rule 7. Its number goes to the next entry. But if the broker stops before then, and the disk kept the entry after all, it's on the sheet after the restart.
 
 ## Rules that must always hold
 1. If my filter contains any listed form of a ruling that's made while I'm subscribed, I get that ruling, once.
@@ -13,9 +12,17 @@
 6. If my filter is overfull I'm told so, and I still get my rulings.
 7. An editor who stops reading holds up nobody else. However many editors subscribe, and however far behind they fall, a publisher can log in and rule, and the editors who are reading get their rulings, once.
 8. I never miss a ruling unawares. What I get has no hole in it, and if it stops short I get `bye behind` or my connection is reset.
+9. When I get `current M`, this connection has been sent every standing ruling and every withdrawal from above my N up to M that concerns my filter, once. Nothing falls between the catch-up and what follows it, or comes in both.
+10. Once anyone has been told of a ruling or a withdrawal, it survives a crash, and its number never means anything else.
+11. No catch-up gives me a ruling that was withdrawn before I asked.
+12. No number is sent twice on one connection.
+13. A catch-up holds up nobody else, even if its editor stops reading, and its length alone never puts me behind.
+14. No filter, editor's name or token is saved.
+
+A withdrawal is delivered as a ruling is, so what's said here of delivering rulings goes for withdrawals too.
 
 ## Other rules
-- A subscription lasts as long as its connection, and nothing is replayed. The owner wants editors to hear of rulings made while they were away, but that isn't built yet.
+- A subscription lasts as long as its connection. So does the broker's memory of what it has sent, so a new connection may be sent an entry again.
 - Rule 1 has the limits under "Falling behind" in README.md, which rule 7 needs. `bye behind` is sent even if the connection was ending for another reason.
 - Memory is short when the filters, the waiting rulings, 64 KB for each connection and the forms of the command in hand would come to 70% of it. That's checked at each new connection, `subscribe`, `rule` and `forms`. Memory is freed by the page, so many editors may have to give way at once, above all for a long spelling.
 - The editor who is furthest behind is the one with the most rulings waiting, whatever their sizes. One who has left, but is still being sent what they're owed, gives way like any other.
@@ -26,7 +33,11 @@
 - A public address may send 30 wrong tokens, and then one every 2 s. Past that it gets `try_later`, unless its token has 16 bytes or more, which is always checked. Local and private addresses aren't limited.
 - A refused `subscribe` leaves the editor's old filter in place, and a refused `rule` uses no number.
 - An editor's name is only a label. Two connections with the same name are two subscriptions, and each gets its own copy of a ruling.
-- Each `rule` is a new ruling, even if its text was sent before. Numbers start again at 1 when the broker restarts.
-- A ruling that matched an editor's old filter may arrive just after the reply to their new one.
+- Each `rule` is a new ruling, even if its text was sent before.
+- A ruling that matched an editor's old filter may arrive just after the reply to their new one. With `since`, it comes before the reply.
 - An editor who closes just their sending side, or is there at a shutdown, is first sent the rulings that they're owed. A shutdown allows about 25 s for that.
+- An editor who falls behind during a catch-up is still sent the rest of it, and `current`. One who is behind already when they ask gets neither.
+- A catch-up or a `sheet` that can't be finished, as when the disk can't be read or a shutdown's time is up, ends with a reset.
+- A `sheet` lists the rulings that were standing when it was asked for, however long it takes to read.
+- A number may have zeros in front, but no sign. A `since` with nothing after it, or with several words, gets `bad_since`, and such a `withdraw` gets `no_ruling`.
 - A client that has neither subscribed nor logged in is dropped after 60 s of silence.

@@ -4,6 +4,7 @@ import shared_state { SharedState, Table, Tx, Visitor }
 import tasks
 import ./bloom { Filter, Fingerprint }
 import ./chain { Chain }
+import ./entry { Entry }
 import ./node { EditorId }
 import ./tree { Tree }
 
@@ -11,23 +12,21 @@ const max_editors = 10_000
 const spare_connections = 8
 const max_outbox_size = 1000
 
-// An editor who is reading may have a few rulings waiting, until their connection's turn comes.
+// An editor who is reading may have a few entries waiting, until their connection's turn comes.
 const min_backlog_to_give_way = 16
 
-const ruling_queued = tasks.Notify.new()
+const entry_queued = tasks.Notify.new()
 
 pub shared port Shared = SharedState<Broker>
-
-pub data Ruling { number: Int, text: Text }
 
 // An editor is known by their connection's id. Their name is only a label for reports.
 data Editor { name: Text, filter: Filter }
 type Editors = Table<EditorId, Editor>
 
-// The rulings that an editor has yet to be sent. One who is behind gets no more, so there's never a
+// The entries that an editor has yet to be sent. One who is behind gets no more, so there's never a
 // gap in what they get. They're sent what's here, and then told.
-// A ruling copies the outbox of each editor that it's for, so nothing in one may be slow to copy.
-data Outbox { rulings: Chain<Frozen<Ruling>> = Chain(), is_behind: Bool = false }
+// An entry copies the outbox of each editor that it's for, so nothing in one may be slow to copy.
+data Outbox { entries: Chain<Frozen<Entry>> = Chain(), is_behind: Bool = false }
 
 // To have an outbox is to hold a place. It outlasts its subscription, until the connection ends.
 type Outboxes = Table<EditorId, Outbox>
@@ -39,7 +38,7 @@ pub type Broker {
   capacity: Size = max_editors,
   pub readonly connection_count: Int = 0,
   last_id: EditorId = 0,
-  ruling_count: Int = 0,
+  last_number: Int = 0,
 }
   // The tree gives the same answer as asking each subscriber's own filter.
   claim every id: EditorId {
@@ -52,16 +51,16 @@ pub type Broker {
   }
   // Editors hold no more connections than there are places, counting those who are being seen off.
   claim @outboxes.size() <= @capacity
-  // No editor is owed a ruling twice, or out of order, or more than 1,000 of them.
+  // No editor is owed an entry twice, or out of order, or more than 1,000 of them.
   claim every id: EditorId {
     if @outboxes.get(id) is some(outbox) {
-      is_in_order(outbox.rulings.items(), @ruling_count)
-        and (outbox.rulings.size < 1000 or outbox.is_behind)
+      is_in_order(outbox.entries.items(), @last_number)
+        and (outbox.entries.size < 1000 or outbox.is_behind)
     }
   }
-  // There's never a hole in what an editor gets. One who loses a waiting ruling is behind, and one
-  // who is behind stays so, and gets no later ruling.
-  claim every method except [take_ruling, disconnect] {
+  // There's never a hole in what an editor gets. One who loses a waiting entry is behind, and one
+  // who is behind stays so, and gets no later entry.
+  claim every method except [take_entry, disconnect] {
     every id: EditorId {
       @is_behind(id) or waiting(@outboxes, id).starts_with(waiting(old @outboxes, id))
     }
@@ -80,13 +79,13 @@ pub type Broker {
     }
   }
   claim every method { @capacity == old @capacity }
-  // Only a ruling uses up a number, and no connection's id is given out again.
-  claim every method except [publish] { @ruling_count == old @ruling_count }
+  // Only an entry uses up a number, and no connection's id is given out again.
+  claim every method except [publish] { @last_number == old @last_number }
   claim every method { @last_id >= old @last_id }
 
-spec fn is_in_order(outbox: [Frozen<Ruling>], last_number: Int) -> Bool {
+spec fn is_in_order(outbox: [Frozen<Entry>], last_number: Int) -> Bool {
   outbox.size <= 1000
-    and (every ruling in outbox { ruling.number <= last_number })
+    and (every entry in outbox { entry.number <= last_number })
     and every i in 1..outbox.size { outbox[i - 1].number < outbox[i].number }
 }
 
@@ -102,8 +101,8 @@ spec fn are_others_unchanged(before: Broker, after: Broker, id: EditorId) -> Boo
   }
 }
 
-spec fn waiting(outboxes: Outboxes, id: EditorId) -> [Frozen<Ruling>] {
-  if outboxes.get(id) is some(outbox) { outbox.rulings.items() } else { [] }
+spec fn waiting(outboxes: Outboxes, id: EditorId) -> [Frozen<Entry>] {
+  if outboxes.get(id) is some(outbox) { outbox.entries.items() } else { [] }
 }
 
 fn Broker.visit_tables(edit self, edit visitor: Visitor) {
@@ -175,11 +174,11 @@ pub fn Broker.disconnect(edit self, id: EditorId) {
 pub data Receipt { number: Int, recipient_count: Size }
 
 pub fn Broker.publish(edit self, edit tx: Tx, text: Str, forms: [Fingerprint]) -> Receipt {
-  // Each editor whose filter contains a form gets the ruling once, after those that they're owed.
+  // Each editor whose filter contains a form gets the entry once, after those that they're owed.
   // Nobody else gets it.
   claim every id: EditorId {
     if is_recipient(old @editors, old @outboxes, id, forms) {
-      has_gained(old @outboxes, @outboxes, id, Ruling { number: result.number, text })
+      has_gained(old @outboxes, @outboxes, id, Entry { number: result.number, text })
     } else {
       identical(@outboxes.get(id), (old @outboxes).get(id))
     }
@@ -187,8 +186,8 @@ pub fn Broker.publish(edit self, edit tx: Tx, text: Str, forms: [Fingerprint]) -
 
   claim identical(@editors, old @editors)
 
-  // The ruling takes the next number, and the receipt counts just the editors who were given it.
-  claim result.number == old @ruling_count + 1 and @ruling_count == result.number
+  // The entry takes the next number, and the receipt counts just the editors who were given it.
+  claim result.number == old @last_number + 1 and @last_number == result.number
   claim any ids: List<EditorId> {
     ids.size == result.recipient_count and every id: EditorId {
       ids.count_of(id) == Int(is_recipient(old @editors, old @outboxes, id, forms))
@@ -200,12 +199,12 @@ pub fn Broker.publish(edit self, edit tx: Tx, text: Str, forms: [Fingerprint]) -
     recipients.count_of(id) == Int(is_recipient(@editors, @outboxes, id, forms))
   }
 
-  @ruling_count += 1
-  ruling = Frozen.of(Ruling { number: @ruling_count, text })
+  @last_number += 1
+  entry = Frozen.of(Entry { number: @last_number, text })
   for at, id in recipients {
     invariant every other: EditorId {
       if recipients[..at].has(other) {
-        has_gained(old @outboxes, @outboxes, other, ruling)
+        has_gained(old @outboxes, @outboxes, other, entry)
       } else {
         identical(@outboxes.get(other), (old @outboxes).get(other))
       }
@@ -213,12 +212,12 @@ pub fn Broker.publish(edit self, edit tx: Tx, text: Str, forms: [Fingerprint]) -
 
     prove not recipients[..at].has(id)
     edit outbox = @outboxes.at_to_edit(id)
-    outbox.rulings.push(ruling)
-    outbox.is_behind = outbox.rulings.size >= max_outbox_size
+    outbox.entries.push(entry)
+    outbox.is_behind = outbox.entries.size >= max_outbox_size
     tx.wake_all(outbox_changed(id))
   }
 
-  Receipt { number: @ruling_count, recipient_count: recipients.size }
+  Receipt { number: @last_number, recipient_count: recipients.size }
 }
 
 spec fn is_recipient(
@@ -230,29 +229,29 @@ spec fn is_recipient(
   is_concerned(editors, id, forms) and outboxes.get(id) is some(outbox) and not outbox.is_behind
 }
 
-// The 1,000th waiting ruling, and no earlier one, puts an editor behind.
-spec fn has_gained(before: Outboxes, after: Outboxes, id: EditorId, ruling: Ruling) -> Bool {
+// The 1,000th waiting entry, and no earlier one, puts an editor behind.
+spec fn has_gained(before: Outboxes, after: Outboxes, id: EditorId, entry: Entry) -> Bool {
   before.get(id) is some(was)
     and after.get(id) is some(now)
-    and now.rulings.items() == was.rulings.items() + [Frozen.of(ruling)]
-    and now.is_behind == (now.rulings.size >= 1000)
+    and now.entries.items() == was.entries.items() + [Frozen.of(entry)]
+    and now.is_behind == (now.entries.size >= 1000)
 }
 
-pub fn outbox_changed(id: EditorId) -> tasks.Notify { ruling_queued.derive(id) }
+pub fn outbox_changed(id: EditorId) -> tasks.Notify { entry_queued.derive(id) }
 
 pub fn Broker.waiting_count(self, id: EditorId) -> Size {
   claim result == waiting(@outboxes, id).size
 
-  if @outboxes.get(id) is some(outbox) { outbox.rulings.size } else { 0 }
+  if @outboxes.get(id) is some(outbox) { outbox.entries.size } else { 0 }
 }
 
 pub fn Broker.is_behind(self, id: EditorId) -> Bool {
   @outboxes.get(id) is some(outbox) and outbox.is_behind
 }
 
-pub fn Broker.take_ruling(edit self, id: EditorId) -> Frozen<Ruling>? {
-  claim if result is some(ruling) {
-    waiting(old @outboxes, id) == [ruling] + waiting(@outboxes, id)
+pub fn Broker.take_entry(edit self, id: EditorId) -> Frozen<Entry>? {
+  claim if result is some(entry) {
+    waiting(old @outboxes, id) == [entry] + waiting(@outboxes, id)
   } else {
     waiting(old @outboxes, id).is_empty() and waiting(@outboxes, id).is_empty()
   }
@@ -261,10 +260,10 @@ pub fn Broker.take_ruling(edit self, id: EditorId) -> Frozen<Ruling>? {
   claim are_others_unchanged(old self, self, id)
 
   edit outbox = @outboxes.get_to_edit(id) else return none
-  outbox.rulings.pop()
+  outbox.entries.pop()
 }
 
-// Ends the subscription of the editor who has the most rulings waiting, and drops those rulings.
+// Ends the subscription of the editor who has the most entries waiting, and drops those entries.
 // Returns none if nobody has enough to give way.
 pub fn Broker.give_way(edit self, edit tx: Tx) -> EditorId? {
   claim if result is some(id) {
@@ -280,7 +279,7 @@ pub fn Broker.give_way(edit self, edit tx: Tx) -> EditorId? {
     identical(self, old self) and every id: EditorId { waiting(@outboxes, id).size < 16 }
   }
 
-  ids = @outboxes.keys_where((_, outbox) => outbox.rulings.size >= min_backlog_to_give_way)
+  ids = @outboxes.keys_where((_, outbox) => outbox.entries.size >= min_backlog_to_give_way)
   prove every id: EditorId {
     if waiting(@outboxes, id).size >= 16 { ids.has(id) }
   }

@@ -23,10 +23,10 @@ test "an editor whose outbox filled gets nothing later, even with a new filter" 
 
   broker.subscribe(1, "ann", Filter.of([7, 8]))
   expect broker.publish(edit tx, "late", [[7]]).recipient_count == 0
-  for number in 1..=1000 { expect broker.take_ruling(1)?.number == number }
+  for number in 1..=1000 { expect broker.take_entry(1)?.number == number }
 
   expect broker.publish(edit tx, "later", [[7]]).recipient_count == 0
-  expect broker.take_ruling(1) is none
+  expect broker.take_entry(1) is none
 }
 
 test "editors give way in order of their backlogs, even after leaving, but not for a few rulings" {
@@ -38,7 +38,7 @@ test "editors give way in order of their backlogs, even after leaving, but not f
   }
 
   broker.unsubscribe(4)
-  for _ in 0..2 { _ = broker.take_ruling(2) }
+  for _ in 0..2 { _ = broker.take_entry(2) }
 
   for id in [4, 2, 0, 3] { expect broker.give_way(edit tx) == id }
 

@@ -1,4 +1,4 @@
-// Handles one connection: it answers each command, and sends the rulings that are queued for it. No
+// Handles one connection: it answers each command, and sends the entries that are queued for it. No
 // other task writes to its socket, so a slow client delays only itself.
 import net
 import shared_state
@@ -7,7 +7,8 @@ import server/auth_throttle
 import server/config
 import server/listener
 import ./bloom
-import ./broker { Ruling, Shared }
+import ./broker { Shared }
+import ./entry { Entry }
 import ./forms
 import ./node { EditorId }
 import ./protocol { Command, PublisherCommand, Refusal }
@@ -42,12 +43,12 @@ fn is_behind(id: EditorId) -> Bool {
   shared_state.read(Shared, state => state.is_behind(id))
 }
 
-fn take_ruling(id: EditorId) -> Frozen<Ruling>? {
-  claim any broker.Broker.take_ruling(_, asked) returned taken {
+fn take_entry(id: EditorId) -> Frozen<Entry>? {
+  claim any broker.Broker.take_entry(_, asked) returned taken {
     asked == id and identical(taken, result)
   }
 
-  shared_state.change(Shared, (state, _) => state.take_ruling(id))
+  shared_state.change(Shared, (state, _) => state.take_entry(id))
 }
 
 pub fn handle_connection(edit connection: listener.Connection, publishers: config.Tokens) {
@@ -56,12 +57,12 @@ pub fn handle_connection(edit connection: listener.Connection, publishers: confi
   claim never uses broker.Broker.publish except [run_for_publisher]
   claim never uses broker.Broker.report except [run_for_publisher]
 
-  // A ruling is only taken from an outbox to be sent, or to make room.
-  claim never uses broker.Broker.take_ruling except [send_rulings]
+  // An entry is only taken from an outbox to be sent, or to make room.
+  claim never uses broker.Broker.take_entry except [send_entries]
   claim never uses broker.Broker.give_way except [make_room]
 
   // Unless the connection is reset, the editor is seen off, however they leave.
-  claim before see_off(_, _) { send_rulings never failed }
+  claim before see_off(_, _) { send_entries never failed }
   claim if not (fails :aborted) {
     see_off failed _ or any see_off(_, id) returned _ { broker.Broker.connect returned id }
   }
@@ -79,21 +80,21 @@ pub fn handle_connection(edit connection: listener.Connection, publishers: confi
   if not was_behind and interruption is some(reason) { fail reason }
 }
 
-// Ends any subscription, and sends the rulings that it's owed. Returns true if the editor was
+// Ends any subscription, and sends the entries that it's owed. Returns true if the editor was
 // behind, and so may have missed some. They're then told so.
 fn see_off(edit connection: listener.Connection, id: EditorId) -> Bool {
-  claim before send_rulings(_, asked) {
+  claim before send_entries(_, asked) {
     asked == id and broker.Broker.unsubscribe(_, id) returned _
   }
 
-  claim before is_behind(asked) { asked == id and send_rulings returned _ }
+  claim before is_behind(asked) { asked == id and send_entries returned _ }
   claim if succeeds { last is_behind returned result }
   claim if succeeds and result {
     last listener.Connection.send(_, line) returned _ and line == "bye behind\n"
   }
 
   shared_state.change(Shared, (state, _) => state.unsubscribe(id))
-  send_rulings(edit connection, id)
+  send_entries(edit connection, id)
   if not is_behind(id) { return false }
   connection.send("bye behind\n")
   connection.flush()
@@ -116,40 +117,38 @@ fn hang_up(socket: net.Conn) {
   Net.close(socket)
 }
 
-// Sends the rulings that are waiting now. Later ones are left, so that a command gets its turn.
+// Sends the entries that are waiting now. Later ones are left, so that a command gets its turn.
 // Each stays in the outbox until its own turn comes, so a blocked write holds only one.
-fn send_rulings(edit connection: listener.Connection, id: EditorId) {
-  // Each ruling that's taken from this editor's outbox is written before the next is taken, once,
+fn send_entries(edit connection: listener.Connection, id: EditorId) {
+  // Each entry that's taken from this editor's outbox is written before the next is taken, once,
   // with its own number and text. Nothing else is written.
-  claim before take_ruling(asked) {
-    asked == id and take_ruling.calls.size == listener.Connection.send.calls.size
+  claim before take_entry(asked) {
+    asked == id and take_entry.calls.size == listener.Connection.send.calls.size
   }
 
   claim before listener.Connection.send(_, line) {
-    take_ruling.calls.size == listener.Connection.send.calls.size + 1
-      and last take_ruling returned some(ruling)
-      and line == "ruling {ruling.number} {ruling.text}\n"
+    take_entry.calls.size == listener.Connection.send.calls.size + 1
+      and last take_entry returned some(entry)
+      and line == entry.line()
   }
 
   // All that were waiting are written, unless the outbox turns out to be empty.
   claim if succeeds {
-    (last take_ruling returned none)
-      or (take_ruling.calls.size == listener.Connection.send.calls.size
+    (last take_entry returned none)
+      or (take_entry.calls.size == listener.Connection.send.calls.size
         and any waiting_count(asked) returned count {
-          asked == id and count == take_ruling.calls.size
+          asked == id and count == take_entry.calls.size
         })
   }
 
-  // If a write fails the connection is reset, since a later ruling would leave a hole.
+  // If a write fails the connection is reset, since a later entry would leave a hole.
   claim if succeeds { listener.Connection.flush returned _ } else { fails :aborted }
 
   for sent_count in 0..waiting_count(id) {
-    invariant take_ruling.calls.size == sent_count == listener.Connection.send.calls.size
+    invariant take_entry.calls.size == sent_count == listener.Connection.send.calls.size
 
-    ruling = take_ruling(id) else break
-    connection.send("ruling {ruling.number} {ruling.text}\n") catch _ {
-      fail listener.EndReason.aborted
-    }
+    entry = take_entry(id) else break
+    connection.send(entry.line()) catch _ { fail listener.EndReason.aborted }
   }
 
   connection.flush()
@@ -157,13 +156,13 @@ fn send_rulings(edit connection: listener.Connection, id: EditorId) {
 }
 
 fn Session.converse(edit self, edit connection: listener.Connection, publishers: config.Tokens) {
-  // Only this editor's rulings are sent, and if that fails the connection is reset.
-  claim before send_rulings(_, id) { id == old @id and send_rulings never failed }
-  claim if send_rulings failed _ { fails :aborted }
+  // Only this editor's entries are sent, and if that fails the connection is reset.
+  claim before send_entries(_, id) { id == old @id and send_entries never failed }
+  claim if send_entries failed _ { fails :aborted }
   claim @id == old @id
 
   loop {
-    send_rulings(edit connection, @id)
+    send_entries(edit connection, @id)
     if is_behind(@id) { return }
 
     line = connection.read_line_or(

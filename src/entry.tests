@@ -1,0 +1,14 @@
+// Sheets that are already saved have these bytes.
+expect Entry { number: 12, text: "café: So." }.record() == "2108dbc4 ruling 12 café: So.\n"
+
+test "an entry is read back as it was saved" (entry: Entry) {
+  expect Entry.of_record(entry.record()) == entry
+}
+
+test "a record that's cut short, or has a wrong bit, isn't read" {
+  var record = Entry { number: 12, text: "pear: So." }.record().into_bytes()
+  at = each(0..record.size)
+  expect Entry.of_record(record[..at]) is none
+  record[at] ^= u8(1) << each(0..8)
+  expect Entry.of_record(record) is none
+}

@@ -1,0 +1,82 @@
+// The sheet's file, which has a record for each entry, in order. It only grows, and each record is
+// synced before the next is written. So a crash can spoil only the last, which nobody was told of.
+import io
+import ./entry { Entry }
+import ./sheet { Mark, Sheet }
+
+// That's room for a ruling's 2,000 bytes, and all that goes before them.
+const max_record_size = 2100
+const page_size = 4096
+
+// The lock keeps a second broker out of the folder.
+pub type SheetFile { path: Path, lock: io.Lock }
+
+pub type Damaged { last_good_number: Int }
+
+pub Damaged is Shown {
+  fn text(self) -> LogLine { "the sheet is damaged after entry {@last_good_number}" }
+}
+
+pub fn open(folder: Path) -> (SheetFile, Sheet) {
+  io.make_folders(folder)
+
+  // A broker that has just been killed may take a moment to let go.
+  lock = io.lock("{folder}/", 1s)
+  path: Path = "{folder}/sheet.log"
+  var log = io.open_appender(path, wait: 0s)
+  sheet = read_sheet(log.file, log.size)
+  if sheet.end.offset < log.size {
+    if not is_torn_end(log.file, sheet.end.offset, log.size) {
+      fail Damaged { last_good_number: sheet.end.number }
+    }
+
+    Log.line("dropping an unfinished entry from the sheet, after entry {sheet.end.number}")
+    log.cut_to(sheet.end.offset)
+  }
+
+  // The last run may have been killed before it synced an entry, which editors can now hear of.
+  log.sync()
+  (SheetFile { path, lock }, sheet)
+}
+
+// Reads as far as the records are whole.
+fn read_sheet(file: io.File, size: Size) -> Sheet {
+  var sheet = Sheet()
+  loop {
+    page = page_at(file, sheet.end.offset, size)
+    if page.is_empty() { return sheet }
+    for entry in page {
+      if not sheet.can_add(entry) { return sheet }
+      sheet.add(entry)
+    }
+  }
+}
+
+// A crash leaves no more than one record's worth of bytes, with no whole record among them.
+fn is_torn_end(file: io.File, offset: Size, size: Size) -> Bool {
+  if size - offset > max_record_size { return false }
+  bytes = file.read_exact(offset, size - offset) else return false
+  (lines, some(_)) = bytes.cut_last('\n') else return true
+  lines.split('\n').all(line => Entry.of_record(concat([line, "\n"])) is none)
+}
+
+// Returns the whole records that the page at `offset` begins with.
+fn page_at(file: io.File, offset: Size, end: Size) -> List<Entry> {
+  bytes = file.read_exact(offset, min(page_size, end - offset)) else return []
+  var entries = List<Entry>(), rest = bytes[..]
+  while rest.find('\n') is some(last) and Entry.of_record(rest[..=last]) is some(entry) {
+    entries.push(entry)
+    rest = rest[last + 1..]
+  }
+
+  entries
+}
+
+// Saves the entry after `end`. Whatever is there was left by a save that failed or was stopped, so
+// nobody was told of it.
+pub fn SheetFile.append(self, end: Mark, entry: Entry) {
+  var log = io.open_appender(@path, wait: 0s)
+  if log.size != end.offset { log.cut_to(end.offset) }
+  log.add(entry.record())
+  log.sync()
+}

@@ -1,0 +1,66 @@
+import system { FakeDisk }
+
+with Fs, Disk, FileInfo, FileControl = FakeDisk.new()
+
+const saved_path = "data/sheet.log"
+
+fn ruling(number: Int, size: Size = 20) -> Entry {
+  Entry { number, text: "x: ".pad_end(size, '.') }
+}
+
+fn save(entries: [Entry]) {
+  (file, found) = open("data")
+  var sheet = copy found
+  for entry in entries {
+    file.append(sheet.end, entry)
+    sheet.add(entry)
+  }
+}
+
+fn records(entries: [Entry]) -> List<u8> { entries.flat_map(entry => entry.record().into_bytes()) }
+
+fn last_number() -> Int { open("data").1.end.number }
+
+expect ruling(Int.max_value(), 2000).record().size <= max_record_size
+
+test "a sheet of many pages is read back" {
+  expect last_number() == 0
+  save(List.filled_by(40, i => ruling(i + 1, 50 * (i + 1))))
+  expect last_number() == 40
+}
+
+test "a record that a crash cut short is dropped, and its number is used again" {
+  save([ruling(1)])
+  torn = ruling(2, 30).record()
+  Fs.files[saved_path] = concat([records([ruling(1)]), torn[..each(0..torn.size)]])
+  expect last_number() == 1
+  save([ruling(2)])
+  expect io.read(saved_path) == records([ruling(1), ruling(2)])
+}
+
+test "a sheet that no crash could have left isn't opened, or changed" {
+  size = each(20, 2000)
+  save([])
+  [first, second, third] = List.filled_by(3, i => ruling(i + 1, size).record()) else return
+  damaged = each(
+    first + second.replace("x", "y") + third,
+    first + third,
+    first + first,
+    first + "\u{0}".repeat(2101),
+  )
+  Fs.files[saved_path] = copy damaged.bytes
+  expect open("data") fails Damaged { last_good_number: 1 }
+  expect io.read(saved_path) == damaged.bytes
+}
+
+test "an entry that was saved but never announced is replaced by the next" {
+  (file, sheet) = open("data")
+  file.append(sheet.end, ruling(1, 100))
+  file.append(sheet.end, ruling(1))
+  expect io.read(saved_path) == records([ruling(1)])
+}
+
+test "only one broker at a time can use a folder" {
+  _first = open("data")
+  expect open("data") fails io.Error { reason: :busy, .. }
+}

@@ -6,6 +6,7 @@ import ./bloom { Filter, Fingerprint }
 import ./chain { Chain }
 import ./entry { Entry }
 import ./node { EditorId }
+import ./sheet { Sheet }
 import ./tree { Tree }
 
 const max_editors = 10_000
@@ -38,7 +39,7 @@ pub type Broker {
   capacity: Size = max_editors,
   pub readonly connection_count: Int = 0,
   last_id: EditorId = 0,
-  last_number: Int = 0,
+  pub readonly sheet: Sheet = Sheet(),
 }
   // The tree gives the same answer as asking each subscriber's own filter.
   claim every id: EditorId {
@@ -54,7 +55,7 @@ pub type Broker {
   // No editor is owed an entry twice, or out of order, or more than 1,000 of them.
   claim every id: EditorId {
     if @outboxes.get(id) is some(outbox) {
-      is_in_order(outbox.entries.items(), @last_number)
+      is_in_order(outbox.entries.items(), @sheet.end.number)
         and (outbox.entries.size < 1000 or outbox.is_behind)
     }
   }
@@ -79,8 +80,8 @@ pub type Broker {
     }
   }
   claim every method { @capacity == old @capacity }
-  // Only an entry uses up a number, and no connection's id is given out again.
-  claim every method except [publish] { @last_number == old @last_number }
+  // Only a new entry changes the sheet, and no connection's id is given out again.
+  claim every method except [publish] { identical(@sheet, old @sheet) }
   claim every method { @last_id >= old @last_id }
 
 spec fn is_in_order(outbox: [Frozen<Entry>], last_number: Int) -> Bool {
@@ -110,8 +111,8 @@ fn Broker.visit_tables(edit self, edit visitor: Visitor) {
   @outboxes.visit(edit visitor)
 }
 
-pub fn new(max_connections: Int) -> SharedState<Broker> {
-  shared_state.new(Broker { capacity: place_count(max_connections) }, Broker.visit_tables)
+pub fn new(max_connections: Int, take sheet: Sheet) -> SharedState<Broker> {
+  shared_state.new(Broker { capacity: place_count(max_connections), sheet }, Broker.visit_tables)
 }
 
 // Editors leave some connections free, so that a publisher can always get in.
@@ -173,12 +174,13 @@ pub fn Broker.disconnect(edit self, id: EditorId) {
 
 pub data Receipt { number: Int, recipient_count: Size }
 
-pub fn Broker.publish(edit self, edit tx: Tx, text: Str, forms: [Fingerprint]) -> Receipt {
+// The entry has to be on the disk already.
+pub fn Broker.publish(edit self, edit tx: Tx, entry: Entry, forms: [Fingerprint]) -> Receipt {
   // Each editor whose filter contains a form gets the entry once, after those that they're owed.
   // Nobody else gets it.
   claim every id: EditorId {
     if is_recipient(old @editors, old @outboxes, id, forms) {
-      has_gained(old @outboxes, @outboxes, id, Entry { number: result.number, text })
+      has_gained(old @outboxes, @outboxes, id, entry)
     } else {
       identical(@outboxes.get(id), (old @outboxes).get(id))
     }
@@ -187,7 +189,8 @@ pub fn Broker.publish(edit self, edit tx: Tx, text: Str, forms: [Fingerprint]) -
   claim identical(@editors, old @editors)
 
   // The entry takes the next number, and the receipt counts just the editors who were given it.
-  claim result.number == old @last_number + 1 and @last_number == result.number
+  claim result.number == old @sheet.end.number + 1 and @sheet.end.number == result.number
+  claim result.number == entry.number
   claim any ids: List<EditorId> {
     ids.size == result.recipient_count and every id: EditorId {
       ids.count_of(id) == Int(is_recipient(old @editors, old @outboxes, id, forms))
@@ -199,8 +202,8 @@ pub fn Broker.publish(edit self, edit tx: Tx, text: Str, forms: [Fingerprint]) -
     recipients.count_of(id) == Int(is_recipient(@editors, @outboxes, id, forms))
   }
 
-  @last_number += 1
-  entry = Frozen.of(Entry { number: @last_number, text })
+  @sheet.add(entry)
+  queued = Frozen.of(entry)
   for at, id in recipients {
     invariant every other: EditorId {
       if recipients[..at].has(other) {
@@ -212,12 +215,12 @@ pub fn Broker.publish(edit self, edit tx: Tx, text: Str, forms: [Fingerprint]) -
 
     prove not recipients[..at].has(id)
     edit outbox = @outboxes.at_to_edit(id)
-    outbox.entries.push(entry)
+    outbox.entries.push(queued)
     outbox.is_behind = outbox.entries.size >= max_outbox_size
     tx.wake_all(outbox_changed(id))
   }
 
-  Receipt { number: @last_number, recipient_count: recipients.size }
+  Receipt { number: entry.number, recipient_count: recipients.size }
 }
 
 spec fn is_recipient(

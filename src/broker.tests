@@ -1,5 +1,9 @@
 import ./session
 
+fn Broker.rule(edit self, edit tx: Tx, text: Str, forms: [Fingerprint]) -> Receipt {
+  @publish(edit tx, Entry { number: @sheet.end.number + 1, text }, forms)
+}
+
 test "a full broker refuses a newcomer, but lets an editor replace their filter" {
   var broker = Broker { capacity: 3 }
   empty = Filter.of([])
@@ -18,14 +22,14 @@ test "an editor whose outbox filled gets nothing later, even with a new filter" 
   var broker = Broker {}, tx = Tx.for_test()
   broker.subscribe(1, "ann", Filter.of([7]))
   for _ in 0..1000 {
-    expect broker.publish(edit tx, "early", [[7]]).recipient_count == 1
+    expect broker.rule(edit tx, "early", [[7]]).recipient_count == 1
   }
 
   broker.subscribe(1, "ann", Filter.of([7, 8]))
-  expect broker.publish(edit tx, "late", [[7]]).recipient_count == 0
+  expect broker.rule(edit tx, "late", [[7]]).recipient_count == 0
   for number in 1..=1000 { expect broker.take_entry(1)?.number == number }
 
-  expect broker.publish(edit tx, "later", [[7]]).recipient_count == 0
+  expect broker.rule(edit tx, "later", [[7]]).recipient_count == 0
   expect broker.take_entry(1) is none
 }
 
@@ -34,7 +38,7 @@ test "editors give way in order of their backlogs, even after leaving, but not f
   for id, backlog in [17, 0, 20, 16, 19, 15] {
     forms: List<Fingerprint> = [[bloom.Position(id)]]
     broker.subscribe(id, "editor", Filter.of(forms[0]))
-    for _ in 0..backlog { _ = broker.publish(edit tx, "A.", forms) }
+    for _ in 0..backlog { _ = broker.rule(edit tx, "A.", forms) }
   }
 
   broker.unsubscribe(4)
@@ -62,7 +66,7 @@ test "whatever the editors' backlogs, a publisher's command fits in its connecti
     for backlog in 0..=1000 {
       receipt = within_share_of_memory(
         100,
-        () => shared_state.change(Shared, (state, tx) => state.publish(edit tx, text, [[7]])),
+        () => shared_state.change(Shared, (state, tx) => state.rule(edit tx, text, [[7]])),
       )
       expect receipt.recipient_count == if backlog < 1000 { 100 } else { 0 }
       report = within_share_of_memory(100, () => shared_state.read(Shared, state => state.report()))

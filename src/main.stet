@@ -1,12 +1,15 @@
 import cli
 import io
 import net
+import semaphore { Semaphore }
+import settings
 import tasks
 import server/config
 import server/listener
 import ./bloom { Filter }
 import ./broker { Shared }
-import ./session
+import ./session { SavingTurn }
+import ./sheet_file
 
 // Routes spelling rulings to editors through Bloom filters of their chapters.
 type Action =
@@ -28,13 +31,19 @@ fn main() {
 
 fn serve(address: net.Address) {
   publishers = config.tokens_from_env("PUBLISHERS")
-  with Shared = broker.new(session.options.effective_max_connections()) {
+  (file, sheet) = sheet_file.open(settings.path("DATA") else "data") catch e {
+    Log.line("can't use the sheet's folder, which DATA names: {e}")
+    tasks.quit(1)
+  }
+
+  with Shared = broker.new(session.options.effective_max_connections(), sheet),
+      SavingTurn = Semaphore.new(1) {
     has_listened = listener.serve(
       address.host,
       address.port,
       session.options,
       port => Console.line("listening on {address.line_with_port(port)}"),
-      connection => session.handle_connection(edit connection, publishers),
+      connection => session.handle_connection(edit connection, publishers, file),
       session.send_goodbye,
     )
     if not has_listened { tasks.quit(1) }

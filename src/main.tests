@@ -4,7 +4,9 @@ import codec
 import fake_net
 import runtime
 import server/scenarios {
-  CommandResult, checkpoint, close, run_command, send_sigterm, wait, write_bytes, write_bytes_until,
+  CommandResult, checkpoint, close, count_files_containing, kill, power_loss, read_file,
+  run_command, send_sigterm, set_disk_fault, start, wait, write_bytes, write_bytes_until,
+  write_file,
 }
 
 with scenarios
@@ -599,6 +601,81 @@ test "a shutdown tells an editor, and doesn't wait for them" {
     expect since.exit_codes() == [0]
     expect checkpoint().at - since.at < 1000
     expect receive("ann") == "bye shutdown\n"
+  })
+}
+
+type Stop = shutdown | kill | power_loss
+
+fn restart(stop: Stop) {
+  match stop {
+    :shutdown => send_sigterm()
+    :kill => kill()
+    :power_loss => power_loss()
+  }
+
+  start([])
+}
+
+test "numbers carry on after a restart" {
+  stop = each(Stop.all)
+  with_server(() => {
+    log_in("pat")
+    expect send("pat", "rule pear: A.\nrule fig: B.\n") == "ruled 1 0\nruled 2 0\n"
+    restart(stop)
+    log_in("sam")
+    expect send("sam", "rule pear: C.\n") == "ruled 3 0\n"
+  })
+}
+
+test "the sheet is in the folder that DATA names, and has no filter, name or token" {
+  with_server(() => {
+    kill()
+    start(["DATA=house/style"])
+    subscribe("annabel", "pears")
+    log_in("pat")
+    expect send("pat", "rule pear: A.\n") == "ruled 1 1\n"
+    expect read_file("house/style/sheet.log")?.cut(' ').1 == "ruling 1 pear: A.\n"
+    for secret in ["annabel", token, Filter.of_text("pears").encode()] {
+      expect count_files_containing(secret) == 0
+    }
+  })
+}
+
+test "a broker that can't use its folder says so, and doesn't start" {
+  with_server(() => {
+    kill()
+    write_file(each("taken", "taken/sheet.log"), "x".repeat(3000))
+    since = checkpoint()
+    start(["DATA=taken"])
+    expect since.exit_codes() == [1] and since.output() == ""
+    expect since.was_logged("can't use the sheet's folder")
+  })
+}
+
+test "a ruling that can't be saved reaches nobody, and uses no number" {
+  fault = each(scenarios.DiskFault.full, scenarios.DiskFault.error)
+  with_server(() => {
+    subscribe("ann", "pears")
+    log_in("pat")
+    set_disk_fault(fault)
+    expect send("pat", "rule pear: A long one.\n").starts_with("error not_saved ")
+    set_disk_fault(:ok)
+    expect send("pat", "rule pear: B.\n") == "ruled 1 1\n"
+    expect receive("ann") == "ruling 1 pear: B.\n"
+    restart(:power_loss)
+    log_in("sam")
+    expect send("sam", "rule pear: C.\n") == "ruled 2 0\n"
+  })
+}
+
+test "nobody hears of a ruling until it's saved, and a slow disk holds up no editor" {
+  with_server(() => {
+    log_in("pat")
+    set_disk_fault(:slow(10s))
+    expect send("pat", "rule pear: A.\n") == ""
+    subscribe("ann", "pears")
+    wait(1m)
+    expect receive("pat") == "ruled 1 1\n" and receive("ann") == "ruling 1 pear: A.\n"
   })
 }
 

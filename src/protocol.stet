@@ -32,6 +32,7 @@ pub table Refusal | closes: Bool | advice: Str {
   try_later       | true         | "there have been too many wrong tokens"
   not_logged_in   | false        | "only a publisher may do that"
   full            | false        | "the broker has no room for that"
+  not_saved       | false        | "the broker couldn't save that on its disk"
   bad_name        | false        | "a name is 1 to 64 ASCII letters, digits or any of . _ - @"
   bad_filter      | false        | "a filter is 32768 bytes, in base64"
   bad_spelling    | false        | "give 1 to 8 spellings of up to 100 bytes, between commas"

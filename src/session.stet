@@ -1,6 +1,7 @@
 // Handles one connection: it answers each command, and sends the entries that are queued for it. No
 // other task writes to its socket, so a slow client delays only itself.
 import net
+import semaphore
 import shared_state
 import tasks
 import server/auth_throttle
@@ -9,9 +10,11 @@ import server/listener
 import ./bloom
 import ./broker { Shared }
 import ./entry { Entry }
-import ./forms
+import ./forms { Spelling }
 import ./node { EditorId }
 import ./protocol { Command, PublisherCommand, Refusal }
+import ./sheet { Sheet }
+import ./sheet_file { SheetFile }
 
 pub const options: listener.Options = listener.Options {
   read_timeout: 60s,
@@ -24,12 +27,17 @@ pub const options: listener.Options = listener.Options {
 // About what a connection holds in buffers while it reads a filter, or its writes are blocked.
 const buffer_memory = 64 << 10
 
+// Publishers take turns, so that entries are numbered, saved and queued in the same order.
+pub shared port SavingTurn = semaphore.Semaphore
+
 // However the connection ends, its subscription and its outbox end with it.
 unique type Session { id: EditorId, publisher: Text? = none } cleanup disconnect(id)
 
 fn disconnect(id: EditorId) {
   shared_state.change(Shared, (state, _) => state.disconnect(id))
 }
+
+fn current_sheet() -> Sheet { shared_state.read(Shared, state => state.sheet) }
 
 fn waiting_count(id: EditorId) -> Size {
   claim any broker.Broker.waiting_count(_, asked) returned count { asked == id and count == result }
@@ -51,9 +59,13 @@ fn take_entry(id: EditorId) -> Frozen<Entry>? {
   shared_state.change(Shared, (state, _) => state.take_entry(id))
 }
 
-pub fn handle_connection(edit connection: listener.Connection, publishers: config.Tokens) {
+pub fn handle_connection(
+  edit connection: listener.Connection,
+  publishers: config.Tokens,
+  file: SheetFile,
+) {
   // Only a connection that has shown a publisher's token can rule, or see the report.
-  claim before run_for_publisher(_) { auth_throttle.verify_token_text returned :valid(_) }
+  claim before run_for_publisher(_, _) { auth_throttle.verify_token_text returned :valid(_) }
   claim never uses broker.Broker.publish except [run_for_publisher]
   claim never uses broker.Broker.report except [run_for_publisher]
 
@@ -71,7 +83,7 @@ pub fn handle_connection(edit connection: listener.Connection, publishers: confi
   make_room(0)
 
   var interruption: listener.EndReason? = none
-  session.converse(edit connection, publishers) catch reason {
+  session.converse(edit connection, publishers, file) catch reason {
     if reason is :aborted { fail reason }
     interruption = reason
   }
@@ -155,7 +167,12 @@ fn send_entries(edit connection: listener.Connection, id: EditorId) {
   connection.mark_idle()
 }
 
-fn Session.converse(edit self, edit connection: listener.Connection, publishers: config.Tokens) {
+fn Session.converse(
+  edit self,
+  edit connection: listener.Connection,
+  publishers: config.Tokens,
+  file: SheetFile,
+) {
   // Only this editor's entries are sent, and if that fails the connection is reset.
   claim before send_entries(_, id) { id == old @id and send_entries never failed }
   claim if send_entries failed _ { fails :aborted }
@@ -171,7 +188,7 @@ fn Session.converse(edit self, edit connection: listener.Connection, publishers:
       () => waiting_count(@id) > 0 or is_behind(@id),
     ) else continue
 
-    reply = @run(protocol.parse(line), edit connection, publishers) catch refusal {
+    reply = @run(protocol.parse(line), edit connection, publishers, file) catch refusal {
       // A refused editor mustn't keep one of the connections that are left for publishers.
       if refusal is :full and @publisher is none { fail listener.EndReason.full }
       connection.send("error {refusal.name} {refusal.advice}\n")
@@ -190,6 +207,7 @@ fn Session.run(
   command: Command,
   edit connection: listener.Connection,
   publishers: config.Tokens,
+  file: SheetFile,
 ) -> Text {
   claim before broker.Broker.subscribe(_, id, _, filter) {
     id == old @id and command is :subscribe(_, given) and identical(filter, given)
@@ -227,7 +245,7 @@ fn Session.run(
     }
     :publisher(request) => {
       if @publisher is none { fail Refusal.not_logged_in }
-      run_for_publisher(request)
+      run_for_publisher(request, file)
     }
   }
 }
@@ -257,11 +275,11 @@ fn token_owner(socket: net.Conn, token: Str, publishers: config.Tokens) -> Text 
   }
 }
 
-fn run_for_publisher(command: PublisherCommand) -> Text {
+fn run_for_publisher(command: PublisherCommand, file: SheetFile) -> Text {
   // A ruling looks for the bits of every listed form, and for no others.
-  claim before broker.Broker.publish(_, _, sent, prints) {
+  claim before broker.Broker.publish(_, _, entry, prints) {
     command is :rule(spellings, text)
-      and sent == text
+      and entry.text == text
       and prints == forms.expand(spellings).map(form => bloom.fingerprint(form))
   }
 
@@ -277,13 +295,38 @@ fn run_for_publisher(command: PublisherCommand) -> Text {
       "forms {forms.expand(spellings).join(", ")}\n"
     }
     :rule(spellings, text) => {
-      make_room(forms.memory_needed(spellings))
-      prints = forms.expand(spellings).map(form => bloom.fingerprint(form))
-      receipt = shared_state.change(Shared, (state, tx) => state.publish(edit tx, text, prints))
+      receipt = in_saving_turn(sheet => {
+        save_and_publish(file, sheet, Entry { number: sheet.end.number + 1, text }, spellings)
+      })
+
       "ruled {receipt.number} {receipt.recipient_count}\n"
     }
     :report => report_text(shared_state.read(Shared, state => state.report()))
   }
+}
+
+// Nobody else can change the sheet until `work` returns.
+fn in_saving_turn<E>(work: fn(Sheet) -> broker.Receipt fails E | Refusal) -> broker.Receipt {
+  semaphore.with_permit(SavingTurn, () => work(current_sheet())) catch tasks.CancelReason(_) {
+    fail Refusal.not_saved
+  }
+}
+
+fn save_and_publish(
+  file: SheetFile,
+  sheet: Sheet,
+  entry: Entry,
+  spellings: [Spelling],
+) -> broker.Receipt {
+  // The forms come first, so that nothing is saved if there's no memory for them.
+  make_room(forms.memory_needed(spellings))
+  prints = forms.expand(spellings).map(form => bloom.fingerprint(form))
+  file.append(sheet.end, entry) catch e {
+    Log.line("can't save entry {entry.number}: {e}")
+    fail Refusal.not_saved
+  }
+
+  shared_state.change(Shared, (state, tx) => state.publish(edit tx, entry, prints))
 }
 
 fn report_text(report: broker.Report) -> Text {

@@ -11,6 +11,16 @@ const page_size = 4096
 // The lock keeps a second broker out of the folder.
 pub type SheetFile { path: Path, lock: io.Lock }
 
+// The file stays open between saves, since the first after it's opened takes a second sync.
+shared port KeptOpen = OpenLog { take_out, put_back }
+default KeptOpen = OpenLog {}
+
+type OpenLog { log: io.Appender? = none }
+
+fn OpenLog.take_out(edit self) -> io.Appender? { @log.take() }
+
+fn OpenLog.put_back(edit self, take log: io.Appender) { @log = log }
+
 pub type Damaged { last_good_number: Int }
 
 pub Damaged is Shown {
@@ -75,8 +85,9 @@ fn page_at(file: io.File, offset: Size, end: Size) -> List<Entry> {
 // Saves the entry after `end`. Whatever is there was left by a save that failed or was stopped, so
 // nobody was told of it.
 pub fn SheetFile.append(self, end: Mark, entry: Entry) {
-  var log = io.open_appender(@path, wait: 0s)
+  var log = KeptOpen.take_out() else io.open_appender(@path, wait: 0s)
   if log.size != end.offset { log.cut_to(end.offset) }
   log.add(entry.record())
   log.sync()
+  KeptOpen.put_back(log)
 }

@@ -15,6 +15,8 @@ fn save(entries: [Entry]) {
     file.append(sheet.end, entry)
     sheet.add(entry)
   }
+
+  _ = KeptOpen.take_out()
 }
 
 fn records(entries: [Entry]) -> List<u8> { entries.flat_map(entry => entry.record().into_bytes()) }

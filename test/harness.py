@@ -2,8 +2,10 @@
 import base64
 import os
 import resource
+import shutil
 import socket
 import subprocess
+import tempfile
 from contextlib import contextmanager
 
 PROGRAM = os.environ["PROGRAM"]
@@ -11,13 +13,21 @@ PORT = int(os.environ["PORT"])
 TOKEN = "a-token-for-these-scripts"
 
 
+def quick_folder():
+    """Some scripts make hundreds of thousands of rulings, so this is in memory if there's room."""
+    has_room = os.access("/dev/shm", os.W_OK) and shutil.disk_usage("/dev/shm").free > 2 << 30
+    return tempfile.TemporaryDirectory(dir="/dev/shm" if has_room else None)
+
+
 @contextmanager
 def running_broker(max_files=None, **settings):
+    """It starts with an empty sheet, unless DATA is given."""
+    folder = quick_folder()
     _, all_files = resource.getrlimit(resource.RLIMIT_NOFILE)
     resource.setrlimit(resource.RLIMIT_NOFILE, (all_files, all_files))
     server = subprocess.Popen(
         [PROGRAM, "serve", "--listen", f"127.0.0.1:{PORT}"],
-        env={**os.environ, "PUBLISHERS": f"press:{TOKEN}", **settings},
+        env={**os.environ, "PUBLISHERS": f"press:{TOKEN}", "DATA": folder.name, **settings},
         stdout=subprocess.PIPE,
         preexec_fn=lambda: resource.setrlimit(resource.RLIMIT_NOFILE, [max_files or all_files] * 2),
     )
@@ -27,6 +37,7 @@ def running_broker(max_files=None, **settings):
     finally:
         server.kill()
         server.wait()
+        folder.cleanup()
 
 
 class Client:

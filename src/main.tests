@@ -501,7 +501,7 @@ test "an outsider learns nothing of another editor's chapter, or of the token" {
 test "a publisher's commands need a login on the same connection" {
   with_server(() => {
     log_in("pat")
-    for command in ["forms email", "rule email: Close it up.", "report"] {
+    for command in ["forms email", "rule email: Close it up.", "report", "sheet"] {
       expect send("stranger", "{command}\n").starts_with("error not_logged_in ")
     }
   })
@@ -575,9 +575,10 @@ test "a line that isn't a command closes the connection" {
     copy "subscribe ann".bytes,
     copy "subscribe ann AAAA AAAA".bytes,
     copy "report now".bytes,
+    copy "sheet 1".bytes,
     concat(["login ", [0xe9]]),
   ]
-  line = lines[each(0..5)]
+  line = lines[each(0..6)]
   with_server(() => {
     reply = write_bytes("stranger", concat([line, "\nsubscribe ann AAAA\n"]), 1s)
     expect reply.bytes() == "error bad_command that isn't a command\n"
@@ -616,13 +617,14 @@ fn restart(stop: Stop) {
   start([])
 }
 
-test "numbers carry on after a restart" {
+test "the sheet and its numbers carry on after a restart" {
   stop = each(Stop.all)
   with_server(() => {
     log_in("pat")
-    expect send("pat", "rule pear: A.\nrule fig: B.\n") == "ruled 1 0\nruled 2 0\n"
+    expect send("pat", "sheet\nrule pear: A.\nrule fig: B.\n") == "sheet 0\nruled 1 0\nruled 2 0\n"
     restart(stop)
     log_in("sam")
+    expect send("sam", "sheet\n") == "sheet 2\nstanding 1 pear: A.\nstanding 2 fig: B.\n"
     expect send("sam", "rule pear: C.\n") == "ruled 3 0\n"
   })
 }
@@ -676,6 +678,65 @@ test "nobody hears of a ruling until it's saved, and a slow disk holds up no edi
     subscribe("ann", "pears")
     wait(1m)
     expect receive("pat") == "ruled 1 1\n" and receive("ann") == "ruling 1 pear: A.\n"
+  })
+}
+
+// Returns the rulings as "NUMBER TEXT", and checks that their numbers run from 1 with no gap.
+fn standing_rulings(connection: Str) -> List<Text> {
+  reply = send(connection, "sheet\n")
+  rulings = reply.lines().filter_map(line => line.strip_prefix("standing ").map(rest => "{rest}"))
+  expect reply.starts_with("sheet {rulings.size}\n") and reply.lines().size == rulings.size + 1
+  for at, ruling in rulings { expect ruling.starts_with("{at + 1} ") }
+
+  rulings
+}
+
+test "whatever fails, a ruling that anyone was told of stays on the sheet, with its number" {
+  with_server(() => {
+    subscribe("ann", "email")
+    for name in ["pat", "sam"] { log_in(name) }
+
+    expect send("pat", "rule email: Early.\n") == "ruled 1 1\n"
+    rulings: List<(Text, Text)> = [
+      ("pat", "email: ".pad_end(2000, 'a')),
+      ("sam", "email: B."),
+      ("pat", "email: C."),
+    ]
+    replies = simulate(() => {
+      tasks.map(rulings[..2], ((name, text)) => send(name, "rule {text}\n"))
+        + [send("pat", "rule email: C.\n")]
+    })
+
+    var told: List<Text> = ["1 email: Early."]
+    for at, reply in replies {
+      if reply.words().list() is ["ruled", number, _] { told.push("{number} {rulings[at].1}") }
+    }
+
+    for line in receive("ann").lines() {
+      if line.strip_prefix("ruling ") is some(ruling) { told.push(ruling) }
+    }
+
+    // Bytes whose sync failed may read back now, and only be lost when the power fails.
+    log_in("kim")
+    listed = standing_rulings("kim")
+    expect told.all(ruling => listed.has(ruling))
+    expect send("kim", "rule fig: Late.\n") == "ruled {listed.size + 1} 0\n"
+    restart(:power_loss)
+    log_in("lee")
+    expect standing_rulings("lee") == listed + ["{listed.size + 1} fig: Late."]
+  })
+}
+
+test "a sheet that can't be read ends with a reset" {
+  with_server(() => {
+    log_in("pat")
+    expect send("pat", "rule pear: A.\n") == "ruled 1 0\n"
+    write_file("data/sheet.log", "x".repeat(100))
+    since = checkpoint()
+    connection = net.connect("127.0.0.1", 8090)
+    connection.add("login {token}\nsheet\ngoodbye\n")
+    expect read_to_end(connection) fails _
+    expect since.was_logged("can't read the sheet: the sheet is damaged after entry 0")
   })
 }
 

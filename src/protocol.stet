@@ -23,6 +23,7 @@ pub type PublisherCommand =
   | forms(List<Spelling>)
   | rule(spellings: List<Spelling>, text: Text)
   | report
+  | sheet
 
 // Why a line was refused. The client is sent the case's name and its advice. The connection is
 // closed if the client may be guessing tokens, or speaking some other protocol.
@@ -47,6 +48,7 @@ pub fn parse(line: [u8]) -> Command {
     ("forms", some(rest)) => :publisher(:forms(parse_spellings(rest)))
     ("rule", some(rest)) => :publisher(parse_ruling(rest.trim()))
     ("report", none) => :publisher(:report)
+    ("sheet", none) => :publisher(:sheet)
     else => fail Refusal.bad_command
   }
 }

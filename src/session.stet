@@ -11,6 +11,7 @@ import ./bloom
 import ./broker { Shared }
 import ./entry { Entry }
 import ./forms { Spelling }
+import ./listing { Listing }
 import ./node { EditorId }
 import ./protocol { Command, PublisherCommand, Refusal }
 import ./sheet { Sheet }
@@ -32,6 +33,9 @@ pub shared port SavingTurn = semaphore.Semaphore
 
 // However the connection ends, its subscription and its outbox end with it.
 unique type Session { id: EditorId, publisher: Text? = none } cleanup disconnect(id)
+
+// The reply to a command, and any part of the sheet that follows it.
+type Reply { text: Text, listing: Listing? = none }
 
 fn disconnect(id: EditorId) {
   shared_state.change(Shared, (state, _) => state.disconnect(id))
@@ -196,26 +200,29 @@ fn Session.converse(
       continue
     }
 
-    connection.send(reply)
+    if reply.listing is some(listing) {
+      listing.send(edit connection, reply.text, file)
+    } else {
+      connection.send(reply.text)
+    }
   }
 }
 
-// Returns the reply. A client that has subscribed or logged in may be silent for as long as it
-// likes.
+// A client that has subscribed or logged in may be silent for as long as it likes.
 fn Session.run(
   edit self,
   command: Command,
   edit connection: listener.Connection,
   publishers: config.Tokens,
   file: SheetFile,
-) -> Text {
+) -> Reply {
   claim before broker.Broker.subscribe(_, id, _, filter) {
     id == old @id and command is :subscribe(_, given) and identical(filter, given)
   }
 
   claim if succeeds and command is :subscribe(_, _) { broker.Broker.subscribe returned _ }
   claim if succeeds and command is :subscribe(_, filter) {
-    result
+    result.text
       == if filter.is_overfull() {
         "subscribed overfull {filter.percent_full()}%\n"
       } else {
@@ -231,17 +238,19 @@ fn Session.run(
       }
 
       connection.idle_timeout = forever
-      if filter.is_overfull() {
+      text = if filter.is_overfull() {
         "subscribed overfull {filter.percent_full()}%\n"
       } else {
         "subscribed\n"
       }
+
+      Reply { text }
     }
     :login(token) => {
       name = token_owner(connection.socket, token, publishers)
       @publisher = name
       connection.idle_timeout = forever
-      "welcome {name}\n"
+      Reply { text: "welcome {name}\n" }
     }
     :publisher(request) => {
       if @publisher is none { fail Refusal.not_logged_in }
@@ -275,7 +284,7 @@ fn token_owner(socket: net.Conn, token: Str, publishers: config.Tokens) -> Text 
   }
 }
 
-fn run_for_publisher(command: PublisherCommand, file: SheetFile) -> Text {
+fn run_for_publisher(command: PublisherCommand, file: SheetFile) -> Reply {
   // A ruling looks for the bits of every listed form, and for no others.
   claim before broker.Broker.publish(_, _, entry, prints) {
     command is :rule(spellings, text)
@@ -285,23 +294,27 @@ fn run_for_publisher(command: PublisherCommand, file: SheetFile) -> Text {
 
   claim if succeeds and command is :rule(_, _) {
     any broker.Broker.publish(_, _, _, _) returned receipt {
-      result == "ruled {receipt.number} {receipt.recipient_count}\n"
+      result.text == "ruled {receipt.number} {receipt.recipient_count}\n"
     }
   }
 
   match command {
     :forms(spellings) => {
       make_room(forms.memory_needed(spellings))
-      "forms {forms.expand(spellings).join(", ")}\n"
+      Reply { text: "forms {forms.expand(spellings).join(", ")}\n" }
     }
     :rule(spellings, text) => {
       receipt = in_saving_turn(sheet => {
         save_and_publish(file, sheet, Entry { number: sheet.end.number + 1, text }, spellings)
       })
 
-      "ruled {receipt.number} {receipt.recipient_count}\n"
+      Reply { text: "ruled {receipt.number} {receipt.recipient_count}\n" }
     }
-    :report => report_text(shared_state.read(Shared, state => state.report()))
+    :report => Reply { text: report_text(shared_state.read(Shared, state => state.report())) }
+    :sheet => {
+      sheet = current_sheet()
+      Reply { text: "sheet {sheet.end.number}\n", listing: :standing(sheet) }
+    }
   }
 }
 

@@ -82,6 +82,19 @@ fn page_at(file: io.File, offset: Size, end: Size) -> List<Entry> {
   entries
 }
 
+// Returns the next few entries after `mark`, and moves it past them. The file isn't held open,
+// since the listener allows a connection no files.
+pub fn SheetFile.read_page(self, edit mark: Mark, end: Mark) -> List<Entry> {
+  page = page_at(io.open(@path), mark.offset, end.offset)
+  if page.is_empty() { fail Damaged { last_good_number: mark.number } }
+  for entry in page {
+    if entry.number != mark.number + 1 { fail Damaged { last_good_number: mark.number } }
+    mark = mark.after(entry)
+  }
+
+  page
+}
+
 // Saves the entry after `end`. Whatever is there was left by a save that failed or was stopped, so
 // nobody was told of it.
 pub fn SheetFile.append(self, end: Mark, entry: Entry) {

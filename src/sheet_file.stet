@@ -44,8 +44,13 @@ pub fn open(folder: Path) -> (SheetFile, Sheet) {
     log.cut_to(sheet.end.offset)
   }
 
-  // The last run may have been killed before it synced an entry, which editors can now hear of.
+  // The last run may have been killed before it synced an entry, which editors can now hear of. If
+  // it was killed just after a sync failed, only a new copy of the file gets that onto the disk.
   log.sync()
+  io.copy_file(path, path) catch io.Error { reason: :full, .. } {
+    Log.line("the disk has no room for a new copy of the sheet, so the old one stays in use")
+  }
+
   (SheetFile { path, lock }, sheet)
 }
 

@@ -66,3 +66,24 @@ test "only one broker at a time can use a folder" {
   _first = open("data")
   expect open("data") fails io.Error { reason: :busy, .. }
 }
+
+test "an entry whose sync failed just before a kill is safe once the sheet is opened" {
+  entries = List.filled_by(4, i => ruling(i + 1, 2000))
+  save(entries[..2])
+  Disk.failing_syncs = 1
+  {
+    file = io.open_to_write(saved_path, durable: false)
+    file.add(entries[2].record())
+    expect file.sync() fails _
+  }
+
+  save(entries[3..])
+  Disk.restart(each(0..10))
+  expect io.read(saved_path) == records(entries)
+}
+
+test "a sheet is opened even if the disk is full" {
+  save([ruling(1)])
+  Fs.free_bytes = 0
+  expect last_number() == 1
+}

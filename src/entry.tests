@@ -1,6 +1,9 @@
 // Sheets that are already saved have these bytes.
 expect Entry { number: 12, text: "café: So." }.record() == "2108dbc4 ruling 12 café: So.\n"
 
+expect Entry { number: 13, text: "café: So.", withdraws: 12 }.record()
+  == "042a2825 withdrawal 13 12 café: So.\n"
+
 test "an entry is read back as it was saved" (entry: Entry) {
   expect Entry.of_record(entry.record()) == entry
 }

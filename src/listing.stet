@@ -27,8 +27,10 @@ pub fn Listing.send(self, edit connection: listener.Connection, heading: Str, fi
 fn send_standing(edit connection: listener.Connection, file: SheetFile, sheet: Sheet) {
   var mark = Mark {}
   while mark.number < sheet.end.number {
-    page = file.read_page(edit mark, sheet.end)
-    connection.send(page.map(entry => "standing {entry.number} {entry.text}\n").join(""))
+    page = file.read_page(mark, sheet.end)
+    rulings = page.entries.filter(entry => sheet.is_standing(entry.number))
+    connection.send(rulings.map(entry => "standing {entry.number} {entry.text}\n").join(""))
+    mark = page.end
     if not tasks.yield_now() { fail listener.EndReason.aborted }
   }
 }

@@ -501,7 +501,14 @@ test "an outsider learns nothing of another editor's chapter, or of the token" {
 test "a publisher's commands need a login on the same connection" {
   with_server(() => {
     log_in("pat")
-    for command in ["forms email", "rule email: Close it up.", "report", "sheet"] {
+    for command in [
+      "forms email",
+      "rule email: Close it up.",
+      "report",
+      "sheet",
+      "withdraw 1",
+      "withdraw x",
+    ] {
       expect send("stranger", "{command}\n").starts_with("error not_logged_in ")
     }
   })
@@ -737,6 +744,76 @@ test "a sheet that can't be read ends with a reset" {
     connection.add("login {token}\nsheet\ngoodbye\n")
     expect read_to_end(connection) fails _
     expect since.was_logged("can't read the sheet: the sheet is damaged after entry 0")
+  })
+}
+
+test "a withdrawal reaches those whom its ruling concerns, and outlasts a restart" {
+  with_server(() => {
+    subscribe("ann", "web sites")
+    subscribe("bob", "pears")
+    log_in("pat")
+    expect send("pat", "rule fig, website: A.\nrule plum: B.\n") == "ruled 1 1\nruled 2 0\n"
+    subscribe("cy", "figs")
+    log_in("sam")
+    expect send("sam", "withdraw 1\n") == "withdrew 3 2\n"
+    withdrawal = "withdrawal 3 1 fig, website: A.\n"
+    expect receive("ann") == "ruling 1 fig, website: A.\n{withdrawal}"
+    expect receive("cy") == withdrawal and receive("bob") == ""
+
+    restart(:power_loss)
+    log_in("kim")
+    expect send("kim", "sheet\n") == "sheet 1\nstanding 2 plum: B.\n"
+    for number in ["1", "3", "4", "0", "-2", "+2", "2x", "2 2", "", "18446744073709551618"] {
+      expect send("kim", "withdraw {number}\n").starts_with("error no_ruling ")
+    }
+
+    expect send("kim", "withdraw 02\nsheet\n") == "withdrew 4 0\nsheet 0\n"
+  })
+}
+
+test "a ruling is withdrawn once, even by two publishers at the same time" {
+  with_server(() => {
+    subscribe("ann", "pears")
+    for name in ["pat", "sam"] { log_in(name) }
+
+    expect send("pat", "rule pear: A.\n") == "ruled 1 1\n"
+    replies =
+      simulate(only: [], () => tasks.map(["pat", "sam"], name => send(name, "withdraw 1\n")))
+    expect replies.sorted()
+      == ["error no_ruling that isn't the number of a standing ruling\n", "withdrew 2 1\n"]
+    expect receive("ann") == "ruling 1 pear: A.\nwithdrawal 2 1 pear: A.\n"
+  })
+}
+
+test "whatever fails, a withdrawal that anyone was told of stays on the sheet" {
+  with_server(() => {
+    subscribe("ann", "pears")
+    log_in("pat")
+    expect send("pat", "rule pear: A.\n") == "ruled 1 1\n"
+    told = simulate(() => send("pat", "withdraw 1\n")) + receive("ann")
+    restart(:power_loss)
+    log_in("sam")
+    found = send("sam", "sheet\nrule fig: B.\n")
+    if told.contains("withdrew ") or told.contains("withdrawal ") or found.starts_with("sheet 0") {
+      expect found == "sheet 0\nruled 3 0\n"
+    } else {
+      expect found == "sheet 1\nstanding 1 pear: A.\nruled 2 0\n"
+    }
+  })
+}
+
+test "a publisher who is slow to read the sheet gets it as it was, and holds up nobody" {
+  with_server(() => {
+    log_in("pat")
+    text = "x: ".pad_end(2000, '.')
+    _ = send_until("pat", "rule {text}\n".repeat(100), "ruled 100 0\n")
+    slow = net.connect("127.0.0.1", 8090)
+    slow.add("login {token}\nsheet\n")
+    wait(1s)
+    expect send("pat", "withdraw 100\nrule x: B.\n") == "withdrew 101 0\nruled 102 0\n"
+    expect end_and_read(slow, :half_close)
+      == "welcome press\nsheet 100\n"
+        + List.filled_by(100, i => "standing {i + 1} {text}\n").join("")
   })
 }
 

@@ -1,6 +1,7 @@
 // Parses the lines that clients send. README.md describes them.
 import unicode
 import ./bloom { Filter }
+import ./entry { Entry }
 import ./forms { Spelling }
 
 // A filter in base64 takes 43,692 bytes of this.
@@ -22,6 +23,7 @@ pub type Command =
 pub type PublisherCommand =
   | forms(List<Spelling>)
   | rule(spellings: List<Spelling>, text: Text)
+  | withdraw(number: Int?)
   | report
   | sheet
 
@@ -38,6 +40,7 @@ pub table Refusal | closes: Bool | advice: Str {
   bad_filter      | false        | "a filter is 32768 bytes, in base64"
   bad_spelling    | false        | "give 1 to 8 spellings of up to 100 bytes, between commas"
   bad_ruling      | false        | "write SPELLINGS: DECISION, in up to 2000 printable bytes"
+  no_ruling       | false        | "that isn't the number of a standing ruling"
 }
 
 pub fn parse(line: [u8]) -> Command {
@@ -47,6 +50,7 @@ pub fn parse(line: [u8]) -> Command {
     ("login", some(token)) => :login(token)
     ("forms", some(rest)) => :publisher(:forms(parse_spellings(rest)))
     ("rule", some(rest)) => :publisher(parse_ruling(rest.trim()))
+    ("withdraw", rest) => :publisher(:withdraw(parse_number(rest else "")))
     ("report", none) => :publisher(:report)
     ("sheet", none) => :publisher(:sheet)
     else => fail Refusal.bad_command
@@ -67,11 +71,23 @@ fn parse_subscription(text: Str) -> Command {
   )
 }
 
+// Returns none unless it's all digits, and small enough to be on a sheet.
+fn parse_number(text: Str) -> Int? { Int.of(try text.trim().to_u64()) }
+
 fn parse_ruling(text: Str) -> PublisherCommand {
   if text.size > max_ruling_size or text.chars.any(is_line_control) { fail Refusal.bad_ruling }
+  :rule(ruling_spellings(text), text)
+}
+
+fn ruling_spellings(text: Str) -> List<Spelling> {
   (spellings, some(decision)) = text.cut_text(": ") else fail Refusal.bad_ruling
   if decision.is_blank() { fail Refusal.bad_ruling }
-  :rule(parse_spellings(spellings), text)
+  parse_spellings(spellings)
+}
+
+// The sheet has only the text of a ruling, which is read again as it was when the ruling was made.
+pub fn saved_spellings(entry: Entry) -> List<Spelling> {
+  ruling_spellings(entry.text) catch _ { panic("a ruling that's refused is never saved") }
 }
 
 // With one of these, a ruling could pass for two lines, or take over an editor's terminal.

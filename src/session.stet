@@ -310,10 +310,15 @@ fn run_for_publisher(command: PublisherCommand, file: SheetFile) -> Reply {
 
       Reply { text: "ruled {receipt.number} {receipt.recipient_count}\n" }
     }
+    :withdraw(given) => {
+      number = given else fail Refusal.no_ruling
+      receipt = in_saving_turn(sheet => withdraw(file, sheet, number))
+      Reply { text: "withdrew {receipt.number} {receipt.recipient_count}\n" }
+    }
     :report => Reply { text: report_text(shared_state.read(Shared, state => state.report())) }
     :sheet => {
       sheet = current_sheet()
-      Reply { text: "sheet {sheet.end.number}\n", listing: :standing(sheet) }
+      Reply { text: "sheet {sheet.standing_count}\n", listing: :standing(sheet) }
     }
   }
 }
@@ -323,6 +328,17 @@ fn in_saving_turn<E>(work: fn(Sheet) -> broker.Receipt fails E | Refusal) -> bro
   semaphore.with_permit(SavingTurn, () => work(current_sheet())) catch tasks.CancelReason(_) {
     fail Refusal.not_saved
   }
+}
+
+fn withdraw(file: SheetFile, sheet: Sheet, number: Int) -> broker.Receipt {
+  if not sheet.is_standing(number) { fail Refusal.no_ruling }
+  ruling = file.read_entry(number, sheet.end) catch e {
+    Log.line("can't read the sheet: {e}")
+    fail Refusal.not_saved
+  }
+
+  entry = Entry { number: sheet.end.number + 1, text: ruling.text, withdraws: number }
+  save_and_publish(file, sheet, entry, protocol.saved_spellings(entry))
 }
 
 fn save_and_publish(

@@ -87,17 +87,57 @@ fn page_at(file: io.File, offset: Size, end: Size) -> List<Entry> {
   entries
 }
 
-// Returns the next few entries after `mark`, and moves it past them. The file isn't held open,
-// since the listener allows a connection no files.
-pub fn SheetFile.read_page(self, edit mark: Mark, end: Mark) -> List<Entry> {
-  page = page_at(io.open(@path), mark.offset, end.offset)
-  if page.is_empty() { fail Damaged { last_good_number: mark.number } }
-  for entry in page {
+pub data Page { entries: List<Entry>, end: Mark }
+
+// Returns the next few entries after `start`. The file isn't held open, since the listener allows a
+// connection no files.
+pub fn SheetFile.read_page(self, start: Mark, end: Mark) -> Page {
+  entries = page_at(io.open(@path), start.offset, end.offset)
+  if entries.is_empty() { fail Damaged { last_good_number: start.number } }
+  var mark = start
+  for entry in entries {
     if entry.number != mark.number + 1 { fail Damaged { last_good_number: mark.number } }
     mark = mark.after(entry)
   }
 
-  page
+  Page { entries, end: mark }
+}
+
+// Returns the mark that has this number, by a binary search of the file.
+pub fn SheetFile.find_mark(self, number: Int, end: Mark) -> Mark {
+  require 0 <= number <= end.number
+  claim if succeeds { result.number == number }
+
+  var low = Mark {}, high = end
+  while high.offset - low.offset > 2 * page_size {
+    middle = @mark_near((low.offset + high.offset) / 2, low, high)
+    if middle.number <= number { low = middle } else { high = middle }
+  }
+
+  while low.number < number {
+    for entry in @read_page(low, end).entries {
+      if low.number < number { low = low.after(entry) }
+    }
+  }
+
+  low
+}
+
+// Returns the first mark past `offset`, which has to be a page or more before `high`.
+fn SheetFile.mark_near(self, offset: Size, low: Mark, high: Mark) -> Mark {
+  file = io.open(@path)
+  damaged = Damaged { last_good_number: low.number }
+  bytes = file.read_exact(offset, max_record_size) else fail damaged
+  start = offset + (bytes.find('\n') else fail damaged) + 1
+  next = page_at(file, start, high.offset).first() else fail damaged
+  Mark { number: next.number - 1, offset: start }
+}
+
+pub fn SheetFile.read_entry(self, number: Int, end: Mark) -> Entry {
+  require 1 <= number <= end.number
+  claim if succeeds { result.number == number }
+
+  @read_page(@find_mark(number - 1, end), end).entries[0]
 }
 
 // Saves the entry after `end`. Whatever is there was left by a save that failed or was stopped, so

@@ -23,12 +23,26 @@ fn records(entries: [Entry]) -> List<u8> { entries.flat_map(entry => entry.recor
 
 fn last_number() -> Int { open("data").1.end.number }
 
-expect ruling(Int.max_value(), 2000).record().size <= max_record_size
+expect Entry { ..ruling(Int.max_value(), 2000), withdraws: Int.max_value() }.record().size
+  <= max_record_size
 
 test "a sheet of many pages is read back" {
   expect last_number() == 0
   save(List.filled_by(40, i => ruling(i + 1, 50 * (i + 1))))
   expect last_number() == 40
+}
+
+type TextSize = Int where 3 <= it <= 2000
+
+test "every entry is found by its number" (sizes: List<TextSize>, is_padded: Bool) {
+  all_sizes = sizes + List.filled(if is_padded { 20 } else { 0 }, TextSize(2000)) + sizes
+  entries = List.filled_by(all_sizes.size, i => ruling(i + 1, all_sizes[i]))
+  save([])
+  Fs.files[saved_path] = records(entries)
+  (file, sheet) = open("data")
+  for entry in entries { expect file.read_entry(entry.number, sheet.end) == entry }
+
+  expect file.find_mark(entries.size, sheet.end) == sheet.end
 }
 
 test "a record that a crash cut short is dropped, and its number is used again" {
@@ -48,6 +62,7 @@ test "a sheet that no crash could have left isn't opened, or changed" {
     first + second.replace("x", "y") + third,
     first + third,
     first + first,
+    first + Entry { ..ruling(2), withdraws: 2 }.record(),
     first + "\u{0}".repeat(2101),
   )
   Fs.files[saved_path] = copy damaged.bytes

@@ -8,6 +8,7 @@ import server/config
 import server/listener
 import ./bloom { Filter }
 import ./broker { Shared }
+import ./listing { SearchingTurn }
 import ./session { SavingTurn }
 import ./sheet_file
 
@@ -37,7 +38,8 @@ fn serve(address: net.Address) {
   }
 
   with Shared = broker.new(session.options.effective_max_connections(), sheet),
-      SavingTurn = Semaphore.new(1) {
+      SavingTurn = Semaphore.new(1),
+      SearchingTurn = Semaphore.new(1) {
     has_listened = listener.serve(
       address.host,
       address.port,

@@ -581,11 +581,12 @@ test "a line that isn't a command closes the connection" {
     copy "HELO there".bytes,
     copy "subscribe ann".bytes,
     copy "subscribe ann AAAA AAAA".bytes,
+    copy "subscribe ann AAAA after 0".bytes,
     copy "report now".bytes,
     copy "sheet 1".bytes,
     concat(["login ", [0xe9]]),
   ]
-  line = lines[each(0..6)]
+  line = lines[each(0..7)]
   with_server(() => {
     reply = write_bytes("stranger", concat([line, "\nsubscribe ann AAAA\n"]), 1s)
     expect reply.bytes() == "error bad_command that isn't a command\n"
@@ -814,6 +815,89 @@ test "a publisher who is slow to read the sheet gets it as it was, and holds up 
     expect end_and_read(slow, :half_close)
       == "welcome press\nsheet 100\n"
         + List.filled_by(100, i => "standing {i + 1} {text}\n").join("")
+  })
+}
+
+fn subscription_since(name: Str, chapter: Str, since: Str) -> Text {
+  "{subscription(name, chapter).trim()} since {since}\n"
+}
+
+fn catch_up(name: Str, chapter: Str, since: Int) -> Text {
+  send(name, subscription_since(name, chapter, "{since}"))
+}
+
+test "a late chapter hears what's news to it, through withdrawals and a crash" {
+  chapter = "Two e-mails about the web site"
+  revised = "A pear and an email"
+  one = "ruling 1 email: One word.\n"
+  two = "ruling 2 pear: Lower case.\n"
+  three = "ruling 3 website: Closed up.\n"
+  four = "ruling 4 email: No capital.\n"
+  five = "withdrawal 5 3 website: Closed up.\n"
+  six = "ruling 6 pear: No italics.\n"
+  with_server(() => {
+    log_in("pat")
+    expect send("pat", "rule email: One word.\nrule pear: Lower case.\nrule website: Closed up.\n")
+      == "ruled 1 0\nruled 2 0\nruled 3 0\n"
+    expect catch_up("ann", chapter, 0) == "subscribed\n{one}{three}current 3\n"
+    expect catch_up("bob", chapter, 1) == "subscribed\n{three}current 3\n"
+    subscribe("cy", chapter)
+    expect send("pat", "rule email: No capital.\n") == "ruled 4 3\n"
+    for name in ["ann", "bob", "cy"] { expect receive(name) == four }
+
+    expect catch_up("ann", revised, 0) == "subscribed\n{two}current 4\n"
+    expect catch_up("cy", chapter, 0) == "subscribed\n{one}{three}current 4\n"
+    expect catch_up("cy", chapter, 0) == "subscribed\ncurrent 4\n"
+
+    close("bob")
+    wait(1s)
+    expect send("pat", "report\nwithdraw 3\n") == "editors 2 overfull 0\nwithdrew 5 1\n"
+    expect receive("cy") == five and receive("ann") == ""
+    expect catch_up("bob", chapter, 4) == "subscribed\n{five}current 5\n"
+    expect catch_up("dee", chapter, 0) == "subscribed\n{one}{four}{five}current 5\n"
+
+    for number in ["3", "5", "6", "x"] {
+      expect send("pat", "withdraw {number}\n").starts_with("error no_ruling ")
+    }
+
+    for line in ["withdraw 1\n", "sheet\n"] {
+      expect send("cy", line).starts_with("error not_logged_in ")
+    }
+
+    for since in ["6", "-1", "x"] {
+      expect send("cy", subscription_since("cy", "pear", since)).starts_with("error bad_since ")
+    }
+
+    expect send("pat", "rule pear: No italics.\n") == "ruled 6 1\n"
+    expect receive("ann") == six
+    for name in ["bob", "cy", "dee"] { expect receive(name) == "" }
+
+    sheet = "sheet 4\n{one}{two}{four}{six}".replace("ruling ", "standing ")
+    expect send("pat", "sheet\n") == sheet
+
+    restart(:kill)
+    for name in ["pat", "ann"] { close(name) }
+
+    log_in("pat")
+    expect send("pat", "sheet\nreport\n") == "{sheet}editors 0 overfull 0\n"
+    expect catch_up("ann", revised, 4) == "subscribed\n{six}current 6\n"
+    expect send("pat", "withdraw 1\n") == "withdrew 7 1\n"
+    expect receive("ann") == "withdrawal 7 1 email: One word.\n"
+  })
+}
+
+test "a bad since leaves an editor subscribed with their old filter" {
+  with_server(() => {
+    expect catch_up("ann", "pears", 0) == "subscribed\ncurrent 0\n"
+    for since in ["1", "+0", "-0", "0x0", "0 0", "", "\u{660}", "18446744073709551616"] {
+      expect send("ann", subscription_since("ann", "figs", since)).starts_with("error bad_since ")
+    }
+
+    log_in("pat")
+    expect send("pat", "rule pear: A.\nrule fig: B.\n") == "ruled 1 1\nruled 2 0\n"
+    expect receive("ann") == "ruling 1 pear: A.\n"
+    expect send("ann", subscription_since("ann", "figs", "001"))
+      == "subscribed\nruling 2 fig: B.\ncurrent 2\n"
   })
 }
 

@@ -15,7 +15,7 @@ const name_bytes = ascii_set_where(c => c.is_letter() or c.is_digit() or c is '.
 type Name = Text where 1 <= it.size <= 64 and it.bytes.all(byte => name_bytes.has(byte))
 
 pub type Command =
-  | subscribe(name: Name, filter: Filter)
+  | subscribe(name: Name, filter: Filter, since: Size?)
   | login(token: Text)
   | publisher(PublisherCommand)
 
@@ -23,7 +23,7 @@ pub type Command =
 pub type PublisherCommand =
   | forms(List<Spelling>)
   | rule(spellings: List<Spelling>, text: Text)
-  | withdraw(number: Int?)
+  | withdraw(number: Size?)
   | report
   | sheet
 
@@ -40,6 +40,7 @@ pub table Refusal | closes: Bool | advice: Str {
   bad_filter      | false        | "a filter is 32768 bytes, in base64"
   bad_spelling    | false        | "give 1 to 8 spellings of up to 100 bytes, between commas"
   bad_ruling      | false        | "write SPELLINGS: DECISION, in up to 2000 printable bytes"
+  bad_since       | false        | "give since a number from 0 to the sheet's last"
   no_ruling       | false        | "that isn't the number of a standing ruling"
 }
 
@@ -59,20 +60,26 @@ pub fn parse(line: [u8]) -> Command {
 
 fn parse_subscription(text: Str) -> Command {
   claim if succeeds {
-    result is :subscribe(_, filter)
-      and text.word_list() is [_, sent]
+    result is :subscribe(_, filter, _)
+      and text.word_list() is [_, sent, ..]
       and identical(Filter.decode(sent), some(filter))
   }
 
-  [name, filter] = text.words().list() else fail Refusal.bad_command
+  words = text.words().list()
+  [name, filter] | [name, filter, "since", ..] = words else fail Refusal.bad_command
   :subscribe(
     Name.of(name) else fail Refusal.bad_name,
     Filter.decode(filter) else fail Refusal.bad_filter,
+    if words.size == 2 {
+      none
+    } else {
+      parse_number(words[3..].join(" ")) else fail Refusal.bad_since
+    },
   )
 }
 
 // Returns none unless it's all digits, and small enough to be on a sheet.
-fn parse_number(text: Str) -> Int? { Int.of(try text.trim().to_u64()) }
+fn parse_number(text: Str) -> Size? { Size.of(try text.trim().to_u64()) }
 
 fn parse_ruling(text: Str) -> PublisherCommand {
   if text.size > max_ruling_size or text.chars.any(is_line_control) { fail Refusal.bad_ruling }

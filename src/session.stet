@@ -11,8 +11,9 @@ import ./bloom
 import ./broker { Shared }
 import ./entry { Entry }
 import ./forms { Spelling }
-import ./listing { Listing }
+import ./listing { CatchUp, Listing }
 import ./node { EditorId }
+import ./number_set { NumberSet }
 import ./protocol { Command, PublisherCommand, Refusal }
 import ./sheet { Sheet }
 import ./sheet_file { SheetFile }
@@ -31,8 +32,10 @@ const buffer_memory = 64 << 10
 // Publishers take turns, so that entries are numbered, saved and queued in the same order.
 pub shared port SavingTurn = semaphore.Semaphore
 
-// However the connection ends, its subscription and its outbox end with it.
-unique type Session { id: EditorId, publisher: Text? = none } cleanup disconnect(id)
+// However the connection ends, its subscription and its outbox end with it. `heard` has the
+// numbers of the entries that it has been sent.
+unique type Session { id: EditorId, publisher: Text? = none, heard: NumberSet = NumberSet() }
+  cleanup disconnect(id)
 
 // The reply to a command, and any part of the sheet that follows it.
 type Reply { text: Text, listing: Listing? = none }
@@ -78,9 +81,9 @@ pub fn handle_connection(
   claim never uses broker.Broker.give_way except [make_room]
 
   // Unless the connection is reset, the editor is seen off, however they leave.
-  claim before see_off(_, _) { send_entries never failed }
+  claim before see_off(_, _, _) { send_entries never failed }
   claim if not (fails :aborted) {
-    see_off failed _ or any see_off(_, id) returned _ { broker.Broker.connect returned id }
+    see_off failed _ or any see_off(_, id, _) returned _ { broker.Broker.connect returned id }
   }
 
   var session = Session { id: shared_state.change(Shared, (state, _) => state.connect()) }
@@ -92,14 +95,14 @@ pub fn handle_connection(
     interruption = reason
   }
 
-  was_behind = see_off(edit connection, session.id)
+  was_behind = see_off(edit connection, session.id, edit session.heard)
   if not was_behind and interruption is some(reason) { fail reason }
 }
 
 // Ends any subscription, and sends the entries that it's owed. Returns true if the editor was
 // behind, and so may have missed some. They're then told so.
-fn see_off(edit connection: listener.Connection, id: EditorId) -> Bool {
-  claim before send_entries(_, asked) {
+fn see_off(edit connection: listener.Connection, id: EditorId, edit heard: NumberSet) -> Bool {
+  claim before send_entries(_, asked, _) {
     asked == id and broker.Broker.unsubscribe(_, id) returned _
   }
 
@@ -110,7 +113,7 @@ fn see_off(edit connection: listener.Connection, id: EditorId) -> Bool {
   }
 
   shared_state.change(Shared, (state, _) => state.unsubscribe(id))
-  send_entries(edit connection, id)
+  send_entries(edit connection, id, edit heard)
   if not is_behind(id) { return false }
   connection.send("bye behind\n")
   connection.flush()
@@ -135,7 +138,7 @@ fn hang_up(socket: net.Conn) {
 
 // Sends the entries that are waiting now. Later ones are left, so that a command gets its turn.
 // Each stays in the outbox until its own turn comes, so a blocked write holds only one.
-fn send_entries(edit connection: listener.Connection, id: EditorId) {
+fn send_entries(edit connection: listener.Connection, id: EditorId, edit heard: NumberSet) {
   // Each entry that's taken from this editor's outbox is written before the next is taken, once,
   // with its own number and text. Nothing else is written.
   claim before take_entry(asked) {
@@ -165,6 +168,7 @@ fn send_entries(edit connection: listener.Connection, id: EditorId) {
 
     entry = take_entry(id) else break
     connection.send(entry.line()) catch _ { fail listener.EndReason.aborted }
+    heard.add(entry.number)
   }
 
   connection.flush()
@@ -178,12 +182,12 @@ fn Session.converse(
   file: SheetFile,
 ) {
   // Only this editor's entries are sent, and if that fails the connection is reset.
-  claim before send_entries(_, id) { id == old @id and send_entries never failed }
+  claim before send_entries(_, id, _) { id == old @id and send_entries never failed }
   claim if send_entries failed _ { fails :aborted }
   claim @id == old @id
 
   loop {
-    send_entries(edit connection, @id)
+    send_entries(edit connection, @id, edit @heard)
     if is_behind(@id) { return }
 
     line = connection.read_line_or(
@@ -192,7 +196,7 @@ fn Session.converse(
       () => waiting_count(@id) > 0 or is_behind(@id),
     ) else continue
 
-    reply = @run(protocol.parse(line), edit connection, publishers, file) catch refusal {
+    reply = @run(protocol.parse(line), edit connection, publishers, file) catch Refusal(refusal) {
       // A refused editor mustn't keep one of the connections that are left for publishers.
       if refusal is :full and @publisher is none { fail listener.EndReason.full }
       connection.send("error {refusal.name} {refusal.advice}\n")
@@ -201,7 +205,8 @@ fn Session.converse(
     }
 
     if reply.listing is some(listing) {
-      listing.send(edit connection, reply.text, file)
+      _ = take line  // It's large, and a listing may be blocked for long.
+      listing.send(edit connection, reply.text, file, edit @heard)
     } else {
       connection.send(reply.text)
     }
@@ -217,11 +222,11 @@ fn Session.run(
   file: SheetFile,
 ) -> Reply {
   claim before broker.Broker.subscribe(_, id, _, filter) {
-    id == old @id and command is :subscribe(_, given) and identical(filter, given)
+    id == old @id and command is :subscribe(_, given, _) and identical(filter, given)
   }
 
-  claim if succeeds and command is :subscribe(_, _) { broker.Broker.subscribe returned _ }
-  claim if succeeds and command is :subscribe(_, filter) {
+  claim if succeeds and command is :subscribe(_, _, _) { broker.Broker.subscribe returned _ }
+  claim if succeeds and command is :subscribe(_, filter, _) {
     result.text
       == if filter.is_overfull() {
         "subscribed overfull {filter.percent_full()}%\n"
@@ -231,9 +236,23 @@ fn Session.run(
   }
 
   match command {
-    :subscribe(name, filter) => {
+    :subscribe(name, filter, since) => {
+      if since is some(number) and number > current_sheet().end.number { fail Refusal.bad_since }
       make_room(0)
-      shared_state.change(Shared, (state, _) => state.subscribe(@id, name, filter)) catch _ {
+
+      // A catch-up starts with an empty outbox, so all that's queued is newer than all that it has.
+      while since is not none and waiting_count(@id) > 0 {
+        send_entries(edit connection, @id, edit @heard)
+        make_room(0)
+      }
+
+      catch_up = shared_state.change(Shared, (state, _) => {
+        state.subscribe(@id, name, filter)
+
+        // An editor who is behind has missed entries, so later ones would leave a hole.
+        if state.is_behind(@id) { return none }
+        some(Listing.catch_up(CatchUp { sheet: state.sheet, since: try since, filter }))
+      }) catch _ {
         fail Refusal.full
       }
 
@@ -244,7 +263,7 @@ fn Session.run(
         "subscribed\n"
       }
 
-      Reply { text }
+      Reply { text, listing: catch_up }
     }
     :login(token) => {
       name = token_owner(connection.socket, token, publishers)

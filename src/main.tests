@@ -415,8 +415,17 @@ test "an overfull filter still gets its rulings, once each" {
 type Desk = ann | bob | cat
 type Fruit = pear | plum | fig
 type Chapter = about(Fruit) | about_both(Fruit, Fruit) | blank | everything
-type Step = subscribe(Desk, Chapter) | leave(Desk) | rule(Fruit)
-type Steps = List<Step> where it.size <= 12
+type SmallNumber = Int where 0 <= it <= 3
+
+type Step =
+  | subscribe(Desk, Chapter)
+  | catch_up(Desk, Chapter, SmallNumber)
+  | leave(Desk)
+  | rule(Fruit)
+  | withdraw(SmallNumber)
+  | crash
+
+type Steps = List<Step> where it.size <= 24
 
 fn Chapter.filter(self) -> Filter {
   match self {
@@ -437,37 +446,109 @@ fn Chapter.uses_word(self, fruit: Fruit) -> Bool {
   }
 }
 
-test "the broker agrees with a plain list of chapters" (steps: Steps) {
+// An entry on the plain sheet, whose number is its place in the list.
+type Made { fruit: Fruit, withdraws: Int? = none }
+
+fn Made.line(self, number: Int) -> Text {
+  ruling = @withdraws else return "ruling {number} {@fruit}: A.\n"
+  "withdrawal {number} {ruling} {@fruit}: A.\n"
+}
+
+type Model {
+  chapters: Map<Desk, Chapter> = Map(),
+  heard: Set<(Desk, Int)> = Set(),
+  sheet: List<Made> = [],
+}
+
+fn Model.is_withdrawn(self, number: Int) -> Bool { @sheet.any(made => made.withdraws == number) }
+
+fn Model.is_standing(self, number: Int) -> Bool {
+  @sheet.get(number - 1) is some(made) and made.withdraws is none and not @is_withdrawn(number)
+}
+
+fn Model.subscribe(edit self, desk: Desk, chapter: Chapter, since: Int?) {
+  line = "subscribe {desk} {chapter.filter().encode()}"
+  reply = send(desk.name, if since is some(n) { "{line} since {n}\n" } else { "{line}\n" })
+  if since is some(n) and n > @sheet.size {
+    expect reply.starts_with("error bad_since ")
+    return
+  }
+
+  @chapters[desk] = chapter
+  var owed = if chapter is :everything { "subscribed overfull 100%\n" } else { "subscribed\n" }
+  if since is some(n) {
+    for number in n + 1..=@sheet.size {
+      made = @sheet[number - 1]
+      if @is_withdrawn(number) or not chapter.uses_word(made.fruit) { continue }
+      if @heard.add((desk, number)) { owed += made.line(number) }
+    }
+
+    owed += "current {@sheet.size}\n"
+  }
+
+  expect reply == owed
+}
+
+fn Model.make(edit self, made: Made, command: Str, receipt: Str) {
+  @sheet.push(made)
+  number = @sheet.size
+  count = @chapters.count((_, chapter) => chapter.uses_word(made.fruit))
+  expect send("pat", command) == "{receipt} {number} {count}\n"
+  for desk, chapter in @chapters {
+    is_concerned = chapter.uses_word(made.fruit)
+    expect receive(desk.name) == if is_concerned { made.line(number) } else { "" }
+    if is_concerned { @heard.add((desk, number)) }
+  }
+}
+
+fn Model.forget(edit self, desk: Desk) {
+  _ = receive(desk.name)
+  close(desk.name)
+  @chapters.swap_remove(desk)
+  @heard.retain(((hearer, _)) => hearer != desk)
+}
+
+fn Model.follow(edit self, step: Step) {
+  match step {
+    :subscribe(desk, chapter) => @subscribe(desk, chapter, none)
+    :catch_up(desk, chapter, since) => @subscribe(desk, chapter, Int(since))
+    :leave(desk) => {
+      @forget(desk)
+      wait(1s)
+    }
+    :rule(fruit) => @make(Made { fruit }, "rule {fruit}: A.\n", "ruled")
+    :withdraw(number) => if @is_standing(number) {
+      made = Made { fruit: @sheet[number - 1].fruit, withdraws: Int(number) }
+      @make(made, "withdraw {number}\n", "withdrew")
+    } else {
+      expect send("pat", "withdraw {number}\n").starts_with("error no_ruling ")
+    }
+    :crash => {
+      restart(:power_loss)
+      for desk in Desk.all { @forget(desk) }
+
+      close("pat")
+      log_in("pat")
+    }
+  }
+}
+
+test "the broker agrees with a plain list of chapters, and a plain sheet" (steps: Steps) {
   with_server(() => {
-    var chapters = Map<Desk, Chapter>(), number = 0
+    var model = Model {}
     log_in("pat")
     for step in steps {
-      match step {
-        :subscribe(desk, chapter) => {
-          expect send(desk.name, "subscribe {desk} {chapter.filter().encode()}\n")
-            == if chapter is :everything { "subscribed overfull 100%\n" } else { "subscribed\n" }
-          chapters[desk] = chapter
-        }
-        :leave(desk) => if chapters.swap_remove(desk) is not none {
-          close(desk.name)
-          wait(1s)
-        }
-        :rule(fruit) => {
-          number += 1
-          count = chapters.count((_, chapter) => chapter.uses_word(fruit))
-          expect send("pat", "rule {fruit}: A.\n") == "ruled {number} {count}\n"
-          for desk, chapter in chapters {
-            expect receive(desk.name)
-              == if chapter.uses_word(fruit) { "ruling {number} {fruit}: A.\n" } else { "" }
-          }
-        }
-      }
-
-      overfull = Desk.all.filter(desk => chapters.get(desk) is some(:everything))
-      expect send("pat", "report\n")
-        == "editors {chapters.size} overfull {overfull.size}\n"
+      model.follow(step)
+      overfull = Desk.all.filter(desk => model.chapters.get(desk) is some(:everything))
+      standing = List.filled_by(model.sheet.size, i => i + 1).filter(n => model.is_standing(n))
+      expect send("pat", "report\nsheet\n")
+        == "editors {model.chapters.size} overfull {overfull.size}\n"
           + overfull.map(desk => "overfull {desk} 100%\n").join("")
+          + "sheet {standing.size}\n"
+          + standing.map(n => "standing {n} {model.sheet[n - 1].fruit}: A.\n").join("")
     }
+
+    for desk in Desk.all { model.subscribe(desk, :everything, 0) }
   })
 }
 
@@ -898,6 +979,152 @@ test "a bad since leaves an editor subscribed with their old filter" {
     expect receive("ann") == "ruling 1 pear: A.\n"
     expect send("ann", subscription_since("ann", "figs", "001"))
       == "subscribed\nruling 2 fig: B.\ncurrent 2\n"
+  })
+}
+
+const long_text = "x: ".pad_end(2000, '.')
+
+fn ruling_lines(first: Int, last: Int, text: Str) -> Text {
+  List.filled_by(last - first + 1, i => "ruling {first + i} {text}\n").join("")
+}
+
+// Makes 100 rulings, which is more than a socket holds, and starts a catch-up that isn't read.
+fn stall_in_catch_up() -> net.Conn {
+  log_in("pat")
+  _ = send_until("pat", "rule {long_text}\n".repeat(100), "ruled 100 0\n")
+  stalled = net.connect("127.0.0.1", 8090)
+  stalled.add(subscription_since("stalled", "x", "0"))
+  wait(1s)
+  stalled
+}
+
+test "a stalled catch-up holds up nobody, and is finished however its connection ends" {
+  ending = each(Ending.all)
+  with_server(() => {
+    stalled = stall_in_catch_up()
+    expect send("pat", "rule x: Last.\nwithdraw 1\n") == "ruled 101 1\nwithdrew 102 1\n"
+    later = "ruling 101 x: Last.\nwithdrawal 102 1 {long_text}\n"
+    expect catch_up("bob", "x", 99) == "subscribed\nruling 100 {long_text}\n{later}current 102\n"
+    goodbye = match ending {
+      :half_close => ""
+      :shutdown => "bye shutdown\n"
+      :bad_command => "error bad_command that isn't a command\n"
+      :too_long => "bye too_long\n"
+    }
+
+    expect end_and_read(stalled, ending)
+      == "subscribed\n{ruling_lines(1, 100, long_text)}current 100\n{later}{goodbye}"
+  })
+}
+
+test "only the entries that are made during a catch-up can put an editor behind" {
+  with_server(() => {
+    stalled = stall_in_catch_up()
+    for _ in 0..10 { _ = send_until("pat", "rule x: A.\n".repeat(100), "00 1\n") }
+
+    expect send("pat", "rule x: A.\n") == "ruled 1101 0\n"
+    earlier = ruling_lines(1, 100, long_text)
+    expect read_to_end(stalled)
+      == "subscribed\n{earlier}current 100\n{ruling_lines(101, 1100, "x: A.")}bye behind\n"
+
+    expect send("ann", subscription_since("ann", "y", "0")) == "subscribed\ncurrent 1101\n"
+    expect send_until("ann", subscription_since("ann", "x", "0"), "current 1101\n")
+      == "subscribed\n{earlier}{ruling_lines(101, 1101, "x: A.")}current 1101\n"
+  })
+}
+
+test "an editor gives way for what's made during a catch-up, and gets no hole" {
+  later_count = each(15, 16)
+  with_server(() => {
+    stalled = stall_in_catch_up()
+    _ = send("pat", "rule x: A.\n".repeat(later_count))
+    runtime.simulate_memory_shortage(true)
+    expect send("pat", "rule y: B.\n") == "ruled {101 + later_count} 0\n"
+    rest = if later_count == 16 { "bye behind\n" } else { ruling_lines(101, 115, "x: A.") }
+    expect end_and_read(stalled, :half_close)
+      == "subscribed\n{ruling_lines(1, 100, long_text)}current 100\n{rest}"
+  })
+}
+
+fn read_past(connection: net.Conn, text: Str) {
+  var heard = List<u8>()
+  while not heard.contains(text) {
+    heard.extend(connection.next() else panic("it's still open"))
+  }
+
+  wait(1s)
+}
+
+// Leaves an editor blocked on their old filter's rulings, with a revision that's yet to be read.
+fn stall_before_revision() -> net.Conn {
+  stalled = stall_in_catch_up()
+  _ = send_until("pat", "rule {long_text}\n".repeat(100), "ruled 200 1\n")
+  stalled.add(subscription_since("stalled", "x y", "0"))
+  read_past(stalled, "ruling 101 ")
+  stalled
+}
+
+test "what's waiting for an old filter comes before the new one's catch-up, and not in it" {
+  with_server(() => {
+    stalled = stall_before_revision()
+    expect send("pat", "rule y: A.\nrule x: B.\n") == "ruled 201 0\nruled 202 1\n"
+    expect end_and_read(stalled, :half_close).ends_with(
+      "ruling 200 {long_text}\nruling 202 x: B.\nsubscribed\nruling 201 y: A.\ncurrent 202\n"
+    )
+  })
+}
+
+test "an editor who gives way as their revision is read gets no catch-up past the hole" {
+  with_server(() => {
+    stalled = stall_before_revision()
+    _ = send_until("pat", "rule {long_text}\n".repeat(100), "ruled 300 1\n")
+    read_past(stalled, "ruling 201 ")
+    runtime.simulate_memory_shortage(true)
+    expect send("pat", "rule y: A.\n") == "ruled 301 0\n"
+    runtime.simulate_memory_shortage(false)
+    heard = read_to_end(stalled)
+    expect heard.ends_with(".\nsubscribed\nbye behind\n") and not heard.contains("ruling 300 ")
+  })
+}
+
+test "a catch-up that can't be read is reset, with no current and nothing after the hole" {
+  with_server(() => {
+    stalled = stall_in_catch_up()
+    expect send("pat", "rule x: Last.\n") == "ruled 101 1\n"
+    write_file("data/sheet.log", "")
+    var heard = List<u8>()
+    is_reset = {
+      while stalled.next() is some(bytes) { heard.extend(bytes) }
+
+      false
+    } catch _ {
+      true
+    }
+
+    expect is_reset and "subscribed\n{ruling_lines(1, 99, long_text)}".bytes.starts_with(heard)
+  })
+}
+
+test "nothing falls between a catch-up and what follows it, while everyone acts together" {
+  with_server(() => {
+    subscribe("bob", "pears")
+    for name in ["pat", "sam"] { log_in(name) }
+
+    expect send("pat", "rule pear: A.\n") == "ruled 1 1\n"
+    lines: List<(Text, Text)> = [
+      ("ann", subscription_since("ann", "pears", "0")),
+      ("bob", subscription_since("bob", "one pear", "0")),
+      ("pat", "rule pear: A.\nrule pear: A.\n"),
+      ("sam", "rule pear: A.\n"),
+    ]
+    replies = simulate(only: [], () => tasks.map(lines, ((name, line)) => send(name, line)))
+    for at, name in ["ann", "bob"] {
+      heard = (replies[at] + receive(name)).replace("subscribed\n", "")
+      expect [1, 2, 3, 4].any(last => {
+        heard
+          == "{ruling_lines(1, last, "pear: A.")}current {last}\n{ruling_lines(last + 1, 4, "pear: A.")}"
+      })
+    }
   })
 }
 

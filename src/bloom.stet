@@ -27,7 +27,8 @@ spec fn is_in_range(bits: BitSet) -> Bool {
   }
 }
 
-pub type Position = Int where 0 <= it < bit_count
+// The longest ruling's forms have over a million of these, so their size matters.
+pub type Position = u32 where it < bit_count
 
 // The positions of the bits that a text sets, whether it's a whole chapter or one form of a word.
 pub type Fingerprint = List<Position>

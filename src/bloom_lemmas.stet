@@ -39,7 +39,7 @@ proof fn first_words_count(bits: BitSet, words: [u64], size: Int) {
   }
 }
 
-proof fn word_count(bits: BitSet, start: Position, word: u64) {
+proof fn word_count(bits: BitSet, start: Size, word: u64) {
   require every k in 0..64 { bits.has(start + k) == has_bit(word, k) }
   claim count_below(bits, start + 64) == count_below(bits, start) + word.count_ones()
 
@@ -48,7 +48,7 @@ proof fn word_count(bits: BitSet, start: Position, word: u64) {
   low_bits_count(bits, start, word, 64)
 }
 
-proof fn low_bits_count(bits: BitSet, start: Position, word: u64, size: Int) {
+proof fn low_bits_count(bits: BitSet, start: Size, word: u64, size: Int) {
   require 0 <= size <= 64, every k in 0..64 { bits.has(start + k) == has_bit(word, k) }
   claim count_below(bits, start + size)
     == count_below(bits, start) + range_list(0, size).count(k => has_bit(word, k))

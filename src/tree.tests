@@ -83,7 +83,7 @@ fn chapter_of(book: Int, edit rng: random.Rng) -> Filter {
 // A word that's in every chapter of one book.
 fn hero_of(book: Int) -> bloom.Position { scattered(1000 * (book + 1) + 999) }
 
-fn scattered(word: Int) -> bloom.Position { word * 162_013 % bloom.bit_count }
+fn scattered(word: Int) -> bloom.Position { u32(word * 162_013 % bloom.bit_count) }
 
 test "a new chapter's neighbor is from the same book" {
   var tree = Tree(), rng = random.new(2)

@@ -150,6 +150,16 @@ def check_long_spellings(megabytes, word_size):
     assert press.rule(spellings) == 1 and check_heard(reader, press.owed([spellings]))
 
 
+def check_longest_among_idle_editors():
+    """Here nobody has a backlog, so nobody can give way."""
+    spellings = ",".join(long_spelling(3) for _ in range(8))
+    press, reader = Press(), Editor(filter_of(spellings))
+    idle = [Editor(filter_of(f"email w{at}")) for at in range(375)]
+    for _ in range(3):
+        assert press.rule(spellings) == 1
+    assert check_heard(reader, press.owed([spellings])) and press.rule("email") == len(idle)
+
+
 def check_crowd(megabytes):
     """Newcomers need room for their lines before they have subscribed."""
     press, line = Press(), subscription("pears")
@@ -265,6 +275,9 @@ def main():
         check_crowd(megabytes)
     with small_broker():
         check_spare_connections(4 * megabytes)
+
+    with running_broker(STET_MEMORY="96M"):
+        check_longest_among_idle_editors()
 
     # Here it's files that are short. With 400, the listener logs a limit of 250 connections.
     with running_broker(max_files=400):

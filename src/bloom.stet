@@ -107,6 +107,13 @@ pub fn Filter.first_bit_from(self, position: Int) -> Size? { @bits.first_from(po
 
 pub fn Filter.contains(self, form: Fingerprint) -> Bool { form.all(position => @has_bit(position)) }
 
+// For a form that's looked for in just one filter. It hashes no more terms than it has to.
+pub fn Filter.contains_text(self, form: Str) -> Bool {
+  claim result == @contains(fingerprint(form))
+
+  words.terms(form).all(term => term_positions(term).all(position => @has_bit(position)))
+}
+
 pub fn Filter.contains_any(self, forms: [Fingerprint]) -> Bool {
   claim result == any form in forms {
     every position in form { @has_bit(position) }

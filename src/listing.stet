@@ -91,6 +91,5 @@ fn CatchUp.is_news(self, entry: Entry, heard: NumberSet) -> Bool {
 }
 
 fn concerns(entry: Entry, filter: Filter) -> Bool {
-  forms.expand(protocol.saved_spellings(entry))
-    .any(form => filter.contains(bloom.fingerprint(form)))
+  forms.expand(protocol.saved_spellings(entry)).any(form => filter.contains_text(form))
 }

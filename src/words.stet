@@ -33,6 +33,12 @@ fn starts_word(c: Char) -> Bool {
 pub fn each_word(text: Str, visit: fn(take Word)) {
   var letters = "", joint = Joint.closed
   for c in text.chars {
+    // This is only a shortcut. A catch-up reads every form of every ruling.
+    if c is 'a'..='z' {
+      letters.push_char(c)
+      continue
+    }
+
     // An invisible character, such as a soft hyphen, doesn't end a word.
     if is_invisible(c) { continue }
 
@@ -57,7 +63,10 @@ pub fn each_word(text: Str, visit: fn(take Word)) {
   if not letters.is_empty() { visit(Word { joint, text: fold(letters) }) }
 }
 
-fn fold(word: Str) -> Text { unicode.nfc(unicode.fold_full(unicode.nfd(word))) }
+fn fold(word: Str) -> Text {
+  if word.is_ascii() { return word.lower_ascii() }
+  unicode.nfc(unicode.fold_full(unicode.nfd(word)))
+}
 
 // Returns what a filter records of a text: each word, and each pair of neighboring words. A longer
 // phrase is known by its pairs.

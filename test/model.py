@@ -51,6 +51,10 @@ def filter_of(text, start=bytes(32_768)):
     return bits
 
 
+def contains(bits, form):
+    return all(bits[n // 8] >> n % 8 & 1 for n in positions(form))
+
+
 def plurals(word):
     if re.search("(s|x|z|ch|sh)$", word):
         yield word + "es"

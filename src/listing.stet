@@ -17,6 +17,8 @@ import ./sheet_file { Page, SheetFile }
 // Nothing is sent during a turn.
 pub shared port SearchingTurn = semaphore.Semaphore
 
+const never_woken = tasks.Notify.new()
+
 // Each is of the sheet as it was when the client asked.
 pub type Listing = standing(Sheet) | catch_up(CatchUp)
 
@@ -71,6 +73,9 @@ fn CatchUp.send(
     }
 
     mark = page.end
+
+    // This fails if the connection has been reset, which a long search might not otherwise notice.
+    _ = connection.wait_for(never_woken, 0s, () => false)
   }
 
   connection.send("current {@sheet.end.number}\n")

@@ -2,6 +2,8 @@
 """Runs the built broker with large sheets, many catch-ups at once, and real kills."""
 import base64
 import random
+import socket
+import struct
 import tempfile
 import time
 from concurrent.futures import ThreadPoolExecutor
@@ -148,6 +150,16 @@ def check_speed():
         searching = [LateEditor(bytes(32_768)) for _ in range(500)]
         with timed(f"20 rulings during {len(searching)} catch-ups"):
             assert slowest_ruling(publisher) < 1
+
+        # Searching to the end for all of them would take minutes.
+        for editor in searching:
+            editor.socket.setsockopt(socket.SOL_SOCKET, socket.SO_LINGER, struct.pack("ii", 1, 0))
+            editor.close()
+        deadline = time.monotonic() + 30
+        with timed("those editors are reset, and leave"):
+            while publisher.ask("report") != "editors 0 overfull 0":
+                assert time.monotonic() < deadline
+                time.sleep(0.05)
 
 
 def check_longest_rulings():

@@ -191,6 +191,14 @@ pub fn Broker.publish(edit self, edit tx: Tx, entry: Entry, forms: [Fingerprint]
   // The entry takes the next number, and the receipt counts just the editors who were given it.
   claim result.number == old @sheet.end.number + 1 and @sheet.end.number == result.number
   claim result.number == entry.number
+  claim every number: Int {
+    if number != entry.number {
+      @sheet.is_standing(number)
+        == ((old @sheet).is_standing(number) and entry.withdraws != some(number))
+    }
+  }
+
+  claim @sheet.is_standing(entry.number) == (entry.withdraws is none)
   claim any ids: List<EditorId> {
     ids.size == result.recipient_count and every id: EditorId {
       ids.count_of(id) == Int(is_recipient(old @editors, old @outboxes, id, forms))

@@ -64,12 +64,68 @@ fn CatchUp.send(
   file: SheetFile,
   edit heard: NumberSet,
 ) {
+  // Only what's owed is sent, in order, and never a number that the connection has been sent.
+  claim before send_entry(_, entry, known) {
+    @since < entry.number <= @sheet.end.number
+      and @is_owed(entry)
+      and not known.has(entry.number)
+      and not (old heard).has(entry.number)
+      and every send_entry(_, earlier, _) returned _ { earlier.number < entry.number }
+  }
+
+  // Nothing else is written, apart from the last line.
+  claim if succeeds {
+    listener.Connection.send.calls.size == send_entry.calls.size + 1
+  }
+
+  // Every entry in the range was read, and if it's owed, it was sent now or had been before.
+  claim if succeeds {
+    every number in @since + 1..=@sheet.end.number {
+      any SheetFile.read_page(_, start, _) returned page {
+        @since <= start.number < number <= page.end.number
+      }
+    }
+  }
+
+  claim if succeeds {
+    every SheetFile.read_page(_, start, _) returned page {
+      every entry in page.entries {
+        if start.number >= @since and @is_owed(entry) { heard.has(entry.number) }
+      }
+    }
+  }
+
+  claim if succeeds {
+    last listener.Connection.send(_, line) returned _ and line == "current {@sheet.end.number}\n"
+  }
+
   var mark = file.find_mark(@since, @sheet.end)
   while mark.number < @sheet.end.number {
+    invariant @since <= mark.number <= @sheet.end.number
+    invariant every number: Int {
+      if (old heard).has(number) { heard.has(number) }
+    }
+
+    invariant every send_entry(_, earlier, _) returned _ { earlier.number <= mark.number }
+    invariant every SheetFile.read_page(_, start, _) returned read {
+      every entry in read.entries {
+        if start.number >= @since and @is_owed(entry) { heard.has(entry.number) }
+      }
+    }
+
     page = semaphore.with_permit(SearchingTurn, () => @next_news(file, mark, heard))
-    for entry in page.entries {
-      connection.send(entry.line())
-      heard.add(entry.number)
+    spec known = heard
+    for at, entry in page.entries {
+      invariant every number: Int {
+        heard.has(number)
+          == (known.has(number) or any i in 0..at { page.entries[i].number == number })
+      }
+
+      invariant every send_entry(_, earlier, _) returned _ {
+        earlier.number <= if at == 0 { mark.number } else { page.entries[at - 1].number }
+      }
+
+      send_entry(edit connection, entry, edit heard)
     }
 
     mark = page.end
@@ -81,8 +137,43 @@ fn CatchUp.send(
   connection.send("current {@sheet.end.number}\n")
 }
 
+// A standing ruling or a withdrawal, for which the filter has all the bits of some listed form.
+spec fn CatchUp.is_owed(self, entry: Entry) -> Bool {
+  (entry.withdraws is not none or @sheet.is_standing(entry.number))
+    and any form in forms.expand(protocol.saved_spellings(entry)) {
+      @filter.contains(bloom.fingerprint(form))
+    }
+}
+
+fn send_entry(edit connection: listener.Connection, entry: Entry, edit heard: NumberSet) {
+  claim listener.Connection.send.calls.size == 1
+  claim before listener.Connection.send(_, line) { line == entry.line() }
+
+  connection.send(entry.line())
+  heard.add(entry.number)
+}
+
 // Returns the page after `start`, less the entries that aren't to be sent.
 fn CatchUp.next_news(self, file: SheetFile, start: Mark, heard: NumberSet) -> Page {
+  claim if succeeds {
+    (every entry in result.entries {
+      start.number < entry.number <= result.end.number
+        and @is_owed(entry)
+        and not heard.has(entry.number)
+    })
+      and every i in 0..result.entries.size {
+        every j in 0..i { result.entries[j].number < result.entries[i].number }
+      }
+  }
+
+  claim if succeeds {
+    every SheetFile.read_page(_, _, _) returned read {
+      every entry in read.entries {
+        if @is_owed(entry) and not heard.has(entry.number) { result.entries.has(entry) }
+      }
+    }
+  }
+
   if not tasks.yield_now() { fail listener.EndReason.aborted }
   page = file.read_page(start, @sheet.end)
   news = cores.compute(() => page.entries.filter(entry => @is_news(entry, heard)))
@@ -90,6 +181,8 @@ fn CatchUp.next_news(self, file: SheetFile, start: Mark, heard: NumberSet) -> Pa
 }
 
 fn CatchUp.is_news(self, entry: Entry, heard: NumberSet) -> Bool {
+  claim result == (@is_owed(entry) and not heard.has(entry.number))
+
   (entry.withdraws is not none or @sheet.is_standing(entry.number))
     and not heard.has(entry.number)
     and concerns(entry, @filter)

@@ -82,6 +82,12 @@ fn parse_subscription(text: Str) -> Command {
 fn parse_number(text: Str) -> Size? { Size.of(try text.trim().to_u64()) }
 
 fn parse_ruling(text: Str) -> PublisherCommand {
+  // A catch-up or a withdrawal looks for the spellings that the ruling itself did.
+  claim if succeeds {
+    result is :rule(spellings, kept)
+      and identical(spellings, saved_spellings(Entry { number: 1, text: kept }))
+  }
+
   if text.size > max_ruling_size or text.chars.any(is_line_control) { fail Refusal.bad_ruling }
   :rule(ruling_spellings(text), text)
 }

@@ -71,9 +71,10 @@ pub fn handle_connection(
   publishers: config.Tokens,
   file: SheetFile,
 ) {
-  // Only a connection that has shown a publisher's token can rule, or see the report.
+  // Only a connection that has shown a publisher's token can rule, withdraw, or see the report.
   claim before run_for_publisher(_, _) { auth_throttle.verify_token_text returned :valid(_) }
   claim never uses broker.Broker.publish except [run_for_publisher]
+  claim never uses SheetFile.append except [run_for_publisher]
   claim never uses broker.Broker.report except [run_for_publisher]
 
   // An entry is only taken from an outbox to be sent, or to make room.
@@ -82,6 +83,7 @@ pub fn handle_connection(
 
   // Unless the connection is reset, the editor is seen off, however they leave.
   claim before see_off(_, _, _) { send_entries never failed }
+  claim before see_off(_, _, _) { Listing.send never failed }
   claim if not (fails :aborted) {
     see_off failed _ or any see_off(_, id, _) returned _ { broker.Broker.connect returned id }
   }
@@ -160,6 +162,17 @@ fn send_entries(edit connection: listener.Connection, id: EditorId, edit heard: 
         })
   }
 
+  // What's written is remembered, so that no catch-up repeats it.
+  claim every number: Int {
+    if (old heard).has(number) { heard.has(number) }
+  }
+
+  claim if succeeds {
+    every take_entry(_) returned taken {
+      if taken is some(entry) { heard.has(entry.number) }
+    }
+  }
+
   // If a write fails the connection is reset, since a later entry would leave a hole.
   claim if succeeds { listener.Connection.flush returned _ } else { fails :aborted }
 
@@ -184,6 +197,7 @@ fn Session.converse(
   // Only this editor's entries are sent, and if that fails the connection is reset.
   claim before send_entries(_, id, _) { id == old @id and send_entries never failed }
   claim if send_entries failed _ { fails :aborted }
+  claim if Listing.send failed _ { fails :aborted }
   claim @id == old @id
 
   loop {
@@ -234,6 +248,15 @@ fn Session.run(
         "subscribed\n"
       }
   }
+
+  // A catch-up is for the filter and the number that were sent.
+  claim if succeeds and result.listing is some(:catch_up(catch_up)) {
+    command is :subscribe(_, filter, some(since))
+      and catch_up.since == since
+      and identical(catch_up.filter, filter)
+  }
+
+  claim if succeeds and result.listing is some(:standing(_)) { run_for_publisher returned _ }
 
   match command {
     :subscribe(name, filter, since) => {
@@ -304,16 +327,36 @@ fn token_owner(socket: net.Conn, token: Str, publishers: config.Tokens) -> Text 
 }
 
 fn run_for_publisher(command: PublisherCommand, file: SheetFile) -> Reply {
-  // A ruling looks for the bits of every listed form, and for no others.
+  // A ruling looks for the bits of every listed form, and for no others. So does its withdrawal.
   claim before broker.Broker.publish(_, _, entry, prints) {
-    command is :rule(spellings, text)
-      and entry.text == text
-      and prints == forms.expand(spellings).map(form => bloom.fingerprint(form))
+    match command {
+      :rule(spellings, text) => entry.text == text
+        and entry.withdraws is none
+        and prints == forms.expand(spellings).map(form => bloom.fingerprint(form))
+      :withdraw(some(number)) => entry.withdraws == some(number)
+        and (any SheetFile.read_entry(_, _, _) returned ruling {
+          ruling.number == number and ruling.text == entry.text
+        })
+        and prints
+          == forms.expand(protocol.saved_spellings(entry)).map(form => bloom.fingerprint(form))
+      else => false
+    }
+  }
+
+  // Nobody is told of an entry until it has been saved.
+  claim before broker.Broker.publish(_, _, entry, _) {
+    last SheetFile.append(_, _, saved) returned _ and saved == entry
   }
 
   claim if succeeds and command is :rule(_, _) {
     any broker.Broker.publish(_, _, _, _) returned receipt {
       result.text == "ruled {receipt.number} {receipt.recipient_count}\n"
+    }
+  }
+
+  claim if succeeds and command is :withdraw(_) {
+    any broker.Broker.publish(_, _, _, _) returned receipt {
+      result.text == "withdrew {receipt.number} {receipt.recipient_count}\n"
     }
   }
 

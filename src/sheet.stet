@@ -15,6 +15,9 @@ pub type Sheet {
   pub readonly standing_count: Int = 0,
   not_standing: Frozen<NumberSet> = Frozen.of(NumberSet()),  // withdrawals, and their rulings
 }
+  claim every number: Int {
+    if @not_standing.has(number) { number <= @end.number }
+  }
 
 pub fn Sheet.new() -> Sheet { Sheet {} }
 
@@ -30,6 +33,17 @@ pub fn Sheet.can_add(self, entry: Entry) -> Bool {
 
 pub fn Sheet.add(edit self, entry: Entry) {
   require @can_add(entry)
+  claim entry.number == @end.number == old @end.number + 1
+
+  // A ruling stands from when it's made until it's withdrawn, and never again.
+  claim every number: Int {
+    @is_standing(number)
+      == if number == entry.number {
+        entry.withdraws is none
+      } else {
+        (old self).is_standing(number) and entry.withdraws != some(number)
+      }
+  }
 
   @end = @end.after(entry)
   if entry.withdraws is some(ruling) {

@@ -92,8 +92,18 @@ pub data Page { entries: List<Entry>, end: Mark }
 // Returns the next few entries after `start`. The file isn't held open, since the listener allows a
 // connection no files.
 pub fn SheetFile.read_page(self, start: Mark, end: Mark) -> Page {
+  // No entry is skipped or repeated, and none is past the end.
+  claim if succeeds {
+    start.number < result.end.number <= end.number
+      and result.entries.size == result.end.number - start.number
+      and every i in 0..result.entries.size { result.entries[i].number == start.number + i + 1 }
+  }
+
   entries = page_at(io.open(@path), start.offset, end.offset)
-  if entries.is_empty() { fail Damaged { last_good_number: start.number } }
+  if not 1 <= entries.size <= end.number - start.number {
+    fail Damaged { last_good_number: start.number }
+  }
+
   var mark = start
   for entry in entries {
     if entry.number != mark.number + 1 { fail Damaged { last_good_number: mark.number } }
@@ -107,6 +117,7 @@ pub fn SheetFile.read_page(self, start: Mark, end: Mark) -> Page {
 pub fn SheetFile.find_mark(self, number: Int, end: Mark) -> Mark {
   require 0 <= number <= end.number
   claim if succeeds { result.number == number }
+  claim every SheetFile.read_page(_, start, _) returned _ { start.number < number }
 
   var low = Mark {}, high = end
   while high.offset - low.offset > 2 * page_size {
@@ -143,6 +154,14 @@ pub fn SheetFile.read_entry(self, number: Int, end: Mark) -> Entry {
 // Saves the entry after `end`. Whatever is there was left by a save that failed or was stopped, so
 // nobody was told of it.
 pub fn SheetFile.append(self, end: Mark, entry: Entry) {
+  claim before io.Appender.add(log, bytes) {
+    log.size == end.offset and bytes == entry.record().bytes
+  }
+
+  claim before io.Appender.sync(_) { io.Appender.add returned _ }
+  claim io.Appender.add.calls.size <= 1
+  claim if succeeds { io.Appender.sync returned _ }
+
   var log = KeptOpen.take_out() else io.open_appender(@path, wait: 0s)
   if log.size != end.offset { log.cut_to(end.offset) }
   log.add(entry.record())

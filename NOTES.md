@@ -24,7 +24,7 @@ A withdrawal is delivered as a ruling is, so what's said here of delivering ruli
 ## Other rules
 - A subscription lasts as long as its connection. So does the broker's memory of what it has sent, so a new connection may be sent an entry again.
 - Rule 1 has the limits under "Falling behind" in README.md, which rule 7 needs. `bye behind` is sent even if the connection was ending for another reason.
-- Memory is short when the filters, the waiting rulings, 64 KB for each connection and the forms of the command in hand would come to 70% of it. That's checked at each new connection, `subscribe`, `rule` and `forms`. Memory is freed by the page, so many editors may have to give way at once, above all for a long spelling.
+- Memory is short when the filters, the waiting rulings, 64 KB for each connection and the forms of the command in hand would come to 70% of it. That's checked at each new connection, `subscribe`, `rule`, `withdraw` and `forms`. Memory is freed by the page, so many editors may have to give way at once, above all for a long spelling.
 - The editor who is furthest behind is the one with the most rulings waiting, whatever their sizes. One who has left, but is still being sent what they're owed, gives way like any other.
 - An editor holds their place until their connection ends. That may be up to 2 s after `bye behind`, unless they close it first.
 - Once three quarters of the connections are taken, a public address that holds many of them is refused more, even for a publisher. Local and private addresses aren't limited.
@@ -38,6 +38,7 @@ A withdrawal is delivered as a ruling is, so what's said here of delivering ruli
 - An editor who closes just their sending side, or is there at a shutdown, is first sent the rulings that they're owed. A shutdown allows about 25 s for that.
 - An editor who falls behind during a catch-up is still sent the rest of it, and `current`. One who is behind already when they ask gets neither.
 - A catch-up or a `sheet` that can't be finished, as when the disk can't be read or a shutdown's time is up, ends with a reset.
+- The broker keeps up to a bit in memory for each entry, to know which are withdrawn, and each connection as much again, to know which it was sent. That isn't counted for giving way, so a sheet of millions of entries needs a larger limit for many editors.
 - A `sheet` lists the rulings that were standing when it was asked for, however long it takes to read.
 - A number may have zeros in front, but no sign. A `since` with nothing after it, or with several words, gets `bad_since`, and such a `withdraw` gets `no_ruling`.
 - A client that has neither subscribed nor logged in is dropped after 60 s of silence.

@@ -7,12 +7,14 @@ A broker that routes spelling rulings to editors through Bloom filters of their 
 
     PUBLISHERS=press:use-a-long-random-token tmp/main serve --listen 127.0.0.1:7400
 
+It keeps its style sheet in the folder that `DATA` names, or else `data`. If it can't use that folder, it says so and doesn't start.
+
 An editor makes a filter from UTF-8 text on their own machine, subscribes with it, and stays connected. In bash:
 
     filter=$(echo 'She sent two E-mails.' | tmp/main fingerprint)
     exec 3<>/dev/tcp/127.0.0.1/7400
-    echo "subscribe ann $filter" >&3
-    head -n 1 <&3    # subscribed
+    echo "subscribe ann $filter since 0" >&3
+    head -n 2 <&3    # subscribed, and then on a new sheet: current 0
 
 A publisher makes a ruling:
 
@@ -25,29 +27,56 @@ And the editor hears it:
 
     head -n 1 <&3    # ruling 1 email: One word, no hyphen.
 
-Nothing is saved, so an editor misses the rulings that are made while they're away. A filter holds no text, but anyone who has one can test guesses at words and pairs of words. Anyone who can reach the port may subscribe, and so read the rulings, but only a publisher may rule. There's no TLS, and hostile clients can crowd the port, so use a private network or a tunnel.
+No filter, editor's name or token is saved. A filter holds no text, but anyone who has one can test guesses at words and pairs of words. Anyone who can reach the port may subscribe, and so read the rulings, but only a publisher may rule. There's no TLS, and hostile clients can crowd the port, so use a private network or a tunnel.
 
 ## The protocol
-Commands and replies are lines of UTF-8 over TCP. The last three commands need a login.
+Commands and replies are lines of UTF-8 over TCP. The last five commands need a login.
 
 | Command | Reply |
 |-|-|
 | `subscribe NAME FILTER` | `subscribed`, or `subscribed overfull 41%` if over a third of the bits are set. Then `ruling NUMBER SPELLINGS: DECISION` for each ruling that concerns it. Send it again to replace the filter. |
+| `subscribe NAME FILTER since N` | The same, with a catch-up on the entries above N first, which ends with `current M` (see Catching up). |
 | `login TOKEN` | `welcome NAME` |
 | `rule SPELLINGS: DECISION` | `ruled NUMBER RECIPIENT_COUNT` |
+| `withdraw NUMBER` | `withdrew ITS_NUMBER RECIPIENT_COUNT` |
+| `sheet` | `sheet COUNT`, and then `standing NUMBER SPELLINGS: DECISION` for each ruling that isn't withdrawn, in order |
 | `forms SPELLINGS` | `forms FORM, FORM, …`, which lists what such a ruling would look for |
 | `report` | `editors COUNT overfull COUNT`, and then `overfull NAME 41%` for each, fullest first |
 
-SPELLINGS is 1 to 8 words or phrases of up to 100 bytes, as in `color, colour`. Commas divide them, except for one that has 0 to 9 straight before and after it, so `1,000` is one spelling and `1, 000` is two. They end at the first colon that has a space after it, so `9:30` and `re:Invent` are read whole, and a ruling with no such colon gets `bad_ruling`. Inside a spelling, a comma or a colon is read as it is in a chapter. A ruling may have 2,000 bytes, and editors get it as it was sent.
+SPELLINGS is 1 to 8 words or phrases of up to 100 bytes, as in `color, colour`. Commas divide them, except for one that has 0 to 9 straight before and after it, so `1,000` is one spelling and `1, 000` is two. They end at the first colon that has a space after it, so `9:30` and `re:Invent` are read whole, and a ruling with no such colon gets `bad_ruling`. Inside a spelling, a comma or a colon is read as it is in a chapter. A ruling may have 2,000 bytes, and editors get it as it was sent. The longest rulings, with eight spellings of many short words, need a broker with 96 MB, to make, to withdraw or to catch up on. With less, the connection may be reset.
 
 A filter is overfull at about 26,000 different words and pairs, and then gets many rulings that it doesn't need. The cure is to divide the chapters among several connections.
 
-A refusal is `error CODE ADVICE`. The connection stays open after `bad_name`, `bad_filter`, `bad_spelling`, `bad_ruling`, `not_logged_in` and `full`, and is closed after `bad_command`, `bad_token` and `try_later`. The broker may also end it with `bye` and one of `shutdown`, `behind`, `idle`, `too_long` and `full`.
+A refusal is `error CODE ADVICE`. The connection stays open after `bad_name`, `bad_filter`, `bad_spelling`, `bad_ruling`, `bad_since`, `no_ruling`, `not_saved`, `not_logged_in` and `full`, and is closed after `bad_command`, `bad_token` and `try_later`. The broker may also end it with `bye` and one of `shutdown`, `behind`, `idle`, `too_long` and `full`.
+
+### The sheet
+Rulings and withdrawals are the sheet's *entries*, and each takes the next number. An entry is saved before anyone is told of it, and numbers carry on after a restart or a crash. One that can't be saved gets `error not_saved`.
+
+Any publisher may withdraw a standing ruling, and anything else gets `error no_ruling`. A withdrawal concerns each filter that contains a form of its ruling. It's delivered as a ruling is, under the same limits, as `withdrawal ITS_NUMBER RULINGS_NUMBER SPELLINGS: DECISION`.
+
+The sheet is the file sheet.log, which may outgrow memory. It has a line for each entry, with a checksum, so don't edit it. The broker reads and copies it as it starts. It drops a damaged last line, which is what a crash leaves, and logs that. It won't start on other damage, or while another broker has the folder.
+
+### Catching up
+After `subscribed` come the entries above N that concern the filter, in order and in their usual lines. Then comes `current M`, where M was the sheet's last number on subscribing, or 0. Entries above M follow that line.
+- A withdrawn ruling is left out, but its withdrawal is sent. One that's withdrawn during the catch-up may be sent or not.
+- No number is sent twice on one connection.
+- An N that isn't all digits, or is above the sheet's last number, gets `error bad_since`, and any old filter stays.
+- A catch-up doesn't count as waiting rulings, but the entries that are made meanwhile do. A publisher's receipt doesn't count later catch-ups.
+
+| When | The N to give |
+|-|-|
+| A new chapter | 0 |
+| A revised chapter | 0, since its new words may have old rulings. On the same connection you get only what's news to you. On a new one, skip the numbers that you already have. |
+| After a lost connection or `bye behind`, with the same chapter | The first number in the last whole `ruling`, `withdrawal` or `current` line since that chapter's `subscribed`. If there was none, give the same N as last time. If you subscribed without `since`, give 0. |
+
+Don't just give the highest number that you've seen. If a revision's catch-up was cut short, there may be lower ones that you're still owed.
+
+A catch-up on 5,000 rulings of a word or two takes about a third of a second, or a second if all the words are very long. Catch-ups that run at once share that speed, and one whose editor stops reading holds up nobody.
 
 ### Places
 The broker allows four connections for each MB that it may use (`STET_MEMORY`, or else the machine's or container's memory), or fewer if it's short of files. Editors may take all but 8 of those, so that a publisher can always get in, and 10,000 at most. That many need a limit of 2.7 GB. They take about 850 MB, or 1.3 GB if they all fall behind on the same rulings.
 
-A `subscribe` that finds no place gets `bye full` and is closed. If the connection has logged in, it gets `error full` and stays open. An editor who has a place may always replace their filter, and never loses the place to a newcomer.
+A `subscribe` that finds no place gets `bye full` and is closed. If the connection has logged in, it gets `error full` and stays open. An editor who has a place may always replace their filter, and never loses the place to a newcomer. One who has given way (see below) holds it until their connection ends, so for about a minute a newcomer may be refused while `report` counts fewer editors.
 
 ### Falling behind
 An editor who stops reading holds up nobody else, and waiting rulings never get a `rule` or a `subscribe` refused. Instead, that editor may lose their subscription:
@@ -87,25 +116,30 @@ A filter *contains* a form if it has all the bits of that form's terms.
 Each editor's filter is a leaf of a balanced binary tree, and each branch holds the union of its two children. A search skips any branch that contains none of the forms. A newcomer goes beside the leaf that's most like it. Whenever an editor comes or goes, each branch above them is regrouped so that its unions have fewer bits set (src/regroup.stet).
 
 ## What's proved, and what's tested
-The proofs cover calls that return, so they say nothing of a panic or of memory running out. They trust Stet's libraries for base64, SHA-256, sockets and checking a token.
+The proofs cover calls that return, so they say nothing of a panic or of memory running out. They trust Stet's libraries for base64, SHA-256, files, sockets and checking a token. What they say of routing and delivering a ruling goes for a withdrawal too.
 
 Proved:
 - **Making a filter.** A text's filter has just the bits that step 3 gives for the terms that were found in it. So it contains any form whose terms were all found. Finding the terms is only tested.
 - **Sending it.** A filter is written and read as step 4 says, and any 32,768 bytes can be read as one. A `subscribe` that succeeds gives the broker just the bits that were sent.
 - **Overfull.** A filter is overfull exactly when over a third of its bits are set. The reply that's made for a `subscribe` says so, with the percentage rounded up. The list in `report` is only tested.
 - **Routing.** A ruling looks for the bits of every form that was listed for it. It's queued exactly once for each subscriber whose filter has all the bits of any of them, and for nobody else. The exception is an editor who has fallen behind, by having 1,000 rulings waiting or by giving way. Nothing is ever queued for them again. Listing the forms is only tested.
-- **Receipts.** Each ruling takes the next number. The reply that's made for it has that number, and counts just the editors for whom it was queued.
+- **Receipts.** Each ruling or withdrawal takes the next number. The reply that's made for it has that number, and counts just the editors for whom it was queued.
 - **Queues.** A queue holds at most 1,000 rulings, in the order of their numbers, and none twice. Its oldest ruling is taken first. Replacing a filter keeps the queue, and so does leaving, until the connection ends. None of those touches another editor's queue or filter.
 - **Giving way.** An editor only gives way after memory was found to be short. It's one who has the most rulings waiting, and at least 16, and nobody else's queue or filter is touched. An editor who loses a waiting ruling is marked as behind. Measuring the memory, and that this frees enough, are only tested.
 - **Delivery.** Unless the connection breaks, each ruling that's taken from its queue is written to it, once and in order, with its own number and text. So is what's left in the queue when it ends, and then `bye behind` if the editor is marked as behind. No ruling follows one whose write failed. That a waiting connection wakes up to take its queue is only tested.
+- **Saving.** An entry is only queued, or given a receipt, after it has been written to the sheet's file and that has been synced. That it's found again after a crash, with the same number, is only tested.
+- **Withdrawing.** A ruling stands from when it's made until it's withdrawn, and never again. A withdrawal has the text that was read from the file for its ruling, and looks for the same forms. That only a standing ruling is withdrawn is checked on every call.
+- **Catching up.** A catch-up is for the filter and the N that were sent. It sends only standing rulings and withdrawals, from above N up to M, that concern the filter. They go in order, and none has a number that's on record as sent. `current M` comes only once every number in that range has been read from the file, and each such entry is on record as sent. Every entry that's sent from a queue is put on that record. If a catch-up stops short, the connection is reset. That "standing" and M are as of the moment of subscribing, that nothing falls between a catch-up and the queue or comes in both, and that the record lasts as long as the connection, are only tested.
 - **Places.** The places that are worked out from a limit on connections are 8 fewer than it, and 10,000 at most. The broker refuses a `subscribe` just when it's a newcomer's and all of them are held. An editor keeps their place until they disconnect. That the limit is the listener's own, and that a publisher then gets in, are only tested.
 - **The tree.** Every branch equals the bitwise union of the filters beneath it, and the tree stays balanced. Regrouping never changes who receives a ruling, and nor does another editor's coming or going.
-- **Logins.** A connection can't rule, list forms or get the report until a token that it sent has been found valid.
+- **Logins.** A connection can't rule, withdraw, list forms, or get the report or the sheet until a token that it sent has been found valid.
 
 The compiler checks that `fingerprint` uses no network and runs no other program. The length and characters of an editor's name are checked at run time.
 
 Only tested, besides what's named above:
 - Telling commands apart, reading a ruling's line, and sending each reply and the other `bye`s.
+- The list and the count in `sheet`, and reading a `since` or a withdrawal's number.
+- That a catch-up is quick and holds up nobody, and that no filter, name or token is saved.
 - That a stalled editor holds up nobody, is reset after 60 s, and leaves the tree when reset.
 - Races between publishers and editors, and shutdowns.
 - The refusals for too many wrong tokens and too many connections.
@@ -118,5 +152,6 @@ The scripts run the built program. test/model.py follows the recipes under Forms
 |-|-|
 | test/recipes.py | Filters match the model's for every character that Python's Unicode assigns, private ones apart, and for mixed texts. So do whole lists of forms, in Latin, Greek and Cyrillic. |
 | test/load.py | Deliveries to 2,000 editors match the model's. slow/full_load.sh does that for 10,000. |
-| test/limits.py | With 32 MB, and up to as many editors as can connect, those who are furthest behind give way and nobody else is held up. A full broker still lets eight publishers in. slow/low_memory.sh tries 128 MB. |
+| test/limits.py | With 32 MB, and up to as many editors as can connect, those who are furthest behind give way and nobody else is held up. A full broker still lets eight publishers in, and one with 96 MB takes the longest rulings. slow/low_memory.sh tries 128 MB. |
+| test/sheet.py | A 32 MB broker serves a 40 MB sheet, with every editor stalled in a catch-up. Catch-ups are quick, meet new rulings exactly, and don't hold up a publisher. Kills lose nothing that anyone was told of. |
 | slow/stalled_editors.py | A publisher and one editor carry on while 9,999 others never read. |

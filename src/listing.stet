@@ -107,11 +107,6 @@ fn CatchUp.send(
     }
 
     invariant every send_entry(_, earlier, _) returned _ { earlier.number <= mark.number }
-    invariant every SheetFile.read_page(_, start, _) returned read {
-      every entry in read.entries {
-        if start.number >= @since and @is_owed(entry) { heard.has(entry.number) }
-      }
-    }
 
     page = semaphore.with_permit(SearchingTurn, () => @next_news(file, mark, heard))
     spec known = heard

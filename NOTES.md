@@ -38,7 +38,7 @@ A withdrawal is delivered as a ruling is, so what's said here of delivering ruli
 - An editor who closes just their sending side, or is there at a shutdown, is first sent the rulings that they're owed. A shutdown allows about 25 s for that.
 - An editor who falls behind during a catch-up is still sent the rest of it, and `current`. One who is behind already when they ask gets neither.
 - A catch-up or a `sheet` that can't be finished, as when the disk can't be read or a shutdown's time is up, ends with a reset.
-- The broker keeps up to a bit in memory for each entry, to know which are withdrawn, and each connection as much again, to know which it was sent. That isn't counted for giving way, so a sheet of millions of entries needs a larger limit for many editors.
+- The broker keeps up to a bit in memory for each entry, to know which are withdrawn, and each connection as much again, to know which it was sent. The connections' bits aren't counted for giving way, so a sheet of millions of entries needs a larger limit for many editors.
 - A `sheet` lists the rulings that were standing when it was asked for, however long it takes to read.
 - A number may have zeros in front, but no sign. A `since` with nothing after it, or with several words, gets `bad_since`, and such a `withdraw` gets `no_ruling`.
 - A client that has neither subscribed nor logged in is dropped after 60 s of silence.

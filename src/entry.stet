@@ -6,6 +6,9 @@ pub data Entry { number: Int, text: Text, withdraws: Int? = none }
 
 // What an editor is sent.
 pub fn Entry.line(self) -> Text {
+  claim if @withdraws is none { result == "ruling {@number} {@text}\n" }
+  claim if @withdraws is some(ruling) { result == "withdrawal {@number} {ruling} {@text}\n" }
+
   if @withdraws is some(ruling) {
     "withdrawal {@number} {ruling} {@text}\n"
   } else {

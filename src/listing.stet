@@ -73,6 +73,15 @@ fn CatchUp.send(
       and every send_entry(_, earlier, _) returned _ { earlier.number < entry.number }
   }
 
+  // A number only goes on record by being sent.
+  claim if succeeds {
+    every number: Int {
+      if heard.has(number) and not (old heard).has(number) {
+        any send_entry(_, entry, _) returned _ { entry.number == number }
+      }
+    }
+  }
+
   // Nothing else is written, apart from the last line.
   claim if succeeds {
     listener.Connection.send.calls.size == send_entry.calls.size + 1

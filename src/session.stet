@@ -173,6 +173,12 @@ fn send_entries(edit connection: listener.Connection, id: EditorId, edit heard: 
     }
   }
 
+  claim every number: Int {
+    if heard.has(number) and not (old heard).has(number) {
+      any take_entry(_) returned taken { taken is some(entry) and entry.number == number }
+    }
+  }
+
   // If a write fails the connection is reset, since a later entry would leave a hole.
   claim if succeeds { listener.Connection.flush returned _ } else { fails :aborted }
 

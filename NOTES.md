@@ -1,7 +1,7 @@
 # Notes
 
 ## Open questions
-- **What should a publisher be told when the disk is full or failing?** The spec doesn't say. Today a `rule` or a `withdraw` that can't be saved gets `error not_saved`, reaches nobody and leaves the connection open, which limits rule 7. Its number goes to the next entry. But if the broker stops before then, and the disk kept the entry after all, it's on the sheet after the restart.
+None.
 
 ## Rules that must always hold
 1. If my filter contains any listed form of a ruling that's made while I'm subscribed, I get that ruling, once.
@@ -12,12 +12,14 @@
 6. If my filter is overfull I'm told so, and I still get my rulings.
 7. An editor who stops reading holds up nobody else. However many editors subscribe, and however far behind they fall, a publisher can log in and rule, and the editors who are reading get their rulings, once.
 8. I never miss a ruling unawares. What I get has no hole in it, and if it stops short I get `bye behind` or my connection is reset.
-9. When I get `current M`, this connection has been sent every standing ruling and every withdrawal from above my N up to M that concerns my filter, once. Nothing falls between the catch-up and what follows it, or comes in both.
+9. When I get `current M`, after a catch-up or by asking, this connection has been sent every standing ruling and every withdrawal from above my N up to M that concerns my filter, once. If I sent that filter without `since`, my N is what the sheet's last number was then. Nothing falls between the catch-up and what follows it, or comes in both.
 10. Once anyone has been told of a ruling or a withdrawal, it survives a crash, and its number never means anything else.
 11. No catch-up gives me a ruling that was withdrawn before I asked.
-12. No number is sent twice on one connection.
+12. No entry is sent twice on one connection.
 13. A catch-up holds up nobody else, even if its editor stops reading, and its length alone never puts me behind.
 14. No filter, editor's name or token is saved.
+15. The M that I get by asking is never above the sheet's last number, or below a number that anyone was told of before I asked.
+16. My asking for `current` changes nothing on the sheet, or for anybody else.
 
 A withdrawal is delivered as a ruling is, so what's said here of delivering rulings goes for withdrawals too.
 
@@ -32,11 +34,13 @@ A withdrawal is delivered as a ruling is, so what's said here of delivering ruli
 - If memory runs out altogether, any connection may be reset, and the rulings that it was owed are lost.
 - A public address may send 30 wrong tokens, and then one every 2 s. Past that it gets `try_later`, unless its token has 16 bytes or more, which is always checked. Local and private addresses aren't limited.
 - A refused `subscribe` leaves the editor's old filter in place, and a refused `rule` uses no number.
+- A `rule` or a `withdraw` that gets `error not_saved` reaches nobody, which limits rule 7. Its number goes to the next entry, unless the broker stops first and the disk kept it after all.
 - An editor's name is only a label. Two connections with the same name are two subscriptions, and each gets its own copy of a ruling.
 - Each `rule` is a new ruling, even if its text was sent before.
 - A ruling that matched an editor's old filter may arrive just after the reply to their new one. With `since`, it comes before the reply.
 - An editor who closes just their sending side, or is there at a shutdown, is first sent the rulings that they're owed. A shutdown allows about 25 s for that.
 - An editor who falls behind during a catch-up is still sent the rest of it, and `current`. One who is behind already when they ask gets neither.
+- A `current` gets no reply if its editor is behind already, or gives way before the reply, since M would break rule 9. One who only reaches 1,000 waiting rulings after it's read still gets the reply, and then the rest and `bye behind`.
 - A catch-up or a `sheet` that can't be finished, as when the disk can't be read or a shutdown's time is up, ends with a reset.
 - The broker keeps up to a bit in memory for each entry, to know which are withdrawn, and each connection as much again, to know which it was sent. The connections' bits aren't counted for giving way, so a sheet of millions of entries needs a larger limit for many editors.
 - A `sheet` lists the rulings that were standing when it was asked for, however long it takes to read.

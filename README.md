@@ -50,7 +50,7 @@ A filter is overfull at about 26,000 different words and pairs, and then gets ma
 A refusal is `error CODE ADVICE`. The connection stays open after `bad_name`, `bad_filter`, `bad_spelling`, `bad_ruling`, `bad_since`, `no_ruling`, `not_saved`, `not_logged_in` and `full`, and is closed after `bad_command`, `bad_token` and `try_later`. The broker may also end it with `bye` and one of `shutdown`, `behind`, `idle`, `too_long` and `full`.
 
 ### The sheet
-Rulings and withdrawals are the sheet's *entries*, and each takes the next number. An entry is saved before anyone is told of it, and numbers carry on after a restart or a crash. One that can't be saved gets `error not_saved`.
+Rulings and withdrawals are the sheet's *entries*, and each takes the next number. An entry is saved before anyone is told of it, and numbers carry on after a restart or a crash. One that can't be saved gets `error not_saved`. It may yet be on the sheet after a restart, so a publisher should then look at `sheet` before sending it again.
 
 Any publisher may withdraw a standing ruling, and anything else gets `error no_ruling`. A withdrawal concerns each filter that contains a form of its ruling. It's delivered as a ruling is, under the same limits, as `withdrawal ITS_NUMBER RULINGS_NUMBER SPELLINGS: DECISION`.
 

@@ -36,6 +36,7 @@ Commands and replies are lines of UTF-8 over TCP. The last five commands need a 
 |-|-|
 | `subscribe NAME FILTER` | `subscribed`, or `subscribed overfull 41%` if over a third of the bits are set. Then `ruling NUMBER SPELLINGS: DECISION` for each ruling that concerns it. Send it again to replace the filter. |
 | `subscribe NAME FILTER since N` | The same, with a catch-up on the entries above N first, which ends with `current M` (see Catching up). |
+| `current` | `current M`, where M is the sheet's last number, or 0 (see Asking for the current number). A connection that isn't subscribed gets `error not_subscribed`, even a publisher's. |
 | `login TOKEN` | `welcome NAME` |
 | `rule SPELLINGS: DECISION` | `ruled NUMBER RECIPIENT_COUNT` |
 | `withdraw NUMBER` | `withdrew ITS_NUMBER RECIPIENT_COUNT` |
@@ -47,7 +48,7 @@ SPELLINGS is 1 to 8 words or phrases of up to 100 bytes, as in `color, colour`. 
 
 A filter is overfull at about 26,000 different words and pairs, and then gets many rulings that it doesn't need. The cure is to divide the chapters among several connections.
 
-A refusal is `error CODE ADVICE`. The connection stays open after `bad_name`, `bad_filter`, `bad_spelling`, `bad_ruling`, `bad_since`, `no_ruling`, `not_saved`, `not_logged_in` and `full`, and is closed after `bad_command`, `bad_token` and `try_later`. The broker may also end it with `bye` and one of `shutdown`, `behind`, `idle`, `too_long` and `full`.
+A refusal is `error CODE ADVICE`. The connection stays open after `bad_name`, `bad_filter`, `bad_spelling`, `bad_ruling`, `bad_since`, `no_ruling`, `not_saved`, `not_logged_in`, `not_subscribed` and `full`, and is closed after `bad_command`, `bad_token` and `try_later`. The broker may also end it with `bye` and one of `shutdown`, `behind`, `idle`, `too_long` and `full`.
 
 ### The sheet
 Rulings and withdrawals are the sheet's *entries*, and each takes the next number. An entry is saved before anyone is told of it, and numbers carry on after a restart or a crash. One that can't be saved gets `error not_saved`. It may yet be on the sheet after a restart, so a publisher should then look at `sheet` before sending it again.
@@ -59,7 +60,7 @@ The sheet is the file sheet.log, which may outgrow memory. It has a line for eac
 ### Catching up
 After `subscribed` come the entries above N that concern the filter, in order and in their usual lines. Then comes `current M`, where M was the sheet's last number on subscribing, or 0. Entries above M follow that line.
 - A withdrawn ruling is left out, but its withdrawal is sent. One that's withdrawn during the catch-up may be sent or not.
-- No number is sent twice on one connection.
+- No entry is sent twice on one connection.
 - An N that isn't all digits, or is above the sheet's last number, gets `error bad_since`, and any old filter stays.
 - A catch-up doesn't count as waiting rulings, but the entries that are made meanwhile do. A publisher's receipt doesn't count later catch-ups.
 
@@ -67,11 +68,18 @@ After `subscribed` come the entries above N that concern the filter, in order an
 |-|-|
 | A new chapter | 0 |
 | A revised chapter | 0, since its new words may have old rulings. On the same connection you get only what's news to you. On a new one, skip the numbers that you already have. |
+| A chapter that was signed off, and comes back unchanged | The M that `current` gave at sign-off. If that filter was sent without `since`, give 0. |
 | After a lost connection or `bye behind`, with the same chapter | The first number in the last whole `ruling`, `withdrawal` or `current` line since that chapter's `subscribed`. If there was none, give the same N as last time. If you subscribed without `since`, give 0. |
 
 Don't just give the highest number that you've seen. If a revision's catch-up was cut short, there may be lower ones that you're still owed.
 
 A catch-up on 5,000 rulings of a word or two takes about a third of a second, or a second if all the words are very long. Catch-ups that run at once share that speed, and one whose editor stops reading holds up nobody.
+
+### Asking for the current number
+An editor who is subscribed may send `current` as often as they like, to note the number beside a chapter or to see that the connection is alive. It needs no login, saves nothing, and leaves their filter and their place as they were.
+- Their waiting entries up to M come before the reply, and entries above M follow it.
+- It isn't a catch-up. If the filter was sent without `since`, there may be older entries that concern it and were never sent.
+- An editor who has fallen behind may get just `bye behind`, with no reply, since M could be past entries that they missed.
 
 ### Places
 The broker allows four connections for each MB that it may use (`STET_MEMORY`, or else the machine's or container's memory), or fewer if it's short of files. Editors may take all but 8 of those, so that a publisher can always get in, and 10,000 at most. That many need a limit of 2.7 GB. They take about 850 MB, or 1.3 GB if they all fall behind on the same rulings.

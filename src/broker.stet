@@ -256,6 +256,8 @@ pub fn Broker.waiting_count(self, id: EditorId) -> Size {
   if @outboxes.get(id) is some(outbox) { outbox.entries.size } else { 0 }
 }
 
+pub fn Broker.is_subscribed(self, id: EditorId) -> Bool { @editors.has(id) }
+
 pub fn Broker.is_behind(self, id: EditorId) -> Bool {
   @outboxes.get(id) is some(outbox) and outbox.is_behind
 }

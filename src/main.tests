@@ -420,6 +420,7 @@ type SmallNumber = Int where 0 <= it <= 3
 type Step =
   | subscribe(Desk, Chapter)
   | catch_up(Desk, Chapter, SmallNumber)
+  | ask_current(Desk)
   | leave(Desk)
   | rule(Fruit)
   | withdraw(SmallNumber)
@@ -512,6 +513,12 @@ fn Model.follow(edit self, step: Step) {
   match step {
     :subscribe(desk, chapter) => @subscribe(desk, chapter, none)
     :catch_up(desk, chapter, since) => @subscribe(desk, chapter, Int(since))
+    :ask_current(desk) => if @chapters.has(desk) {
+      expect send(desk.name, "current\n") == "current {@sheet.size}\n"
+    } else {
+      expect send(desk.name, "current\n") == not_subscribed
+      @forget(desk)  // The broker would drop a stranger who stayed silent.
+    }
     :leave(desk) => {
       @forget(desk)
       wait(1s)
@@ -665,9 +672,10 @@ test "a line that isn't a command closes the connection" {
     copy "subscribe ann AAAA after 0".bytes,
     copy "report now".bytes,
     copy "sheet 1".bytes,
+    copy "current 0".bytes,
     concat(["login ", [0xe9]]),
   ]
-  line = lines[each(0..7)]
+  line = lines[each(0..8)]
   with_server(() => {
     reply = write_bytes("stranger", concat([line, "\nsubscribe ann AAAA\n"]), 1s)
     expect reply.bytes() == "error bad_command that isn't a command\n"
@@ -1125,6 +1133,58 @@ test "nothing falls between a catch-up and what follows it, while everyone acts 
           == "{ruling_lines(1, last, "pear: A.")}current {last}\n{ruling_lines(last + 1, 4, "pear: A.")}"
       })
     }
+  })
+}
+
+const not_subscribed = "error not_subscribed only an editor who is subscribed may ask that\n"
+
+test "an editor can ask for the sheet's last number, through withdrawals and a crash" {
+  with_server(() => {
+    expect catch_up("ann", "Two e-mails", 0) == "subscribed\ncurrent 0\n"
+    expect send("ann", "current\n") == "current 0\n"
+
+    log_in("pat")
+    expect send("pat", "rule pear: Lower case.\nrule website: Closed up.\n")
+      == "ruled 1 0\nruled 2 0\n"
+    expect send("ann", "current\ncurrent\n") == "current 2\ncurrent 2\n"
+
+    expect send("pat", "rule email: One word.\n") == "ruled 3 1\n"
+    expect receive("ann") == "ruling 3 email: One word.\n"
+    expect send("pat", "withdraw 1\n") == "withdrew 4 0\n"
+    expect send("ann", "current\n") == "current 4\n"
+
+    expect send("bob", "current\n") == not_subscribed
+    expect catch_up("bob", "A pear", 0)
+      == "subscribed\nwithdrawal 4 1 pear: Lower case.\ncurrent 4\n"
+    expect send("bob", "current\n") == "current 4\n"
+    expect send("pat", "current\nreport\n") == "{not_subscribed}editors 2 overfull 0\n"
+
+    reply = write_bytes("bob", "current 4\n", 1s)
+    expect reply.bytes() == "error bad_command that isn't a command\n" and reply.is_closed()
+    expect send("pat", "rule email: No capital.\n") == "ruled 5 1\n"
+    expect receive("ann") == "ruling 5 email: No capital.\n"
+
+    restart(:kill)
+    for name in ["pat", "ann"] { close(name) }
+
+    expect catch_up("ann", "Two e-mails", 5) == "subscribed\ncurrent 5\n"
+    expect send("ann", "current\n") == "current 5\n"
+    log_in("pat")
+    expect send("pat", "rule pear: No italics.\n") == "ruled 6 0\n"
+    expect send("ann", "current\n") == "current 6\n"
+  })
+}
+
+test "only a subscription that was accepted lets a connection ask, even a publisher's" {
+  with_server(() => {
+    expect catch_up("stranger", "pears", 1).starts_with("error bad_since ")
+    expect send("stranger", "current\n") == not_subscribed
+    wait(2m)
+    expect receive("stranger") == "bye idle\n"
+
+    log_in("pat")
+    subscribe("pat", "pears")
+    expect send("pat", "rule pear: A.\ncurrent\n") == "ruled 1 1\nruling 1 pear: A.\ncurrent 1\n"
   })
 }
 

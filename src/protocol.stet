@@ -16,6 +16,7 @@ type Name = Text where 1 <= it.size <= 64 and it.bytes.all(byte => name_bytes.ha
 
 pub type Command =
   | subscribe(name: Name, filter: Filter, since: Size?)
+  | current
   | login(token: Text)
   | publisher(PublisherCommand)
 
@@ -34,6 +35,7 @@ pub table Refusal | closes: Bool | advice: Str {
   bad_token       | true         | "that isn't a publisher's token"
   try_later       | true         | "there have been too many wrong tokens"
   not_logged_in   | false        | "only a publisher may do that"
+  not_subscribed  | false        | "only an editor who is subscribed may ask that"
   full            | false        | "the broker has no room for that"
   not_saved       | false        | "the broker couldn't save that on its disk"
   bad_name        | false        | "a name is 1 to 64 ASCII letters, digits or any of . _ - @"
@@ -48,6 +50,7 @@ pub fn parse(line: [u8]) -> Command {
   text = line.utf8() else fail Refusal.bad_command
   match text.trim().cut(' ') {
     ("subscribe", some(rest)) => parse_subscription(rest)
+    ("current", none) => :current
     ("login", some(token)) => :login(token)
     ("forms", some(rest)) => :publisher(:forms(parse_spellings(rest)))
     ("rule", some(rest)) => :publisher(parse_ruling(rest.trim()))

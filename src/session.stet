@@ -52,6 +52,10 @@ fn waiting_count(id: EditorId) -> Size {
   shared_state.read(Shared, state => state.waiting_count(id))
 }
 
+fn is_subscribed(id: EditorId) -> Bool {
+  shared_state.read(Shared, state => state.is_subscribed(id))
+}
+
 fn is_behind(id: EditorId) -> Bool {
   claim any broker.Broker.is_behind(_, asked) returned answer { asked == id and answer == result }
 
@@ -294,6 +298,10 @@ fn Session.run(
 
       Reply { text, listing: catch_up }
     }
+    :current => {
+      number = bring_up_to_date(edit connection, @id, edit @heard) else return Reply { text: "" }
+      Reply { text: "current {number}\n" }
+    }
     :login(token) => {
       name = token_owner(connection.socket, token, publishers)
       @publisher = name
@@ -305,6 +313,23 @@ fn Session.run(
       run_for_publisher(request, file)
     }
   }
+}
+
+// Returns the sheet's last number, once the editor has been sent all that they're owed up to it.
+// Returns none if they may have missed some of that. They're then behind, and will be told so.
+fn bring_up_to_date(
+  edit connection: listener.Connection,
+  id: EditorId,
+  edit heard: NumberSet,
+) -> Size? {
+  // The number is read first, since more entries may be made while a write is blocked.
+  number = current_sheet().end.number
+  if is_behind(id) { return none }
+  if not is_subscribed(id) { fail Refusal.not_subscribed }
+  send_entries(edit connection, id, edit heard)
+
+  // An editor who gave way meanwhile lost what was still waiting.
+  if is_subscribed(id) { number } else { none }
 }
 
 // The editors who are furthest behind give way, until there's room for `bytes` more or nobody has a

@@ -241,6 +241,13 @@ fn read_to_end(connection: net.Conn) -> Text {
 
 type Ending = half_close | shutdown | bad_command | too_long
 
+table Ending.last_line(self) -> Str {
+  :half_close  => ""
+  :shutdown    => "bye shutdown\n"
+  :bad_command => "error bad_command that isn't a command\n"
+  :too_long    => "bye too_long\n"
+}
+
 fn end_and_read(connection: net.Conn, ending: Ending) -> Text {
   match ending {
     :half_close => _ = Net.shutdown(connection)
@@ -1013,15 +1020,8 @@ test "a stalled catch-up holds up nobody, and is finished however its connection
     expect send("pat", "rule x: Last.\nwithdraw 1\n") == "ruled 101 1\nwithdrew 102 1\n"
     later = "ruling 101 x: Last.\nwithdrawal 102 1 {long_text}\n"
     expect catch_up("bob", "x", 99) == "subscribed\nruling 100 {long_text}\n{later}current 102\n"
-    goodbye = match ending {
-      :half_close => ""
-      :shutdown => "bye shutdown\n"
-      :bad_command => "error bad_command that isn't a command\n"
-      :too_long => "bye too_long\n"
-    }
-
     expect end_and_read(stalled, ending)
-      == "subscribed\n{ruling_lines(1, 100, long_text)}current 100\n{later}{goodbye}"
+      == "subscribed\n{ruling_lines(1, 100, long_text)}current 100\n{later}{ending.last_line()}"
   })
 }
 
@@ -1113,6 +1113,14 @@ test "a catch-up that can't be read is reset, with no current and nothing after 
   })
 }
 
+// Whether it's rulings 1 to 4, with one `current` line that comes straight after its own ruling.
+fn is_current_in_place(heard: Str) -> Bool {
+  [1, 2, 3, 4].any(last => {
+    heard
+      == "{ruling_lines(1, last, "pear: A.")}current {last}\n{ruling_lines(last + 1, 4, "pear: A.")}"
+  })
+}
+
 test "nothing falls between a catch-up and what follows it, while everyone acts together" {
   with_server(() => {
     subscribe("bob", "pears")
@@ -1127,11 +1135,7 @@ test "nothing falls between a catch-up and what follows it, while everyone acts 
     ]
     replies = simulate(only: [], () => tasks.map(lines, ((name, line)) => send(name, line)))
     for at, name in ["ann", "bob"] {
-      heard = (replies[at] + receive(name)).replace("subscribed\n", "")
-      expect [1, 2, 3, 4].any(last => {
-        heard
-          == "{ruling_lines(1, last, "pear: A.")}current {last}\n{ruling_lines(last + 1, 4, "pear: A.")}"
-      })
+      expect is_current_in_place((replies[at] + receive(name)).replace("subscribed\n", ""))
     }
   })
 }
@@ -1185,6 +1189,120 @@ test "only a subscription that was accepted lets a connection ask, even a publis
     log_in("pat")
     subscribe("pat", "pears")
     expect send("pat", "rule pear: A.\ncurrent\n") == "ruled 1 1\nruling 1 pear: A.\ncurrent 1\n"
+  })
+}
+
+// Leaves an editor who has asked for the current number at 300, and is blocked on the rulings from
+// 201, which were waiting then.
+fn stall_before_current() -> net.Conn {
+  stalled = stall_in_catch_up()
+  _ = send_until("pat", "rule {long_text}\n".repeat(100), "ruled 200 1\n")
+  stalled.add("current\n")
+  read_past(stalled, "ruling 101 ")
+  _ = send_until("pat", "rule {long_text}\n".repeat(100), "ruled 300 1\n")
+  read_past(stalled, "ruling 201 ")
+  stalled
+}
+
+test "the current number comes after what was waiting and before what's newer, at any ending" {
+  ending = each(Ending.all)
+  with_server(() => {
+    stalled = stall_before_current()
+    expect send("pat", "rule y: A.\nrule x: B.\n") == "ruled 301 0\nruled 302 1\n"
+    expect end_and_read(stalled, ending).ends_with(
+      "{ruling_lines(220, 300, long_text)}current 300\nruling 302 x: B.\n{ending.last_line()}"
+    )
+  })
+}
+
+test "an editor who gives way after asking gets no number past the hole" {
+  with_server(() => {
+    stalled = stall_before_current()
+    runtime.simulate_memory_shortage(true)
+    expect send("pat", "rule y: A.\n") == "ruled 301 0\n"
+    runtime.simulate_memory_shortage(false)
+    heard = read_to_end(stalled)
+    expect heard.ends_with(".\nbye behind\n")
+    expect not heard.contains("ruling 300 ") and not heard.contains("current ")
+  })
+}
+
+// Makes rulings until one misses the only editor, and returns the number of the one before it.
+fn fill_outbox() -> Int {
+  loop {
+    for receipt in send_until("pat", "rule x: A.\n".repeat(100) + "report\n", "overfull 0\n")
+        .lines() {
+      if receipt.words().list() is ["ruled", number, "0"] {
+        return (number.to_int() else panic("that's a receipt")) - 1
+      }
+    }
+  }
+}
+
+test "an editor whose outbox fills after asking gets the number that they asked at" {
+  with_server(() => {
+    stalled = stall_before_current()
+    last = fill_outbox()
+    expect read_to_end(stalled).ends_with(
+      "ruling 300 {long_text}\ncurrent 300\n{ruling_lines(301, last, "x: A.")}bye behind\n"
+    )
+  })
+}
+
+test "an editor who has missed a ruling gets no number by asking" {
+  with_server(() => {
+    stalled = stall_in_catch_up()
+    last = fill_outbox()
+    stalled.add("current\n")
+    expect read_to_end(stalled)
+      .ends_with(".\ncurrent 100\n{ruling_lines(101, last, "x: A.")}bye behind\n")
+  })
+}
+
+test "asking saves nothing, and makes nobody give way even when memory is short" {
+  with_server(() => {
+    subscribe("ann", "y")
+    stalled = stall_in_catch_up()
+    _ = send("pat", "rule x: A.\n".repeat(20))
+    saved = read_file("data/sheet.log")
+    runtime.simulate_memory_shortage(true)
+    expect send("ann", "current\n") == "current 120\n"
+    runtime.simulate_memory_shortage(false)
+    expect read_file("data/sheet.log") == saved
+    expect end_and_read(stalled, :half_close).ends_with(ruling_lines(101, 120, "x: A."))
+  })
+}
+
+test "the current number doesn't wait for the disk, or count an entry that isn't saved" {
+  with_server(() => {
+    subscribe("ann", "figs")
+    log_in("pat")
+    set_disk_fault(:error)
+    expect send("pat", "rule pear: A.\n").starts_with("error not_saved ")
+    expect send("ann", "current\n") == "current 0\n"
+    set_disk_fault(:slow(10s))
+    expect send("pat", "rule pear: B.\n") == ""
+    expect send("ann", "current\n") == "current 0\n"
+    wait(2m)
+    expect receive("pat") == "ruled 1 0\n" and send("ann", "current\n") == "current 1\n"
+  })
+}
+
+test "the current number has its exact place among the rulings, while everyone acts together" {
+  with_server(() => {
+    for name in ["ann", "bob"] { subscribe(name, "pears") }
+
+    for name in ["pat", "sam"] { log_in(name) }
+
+    expect send("pat", "rule pear: A.\n") == "ruled 1 2\n"
+    lines: List<(Text, Text)> = [
+      ("ann", "current\n"),
+      ("bob", "current\n"),
+      ("pat", "rule pear: A.\nrule pear: A.\n"),
+      ("sam", "rule pear: A.\n"),
+    ]
+    replies = simulate(only: [], () => tasks.map(lines, ((name, line)) => send(name, line)))
+    for at, name in ["ann", "bob"] { expect is_current_in_place(replies[at] + receive(name)) }
   })
 }
 

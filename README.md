@@ -138,6 +138,7 @@ Proved:
 - **Saving.** An entry is only queued, or given a receipt, after it has been written to the sheet's file and that has been synced. That it's found again after a crash, with the same number, is only tested.
 - **Withdrawing.** A ruling stands from when it's made until it's withdrawn, and never again. A withdrawal has the text that was read from the file for its ruling, and looks for the same forms. That only a standing ruling is withdrawn is checked on every call.
 - **Catching up.** A catch-up is for the filter and the N that were sent. It sends only standing rulings and withdrawals, from above N up to M, that concern the filter. They go in order, and none has a number that's on record as sent. `current M` comes only once every number in that range has been read from the file, and each such entry is on record as sent. That record gains just the entries that are sent, whether from a queue or in a catch-up. If a catch-up stops short, the connection is reset. That "standing" and M are as of the moment of subscribing, that nothing falls between a catch-up and the queue or comes in both, and that the record lasts as long as the connection, are only tested.
+- **Asking for the current number.** The reply that's made has the last number of the sheet, as it was read after the editor asked. It's made just when they weren't behind then, all that was waiting for them has been written, and they're still subscribed. An editor who is still subscribed has had no waiting entry dropped. Getting the number uses no file, and changes nothing in the broker but that editor's queue. That it's no lower than any that was told, that later entries follow the reply, and `not_subscribed`, are only tested.
 - **Places.** The places that are worked out from a limit on connections are 8 fewer than it, and 10,000 at most. The broker refuses a `subscribe` just when it's a newcomer's and all of them are held. An editor keeps their place until they disconnect. That the limit is the listener's own, and that a publisher then gets in, are only tested.
 - **The tree.** Every branch equals the bitwise union of the filters beneath it, and the tree stays balanced. Regrouping never changes who receives a ruling, and nor does another editor's coming or going.
 - **Logins.** A connection can't rule, withdraw, list forms, or get the report or the sheet until a token that it sent has been found valid.

@@ -73,6 +73,14 @@ pub type Broker {
       }
     }
   }
+  // One who is still subscribed has lost none.
+  claim every method except [take_entry] {
+    every id: EditorId {
+      if @is_subscribed(id) {
+        waiting(@outboxes, id).starts_with(waiting(old @outboxes, id))
+      }
+    }
+  }
   // An editor keeps their place until they disconnect, and the number of places never changes.
   claim every method except [disconnect] {
     every id: EditorId {

@@ -53,6 +53,10 @@ fn waiting_count(id: EditorId) -> Size {
 }
 
 fn is_subscribed(id: EditorId) -> Bool {
+  claim any broker.Broker.is_subscribed(_, asked) returned answer {
+    asked == id and answer == result
+  }
+
   shared_state.read(Shared, state => state.is_subscribed(id))
 }
 
@@ -245,6 +249,7 @@ fn Session.run(
   publishers: config.Tokens,
   file: SheetFile,
 ) -> Reply {
+  claim if send_entries failed _ { fails :aborted }
   claim before broker.Broker.subscribe(_, id, _, filter) {
     id == old @id and command is :subscribe(_, given, _) and identical(filter, given)
   }
@@ -267,6 +272,14 @@ fn Session.run(
   }
 
   claim if succeeds and result.listing is some(:standing(_)) { run_for_publisher returned _ }
+
+  claim if succeeds and command is :current {
+    result.listing is none and any bring_up_to_date(_, id, _) returned given {
+      id == old @id and result.text == if given is some(number) { "current {number}\n" } else { "" }
+    }
+  }
+
+  claim if command is :current { make_room never called and run_for_publisher never called }
 
   match command {
     :subscribe(name, filter, since) => {
@@ -322,6 +335,32 @@ fn bring_up_to_date(
   id: EditorId,
   edit heard: NumberSet,
 ) -> Size? {
+  // The number is the sheet's, from after the editor asked. It's only given if they hadn't fallen
+  // behind by then, all that was waiting then has been sent, and they didn't give way meanwhile.
+  claim before is_behind(asked) { asked == id and current_sheet returned _ }
+  claim before send_entries(_, asked, _) { asked == id and last is_behind returned false }
+  claim before current_sheet() { is_behind never called }
+  claim if succeeds and result is some(number) {
+    send_entries returned _ and any current_sheet() returned sheet { sheet.end.number == number }
+  }
+
+  claim if succeeds {
+    after send_entries(_, _, _) returned _ {
+      any is_subscribed(asked) returned answer { asked == id and answer == (result is not none) }
+    }
+  }
+
+  // An editor who is subscribed, and isn't behind, gets a number unless the connection breaks.
+  claim before is_subscribed(asked) { asked == id }
+  claim if succeeds and result is none { is_behind returned true or send_entries returned _ }
+  claim if fails { send_entries failed _ or is_subscribed returned false }
+
+  // Asking takes from this editor's outbox, and changes nothing else.
+  claim never uses shared_state.change except [take_entry]
+  claim never uses files
+
+  claim if send_entries failed _ { fails :aborted }
+
   // The number is read first, since more entries may be made while a write is blocked.
   number = current_sheet().end.number
   if is_behind(id) { return none }

@@ -162,5 +162,6 @@ The scripts run the built program. test/model.py follows the recipes under Forms
 | test/recipes.py | Filters match the model's for every character that Python's Unicode assigns, private ones apart, and for mixed texts. So do whole lists of forms, in Latin, Greek and Cyrillic. |
 | test/load.py | Deliveries to 2,000 editors match the model's. slow/full_load.sh does that for 10,000. |
 | test/limits.py | With 32 MB, and up to as many editors as can connect, those who are furthest behind give way and nobody else is held up. A full broker still lets eight publishers in, and one with 96 MB takes the longest rulings. slow/low_memory.sh tries 128 MB. |
-| test/sheet.py | A 32 MB broker serves a 40 MB sheet, with every editor stalled in a catch-up. Catch-ups are quick, meet new rulings exactly, and don't hold up a publisher. Kills lose nothing that anyone was told of. `current` is exact among new rulings, and a flood of it holds up nobody. |
+| test/sheet.py | A 32 MB broker serves a 40 MB sheet, with every editor stalled in a catch-up. Catch-ups are quick, meet new rulings exactly, and don't hold up a publisher. Kills lose nothing that anyone was told of. |
+| test/current.py | `current` is exact among new rulings, and a flood of it holds up nobody. |
 | slow/stalled_editors.py | A publisher and one editor carry on while 9,999 others never read. |

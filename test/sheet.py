@@ -1,5 +1,5 @@
 #!/usr/bin/env python3
-"""Runs the built broker with large sheets, many catch-ups or `current`s at once, and real kills."""
+"""Runs the built broker with large sheets, many catch-ups at once, and real kills."""
 import base64
 import random
 import socket
@@ -130,50 +130,6 @@ def slowest_ruling(publisher, count=20):
     return max(seconds() for _ in range(count))
 
 
-def check_asking_among_rulings():
-    def publish(publisher):
-        for _ in range(450):
-            told.append(int(publisher.ask("rule email: A.").split()[1]))
-
-    def keep_asking(editor):
-        heard = 0
-        while heard < 900:
-            least = max(told)
-            line = editor.ask("current")
-            while line.startswith("ruling "):
-                heard += 1
-                assert line == f"ruling {heard} email: A."
-                line = editor.read()
-            assert line == f"current {heard}" and heard >= least
-
-    told = [0]
-    with running_broker(), ThreadPoolExecutor(12) as pool:
-        editors = [Editor(filter_of("email")) for _ in range(10)]
-        asking = [pool.submit(keep_asking, editor) for editor in editors]
-        list(pool.map(publish, [Publisher(), Publisher()]))
-        for task in asking:
-            task.result()
-
-
-def check_flood_of_asking():
-    """Every place but one is taken by an editor who asks and asks, and doesn't read."""
-    with running_broker(STET_MEMORY="32M"):
-        publisher, ann = Publisher(), Editor(filter_of("zzz"))
-        flooding = [Editor(filter_of("email"), narrow=True) for _ in range(119)]
-        for editor in flooding:
-            editor.socket.sendall(b"current\n" * 8000)
-        with timed(f"20 rulings while {len(flooding)} editors ask 8,000 times each"):
-            assert slowest_ruling(publisher) < 1
-        ann.send("current")
-        for number in range(1, 21):
-            assert ann.read() == f"ruling {number} zzz: A."
-        assert ann.read() == "current 20"
-        for editor in flooding:
-            numbers = [int(editor.read().removeprefix("current ")) for _ in range(8000)]
-            assert numbers == sorted(numbers) and numbers[-1] <= 20
-        assert publisher.ask("report") == "editors 120 overfull 0"
-
-
 def check_speed():
     spellings = [" ".join(word(rng.randint(4, 12)) for _ in range(1 + at % 2)) for at in range(5000)]
     bits = filter_of(". x. ".join(spelling.replace(" ", "-") + "s" for spelling in spellings[::20]))
@@ -232,7 +188,5 @@ if __name__ == "__main__":
     check_sheet_larger_than_memory()
     check_catch_ups_among_rulings()
     check_kills()
-    check_asking_among_rulings()
-    check_flood_of_asking()
     check_speed()
     check_longest_rulings()

@@ -126,6 +126,8 @@ Each editor's filter is a leaf of a balanced binary tree, and each branch holds 
 ## What's proved, and what's tested
 The proofs cover calls that return, so they say nothing of a panic or of memory running out. They trust Stet's libraries for base64, SHA-256, files, sockets and checking a token. What they say of routing and delivering a ruling goes for a withdrawal too.
 
+The proofs cover one run of the broker. Reading the sheet back from its file is only tested. So it's only tested that a restart or a crash loses no entry, uses no number again, and brings back no withdrawn ruling.
+
 Proved:
 - **Making a filter.** A text's filter has just the bits that step 3 gives for the terms that were found in it. So it contains any form whose terms were all found. Finding the terms is only tested.
 - **Sending it.** A filter is written and read as step 4 says, and any 32,768 bytes can be read as one. A `subscribe` that succeeds gives the broker just the bits that were sent.
@@ -135,13 +137,21 @@ Proved:
 - **Queues.** A queue holds at most 1,000 rulings, in the order of their numbers, and none twice. Its oldest ruling is taken first. Replacing a filter keeps the queue, and so does leaving, until the connection ends. None of those touches another editor's queue or filter.
 - **Giving way.** An editor only gives way after memory was found to be short. It's one who has the most rulings waiting, and at least 16, and nobody else's queue or filter is touched. An editor who loses a waiting ruling is marked as behind. Measuring the memory, and that this frees enough, are only tested.
 - **Delivery.** Unless the connection breaks, each ruling that's taken from its queue is written to it, once and in order, with its own number and text. So is what's left in the queue when it ends, and then `bye behind` if the editor is marked as behind. No ruling follows one whose write failed. That a waiting connection wakes up to take its queue is only tested.
-- **Saving.** An entry is only queued, or given a receipt, after it has been written to the sheet's file and that has been synced. That it's found again after a crash, with the same number, is only tested.
+- **Saving.** An entry is only queued, or given a receipt, after it has been written to the sheet's file and that has been synced.
 - **Withdrawing.** A ruling stands from when it's made until it's withdrawn, and never again. A withdrawal has the text that was read from the file for its ruling, and looks for the same forms. That only a standing ruling is withdrawn is checked on every call.
-- **Catching up.** A catch-up is for the filter and the N that were sent. It sends only standing rulings and withdrawals, from above N up to M, that concern the filter. They go in order, and none has a number that's on record as sent. `current M` comes only once every number in that range has been read from the file, and each such entry is on record as sent. That record gains just the entries that are sent, whether from a queue or in a catch-up. If a catch-up stops short, the connection is reset. That "standing" and M are as of the moment of subscribing, that nothing falls between a catch-up and the queue or comes in both, and that the record lasts as long as the connection, are only tested.
-- **Asking for the current number.** The reply that's made has the last number of the sheet, as it was read after the editor asked. It's made just when they weren't behind then, all that was waiting for them has been written, and they're still subscribed. An editor who is still subscribed has had no waiting entry dropped. Getting the number uses no file, and changes nothing in the broker but that editor's queue. That it's no lower than any that was told, that later entries follow the reply, and `not_subscribed`, are only tested.
+- **Catching up.**
+  - A catch-up uses the filter and the N that were sent. It sends only standing rulings and withdrawals that concern the filter, from above N up to M, in order.
+  - It skips the entries that the connection remembers sending, and no entry is remembered unless it was sent.
+  - `current M` comes only once all such entries have been sent, now or earlier. If a catch-up stops short, the connection is reset.
+  - Only tested: that `since` starts a catch-up at all, and that it uses the sheet as it was on subscribing. So is that the connection never forgets what it has sent, and that no entry falls between the catch-up and what follows it, or comes in both.
+- **Asking for the current number.**
+  - The reply has the last number of the sheet, as it was read after the editor asked.
+  - An editor only gets it if they weren't behind then, all that was waiting for them has been written, and they didn't give way meanwhile.
+  - Asking uses no file, and changes nothing in the broker but that editor's queue.
+  - Only tested: that the number is no lower than any that anyone was told of, that later entries follow the reply, and `not_subscribed`.
 - **Places.** The places that are worked out from a limit on connections are 8 fewer than it, and 10,000 at most. The broker refuses a `subscribe` just when it's a newcomer's and all of them are held. An editor keeps their place until they disconnect. That the limit is the listener's own, and that a publisher then gets in, are only tested.
 - **The tree.** Every branch equals the bitwise union of the filters beneath it, and the tree stays balanced. Regrouping never changes who receives a ruling, and nor does another editor's coming or going.
-- **Logins.** A connection can't rule, withdraw, list forms, or get the report or the sheet until a token that it sent has been found valid.
+- **Logins.** A connection can't use `rule`, `withdraw`, `forms`, `report` or `sheet` until it has passed a check of a token. That the check is of the token that it sent, against `PUBLISHERS`, is only tested. A login doesn't keep the rulings secret, since anyone can catch up on them all.
 
 The compiler checks that `fingerprint` uses no network and runs no other program. The length and characters of an editor's name are checked at run time.
 

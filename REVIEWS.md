@@ -36,3 +36,38 @@ Below, "the three entries" are `rule pear: Lower case.`, `rule email: One word.`
 - **A short catch-up waits behind long ones.** One on 10 entries took 4.6 s while 200 others searched 5,000 each, and new rulings wait until it ends. That would matter if thousands returned at once after a restart.
 - **Anyone may read every standing ruling,** with a filter of all ones and `since 0`, though `sheet` needs a login.
 - **The limits that README.md gives still miss rulings without a warning.** "state of the art design" missed "state-of-the-art design", "email" missed "email1" and "emailʼs", "emails" missed "email", and "corpus" missed "corpora". An editor who subscribed without `since` got `current 3`, and never ruling 2, which concerned them.
+
+## 2027-01-08, at 646d1c9
+The code is as it was in the review above, so its bugs stand. Tried on the built broker, where that review didn't look:
+- Up to 10,000 editors all returning with `since` at once (11 s), also with 1,024 and 4,096 files. 10,000 editors whose filters are a quarter full, with the longest rulings and a shutdown.
+- 320,000 rulings, revisions and reconnections in full brokers of 32, 96 and 512 MB, whose memory didn't grow. The longest rulings among stalled editors.
+- A slow or failing sync, with publishers who are reset or shut down during it. SIGTERM, SIGINT and SIGHUP with a backlog.
+- The folder moved or swapped, sheet.log rotated or renamed over, 500,000 withdrawals, and odd values of `PUBLISHERS` and `DATA`.
+- 257,723 code points, each in a chapter and in a ruling, with none missed. `fingerprint` with huge words and broken streams.
+
+No wrong routing was found, and no entry was lost after its receipt. The three bugs are all at the broker's limits.
+
+### Bugs
+**1. With 96 MB, stalled editors can make the longest ruling fail, and a withdrawal that failed so takes effect after a restart.**
+- Input: start with `STET_MEMORY=96M`. Subscribe 376 editors who never read, on test/harness.py's narrow sockets, with the chapters "w0" to "w375". Send `rule LONG: x`, where LONG is eight spellings of 25 words: `ama abo aco … axo ama`, `bma bbo bco … bxo bma`, and so on to h. Send 60 rounds of `rule wN: ` and 1,990 x's, for each N. Then send `rule LONG: x` twice, `rule pear: x` and `withdraw 1`, each on a new connection.
+- Right: each gets its receipt. README.md says that 96 MB is enough to make or withdraw the longest rulings, and that waiting rulings never get a `rule` refused. So does rule 7.
+- Seen: the short ruling worked, and the other three connections were reset. The log says "there isn't enough memory left to copy its data". `sheet` still listed ruling 1, but after a restart it was withdrawn, and nobody had been told.
+- It depends on the backlog and on timing. With such spellings it failed in five of six runs of 60 rounds, and in one of 57. It didn't with 55 or fewer, with 63 or more, or with 128 MB.
+
+**2. An editor who is behind, and asks for `current` while reading their backlog, loses the end of it and `bye behind`.**
+- Input: subscribe with "email" on an ordinary socket, and don't read. Send `rule email: ` and 200 x's until a receipt counts 0, which takes about 2,650. Then have the editor read 100 lines a second, and send `current` every 5 s.
+- Right: every ruling that was counted for them, and then `bye behind`, as under "Falling behind" in README.md. They may ask "as often as they like", to see that the connection is alive. An editor who didn't ask got it all.
+- Seen: 1,923 of 2,650 rulings, and then a reset. Asking every 1 s or 10 s lost 907 and 238. In some runs only the write of `current` saw the reset, and the reader saw an ordinary close with no `bye`. A catch-up can make up the loss.
+
+**3. At a full broker, eight editors whose `subscribe` was refused keep a publisher out.**
+- Input: start with `STET_MEMORY=32M` and an empty sheet, and fill the 120 places. Eight more editors subscribe with `since 5`, get `error bad_since`, and stay connected. A publisher then connects from the same address, as all do through a tunnel.
+- Right: `welcome press`. README.md says that editors leave 8 connections "so that a publisher can always get in", and so does rule 7. These clients aren't hostile: an older backup of the sheet would give them that error.
+- Seen: `bye full` at 0, 10 and 50 s, and a login at 65 s. When the eight were named "José", got `bad_name` and then sent `current` every 5 s, the publisher was still shut out when the trial ended at 130 s. One from another address got in.
+
+### For the owner to decide
+- **A ruling that ends in a reset may be on the sheet after a restart, though `sheet` didn't list it.** In a full 32 MB broker the longest ruling was reset, as README.md allows. `sheet` gave 0, and after a clean restart 1. README.md warns of that only for `not_saved`.
+- **An editor who pauses while replacing their filter can lose their place.** NOTES.md allows it, but README.md says that they "may always replace their filter". In a nearly full 256 MB broker, after a few rounds of revisions, 1,000 editors paused for 2 s and 139 got `bye full`. A fresh broker kept them all.
+- **An editor who closes normally during a catch-up is still searched for,** and counted in `report`. After 100 did so on 5,000 rulings, another's catch-up took 16 s and not 0.2 s. Clients that time out and try again would make a long wait longer.
+- **Some everyday rulings miss the very chapters that they're meant to correct.** "cafe" missed "café" and the reverse, and "naive" missed "naïve". "USA" missed "U.S.A.", "CO2" missed "CO₂", and "passerby" missed "passersby". `color/colour` and `color; colour` are each taken as one phrase, and missed "colour". All follow README.md's recipe, but its list of limits doesn't mention accents or initials.
+- **`fingerprint` takes empty input,** which is what a failed converter gives it in a pipe. The filter gets `subscribed`, and never a ruling. Should a text with no words be refused?
+- **SIGHUP acts as a kill,** so closing the broker's terminal ends connections with no `bye` or reset. An editor who was owed 600 rulings got 50 and part of a line. SIGTERM and SIGINT sent them all.

@@ -758,6 +758,68 @@ test "a broker that can't use its folder says so, and doesn't start" {
   })
 }
 
+const sheet_path = "data/sheet.log"
+
+fn saved_sheet() -> Text { read_file(sheet_path) else panic("there's a sheet") }
+
+// Stops the broker after two rulings and a withdrawal, and returns its sheet.
+fn make_three_entries() -> Text {
+  log_in("maker")
+  expect send("maker", "rule pear: Lower case.\nrule email: One word.\nwithdraw 1\n")
+    == "ruled 1 0\nruled 2 0\nwithdrew 3 0\n"
+  send_sigterm()
+  saved_sheet()
+}
+
+fn expect_no_start(damaged: Str, last_good_number: Int) {
+  write_file(sheet_path, damaged)
+  since = checkpoint()
+  start([])
+  expect saved_sheet() == damaged
+  expect since.exit_codes() == [1] and since.output() == ""
+  expect since.log_lines().any(line => line.ends_with("damaged after entry {last_good_number}"))
+}
+
+test "a broker doesn't start on a damaged sheet, and leaves it alone" {
+  with_server(() => {
+    sheet = make_three_entries()
+    expect_no_start(sheet.replace("\n", "\r\n"), 0)
+    expect_no_start(sheet.replace("\n", "\r"), 0)
+    expect_no_start(sheet.replace("One word.\n", "One word. "), 1)
+    expect_no_start(sheet.replace("3 1 pear: Lower", "3 1 pear: Mower"), 2)
+    expect_no_start(sheet + "\u{0}".repeat(40), 3)
+  })
+}
+
+test "a broker doesn't start on a sheet whose last block was zeroed" {
+  with_server(() => {
+    log_in("pat")
+    _ = send_until("pat", "rule pear: A.\n".repeat(100), "ruled 100 0\n")
+    send_sigterm()
+    intact = "{saved_sheet()[..saved_sheet().size - 512]}"
+    expect_no_start(intact + "\u{0}".repeat(512), intact.count("\n"))
+  })
+}
+
+test "an entry that lacks only its line end is kept, and an unfinished one is dropped" {
+  with_server(() => {
+    write_file(sheet_path, make_three_entries().trim_suffix("\n"))
+    start([])
+    log_in("pat")
+    expect send("pat", "sheet\nrule website: Closed up.\n")
+      == "sheet 1\nstanding 2 email: One word.\nruled 4 0\n"
+
+    kill()
+    write_file(sheet_path, saved_sheet()[..saved_sheet().size - 5])
+    since = checkpoint()
+    start([])
+    expect since.was_logged("dropping an unfinished entry")
+    log_in("sam")
+    expect send("sam", "sheet\nrule fig: Roman.\n")
+      == "sheet 1\nstanding 2 email: One word.\nruled 4 0\n"
+  })
+}
+
 test "a ruling that can't be saved reaches nobody, and uses no number" {
   fault = each(scenarios.DiskFault.full, scenarios.DiskFault.error)
   with_server(() => {

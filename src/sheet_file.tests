@@ -23,6 +23,12 @@ fn records(entries: [Entry]) -> List<u8> { entries.flat_map(entry => entry.recor
 
 fn last_number() -> Int { open("data").1.end.number }
 
+// Returns none if the sheet opens.
+fn last_good_number() -> Int? {
+  _ = open("data") catch Damaged(damaged) { return damaged.last_good_number }
+  none
+}
+
 expect Entry { ..ruling(Int.max_value(), 2000), withdraws: Int.max_value() }.record().size
   <= max_record_size
 
@@ -68,6 +74,89 @@ test "a sheet that no crash could have left isn't opened, or changed" {
   Fs.files[saved_path] = copy damaged.bytes
   expect open("data") fails Damaged { last_good_number: 1 }
   expect io.read(saved_path) == damaged.bytes
+}
+
+// What a publisher may write includes wide characters, and even another entry's record.
+table Wording | text: Str {
+  plain       | "pear: So."
+  accented    | "café, 漢: 😀"
+  quoting     | "x: 2108dbc4 ruling 12 café: So."
+}
+
+type Act = rule(Wording) | withdraw_last
+type Acts = List<Act> where it.size <= 3
+
+fn entries_of(acts: Acts) -> List<Entry> {
+  var entries: List<Entry> = [ruling(1)]
+  for act in acts {
+    (last, number) = (entries[entries.size - 1], entries.size + 1)
+    if act is :rule(wording) {
+      entries.push(Entry { number, text: wording.text })
+    } else if last.withdraws is none {
+      entries.push(Entry { number, text: last.text, withdraws: last.number })
+    }
+  }
+
+  entries
+}
+
+test "a sheet that's cut anywhere opens, with every entry whose text is all there" (acts: Acts) {
+  save([])
+  entries = entries_of(acts)
+  whole = records(entries)
+  for size in 0..=whole.size {
+    Fs.files[saved_path] = copy whole[..size]
+    kept_count = whole.first_items(size + 1).count(byte => byte == '\n')
+    expect last_number() == kept_count
+    expect io.read(saved_path) == records(entries[..kept_count])
+  }
+}
+
+table Filler | byte: u8 | is_printable: Bool {
+  zero       | 0        | false
+  cr         | '\r'     | false
+  lf         | '\n'     | false
+  not_utf8   | 0xff     | false
+  space      | ' '      | true
+  letter     | 'z'      | true
+}
+
+type Damage = insert(Filler) | change(Filler) | delete | fill_rest(Filler)
+
+fn Damage.done_to(self, bytes: [u8], at: Size) -> List<u8> {
+  after = bytes[min(at + 1, bytes.size)..]
+  match self {
+    :insert(filler) => concat([bytes[..at], [filler.byte], bytes[at..]])
+    :change(filler) => concat([bytes[..at], [filler.byte], after])
+    :delete => concat([bytes[..at], after])
+    :fill_rest(filler) => concat([bytes[..at], List.filled(bytes.size - at, filler.byte)])
+  }
+}
+
+// The text of a ruling with no line end could be anything, until it matches its checksum.
+fn may_pass_for_a_cut(damage: Damage, entries: [Entry], at: Size) -> Bool {
+  :fill_rest(filler) = damage else return false
+  whole = records(entries)
+  entry = entries.get(whole[..at].count(byte => byte == '\n')) else return false
+  line_end = at + whole[at..].find_or_end('\n')
+  filler.is_printable and entry.withdraws is none and 1 <= line_end - at <= entry.text.size + 1
+}
+
+test "any other damage is left alone, and the last good number is given" (
+  acts: Acts,
+  damage: Damage,
+) {
+  save([])
+  entries = entries_of(acts)
+  whole = records(entries)
+  for at in 0..=whole.size {
+    damaged = damage.done_to(whole, at)
+    if whole.starts_with(damaged) or may_pass_for_a_cut(damage, entries, at) { continue }
+    Fs.files[saved_path] = damaged
+    good_count = entries.count(entry => damaged.starts_with(records(entries[..entry.number])))
+    expect last_good_number() == good_count
+    expect io.read(saved_path) == damaged
+  }
 }
 
 test "an entry that was saved but never announced is replaced by the next" {

@@ -20,6 +20,8 @@ None.
 14. No filter, editor's name or token is saved.
 15. The M that I get by asking is never above the sheet's last number, or below a number that anyone was told of before I asked.
 16. My asking for `current` changes nothing on the sheet, or for anybody else.
+17. The broker never removes or overwrites a whole entry on the sheet, except its own that nobody was told of.
+18. A broker that's killed at any moment starts again by itself, with every entry that anyone was told of.
 
 A withdrawal is delivered as a ruling is, so what's said here of delivering rulings goes for withdrawals too.
 
@@ -35,6 +37,8 @@ A withdrawal is delivered as a ruling is, so what's said here of delivering ruli
 - A public address may send 30 wrong tokens, and then one every 2 s. Past that it gets `try_later`, unless its token has 16 bytes or more, which is always checked. Local and private addresses aren't limited.
 - A refused `subscribe` leaves the editor's old filter in place, and a refused `rule` uses no number.
 - A `rule` or a `withdraw` that gets `error not_saved` reaches nobody, which limits rule 7. Its number goes to the next entry, unless the broker stops first and the disk kept it after all.
+- An unfinished last line could be the start of the next entry if it has that entry's number and layout, and no whole entry begins it. A ruling's text may be any printable UTF-8 of under 2,000 bytes. A withdrawal has to match its ruling, and its checksum.
+- If the disk has no room for the line end that the last entry lacks, the broker doesn't start.
 - An editor's name is only a label. Two connections with the same name are two subscriptions, and each gets its own copy of a ruling.
 - Each `rule` is a new ruling, even if its text was sent before.
 - A ruling that matched an editor's old filter may arrive just after the reply to their new one. With `since`, it comes before the reply.

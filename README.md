@@ -55,7 +55,16 @@ Rulings and withdrawals are the sheet's *entries*, and each takes the next numbe
 
 Any publisher may withdraw a standing ruling, and anything else gets `error no_ruling`. A withdrawal concerns each filter that contains a form of its ruling. It's delivered as a ruling is, under the same limits, as `withdrawal ITS_NUMBER RULINGS_NUMBER SPELLINGS: DECISION`.
 
-The sheet is the file sheet.log, which may outgrow memory. It has a line for each entry, with a checksum, so don't edit it. The broker reads and copies it as it starts. It drops a damaged last line, which is what a crash leaves, and logs that. It won't start on other damage, or while another broker has the folder.
+The sheet is the file sheet.log, which may outgrow memory. It has a line for each entry, with a checksum, so don't edit it. The broker reads and copies it as it starts, and won't start while another broker has the folder.
+
+A broker that was killed starts again by itself. It drops an unfinished last line, which is one that has no line end and could be the start of the next entry, and logs that. It keeps an entry that lacks only its line end. **A sheet that was cut short can't be told from a crash,** so the broker starts without the lost entries, and gives out their numbers again.
+
+For any other damage it doesn't start, leaves the sheet alone, and logs `the sheet is damaged after entry N`. That includes the zero bytes that a power cut can leave in the entry that was being saved. To get going again, copy sheet.log somewhere safe, do one of these, and start the broker:
+- Undo the damage, if you can. For CR LF line ends, that's `tr -d '\r' < COPY > sheet.log`.
+- Put a backup in its place.
+- Keep just the good entries, with `head -n N COPY > sheet.log`. If a power cut spoiled only the last entry, that loses nothing that anyone was told of.
+
+If entries were lost, make them again, and have every editor reconnect and catch up with `since 0`, since the numbers that they hold may now mean something else.
 
 ### Catching up
 After `subscribed` come the entries above N that concern the filter, in order and in their usual lines. Then comes `current M`, where M was the sheet's last number on subscribing, or 0. Entries above M follow that line.

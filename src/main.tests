@@ -857,6 +857,18 @@ fn standing_rulings(connection: Str) -> List<Text> {
   rulings
 }
 
+// A power cut can leave zeros in the entry that was being saved. Nothing else may stop the broker
+// from starting. This then does as README.md says, and keeps the lines up to the logged number.
+fn repair_after_torn_write(since: scenarios.Checkpoint) {
+  if scenarios.program_is_running() { return }
+  sheet = saved_sheet()
+  expect sheet.has(0)
+  logged = since.log_lines().filter_map(line => line.cut_text("damaged after entry ").1?.to_int())
+  good_lines = sheet.lines()[..logged.last() else panic("it logs the last good number")]
+  write_file(sheet_path, good_lines.map(line => "{line}\n").join(""))
+  start([])
+}
+
 test "whatever fails, a ruling that anyone was told of stays on the sheet, with its number" {
   with_server(() => {
     subscribe("ann", "email")
@@ -868,11 +880,13 @@ test "whatever fails, a ruling that anyone was told of stays on the sheet, with 
       ("sam", "email: B."),
       ("pat", "email: C."),
     ]
+    since = checkpoint()
     replies = simulate(() => {
       tasks.map(rulings[..2], ((name, text)) => send(name, "rule {text}\n"))
         + [send("pat", "rule email: C.\n")]
     })
 
+    repair_after_torn_write(since)
     var told: List<Text> = ["1 email: Early."]
     for at, reply in replies {
       if reply.words().list() is ["ruled", number, _] { told.push("{number} {rulings[at].1}") }
@@ -949,7 +963,9 @@ test "whatever fails, a withdrawal that anyone was told of stays on the sheet" {
     subscribe("ann", "pears")
     log_in("pat")
     expect send("pat", "rule pear: A.\n") == "ruled 1 1\n"
+    since = checkpoint()
     told = simulate(() => send("pat", "withdraw 1\n")) + receive("ann")
+    repair_after_torn_write(since)
     restart(:power_loss)
     log_in("sam")
     found = send("sam", "sheet\nrule fig: B.\n")

@@ -106,6 +106,13 @@ pub fn saved_spellings(entry: Entry) -> List<Spelling> {
   ruling_spellings(entry.text) catch _ { panic("a ruling that's refused is never saved") }
 }
 
+// Whether a longer ruling could begin with these bytes, which may stop partway through a character.
+pub fn could_start_ruling(bytes: [u8]) -> Bool {
+  bytes.size < max_ruling_size
+    and bytes.trim_partial_char().utf8() is some(text)
+    and not text.chars.any(is_line_control)
+}
+
 // With one of these, a ruling could pass for two lines, or take over an editor's terminal.
 fn is_line_control(c: Char) -> Bool {
   unicode.category(c) is :control | :line_separator | :paragraph_separator

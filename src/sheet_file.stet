@@ -1,7 +1,8 @@
 // The sheet's file, which has a record for each entry, in order. It only grows, and each record is
-// synced before the next is written. So a crash can spoil only the last, which nobody was told of.
+// synced before the next is written. So a kill can only cut the last short, before anyone is told.
 import io
 import ./entry { Entry }
+import ./protocol
 import ./sheet { Mark, Sheet }
 
 // That's room for a ruling's 2,000 bytes, and all that goes before them.
@@ -34,15 +35,9 @@ pub fn open(folder: Path) -> (SheetFile, Sheet) {
   lock = io.lock("{folder}/", 1s)
   path: Path = "{folder}/sheet.log"
   var log = io.open_appender(path, wait: 0s)
-  sheet = read_sheet(log.file, log.size)
-  if sheet.end.offset < log.size {
-    if not is_torn_end(log.file, sheet.end.offset, log.size) {
-      fail Damaged { last_good_number: sheet.end.number }
-    }
-
-    Log.line("dropping an unfinished entry from the sheet, after entry {sheet.end.number}")
-    log.cut_to(sheet.end.offset)
-  }
+  file = SheetFile { path, lock }
+  var sheet = read_sheet(log.file, log.size)
+  if sheet.end.offset < log.size { file.mend_last_line(edit log, edit sheet) }
 
   // The last run may have been killed before it synced an entry, which editors can now hear of. If
   // it was killed just after a sync failed, only a new copy of the file gets that onto the disk.
@@ -51,7 +46,7 @@ pub fn open(folder: Path) -> (SheetFile, Sheet) {
     Log.line("the disk has no room for a new copy of the sheet, so the old one stays in use")
   }
 
-  (SheetFile { path, lock }, sheet)
+  (file, sheet)
 }
 
 // Reads as far as the records are whole.
@@ -67,12 +62,51 @@ fn read_sheet(file: io.File, size: Size) -> Sheet {
   }
 }
 
-// A crash leaves no more than one record's worth of bytes, with no whole record among them.
-fn is_torn_end(file: io.File, offset: Size, size: Size) -> Bool {
-  if size - offset > max_record_size { return false }
-  bytes = file.read_exact(offset, size - offset) else return false
-  (lines, some(_)) = bytes.cut_last('\n') else return true
-  lines.split('\n').all(line => Entry.of_record(concat([line, "\n"])) is none)
+// Finishes or drops what follows the sheet's whole records, if a kill could have left it.
+fn SheetFile.mend_last_line(self, edit log: io.Appender, edit sheet: Sheet) {
+  damaged = Damaged { last_good_number: sheet.end.number }
+  size = log.size - sheet.end.offset
+  if size > max_record_size { fail damaged }
+  rest = log.file.read_exact(sheet.end.offset, size) else fail damaged
+  if unended_entry(rest) is some(entry) and sheet.can_add(entry) {
+    log.add("\n")
+    sheet.add(entry)
+  } else if @could_start_next(sheet, rest) {
+    Log.line("dropping an unfinished entry from the sheet, after entry {sheet.end.number}")
+    log.cut_to(sheet.end.offset)
+  } else {
+    fail damaged
+  }
+}
+
+fn unended_entry(bytes: [u8]) -> Entry? { Entry.of_record(concat([bytes, "\n"])) }
+
+// Whether the record of the sheet's next entry could begin with these bytes, and have more text.
+fn SheetFile.could_start_next(self, sheet: Sheet, bytes: [u8]) -> Bool {
+  (checksum, after) = bytes.cut(' ')
+  if not checksum.all(byte => byte is '0'..='9' | 'a'..='f') { return false }
+  line = after else return checksum.size <= 8
+  if checksum.size != 8 { return false }
+
+  number = sheet.end.number + 1
+  (ruling, withdrawal) = ("ruling {number} ", "withdrawal {number} ")
+  if ruling.bytes.starts_with(line) or withdrawal.bytes.starts_with(line) { return true }
+  if line.strip_prefix(ruling) is some(text) {
+    // A whole entry whose line end was spoiled would pass for the start of a longer one.
+    for size in 0..bytes.size {
+      if unended_entry(bytes[..size]) is not none { return false }
+    }
+
+    return protocol.could_start_ruling(text)
+  }
+
+  // Once a withdrawal has named its ruling, the rest of it is known.
+  (digits, text) = (line.strip_prefix(withdrawal) else return false).cut(' ')
+  withdraws = digits.to_int() else return false
+  if text is none { return 1 <= withdraws < number }
+  if not sheet.is_standing(withdraws) { return false }
+  entry = Entry { number, text: @read_entry(withdraws, sheet.end).text, withdraws }
+  entry.record().bytes.starts_with(bytes)
 }
 
 // Returns the whole records that the page at `offset` begins with.

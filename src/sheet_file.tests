@@ -54,7 +54,7 @@ test "every entry is found by its number" (sizes: List<TextSize>, is_padded: Boo
 test "a record that a crash cut short is dropped, and its number is used again" {
   save([ruling(1)])
   torn = ruling(2, 30).record()
-  Fs.files[saved_path] = concat([records([ruling(1)]), torn[..each(0..torn.size)]])
+  Fs.files[saved_path] = concat([records([ruling(1)]), torn[..each(0..torn.size - 1)]])
   expect last_number() == 1
   save([ruling(2)])
   expect io.read(saved_path) == records([ruling(1), ruling(2)])
@@ -70,6 +70,8 @@ test "a sheet that no crash could have left isn't opened, or changed" {
     first + first,
     first + Entry { ..ruling(2), withdraws: 2 }.record(),
     first + "\u{0}".repeat(2101),
+    first + third.trim_suffix("\n"),
+    first + ruling(2, 2000).record().replace("x", "y").trim_suffix("\n"),
   )
   Fs.files[saved_path] = copy damaged.bytes
   expect open("data") fails Damaged { last_good_number: 1 }

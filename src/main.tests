@@ -820,6 +820,64 @@ test "an entry that lacks only its line end is kept, and an unfinished one is dr
   })
 }
 
+type Restoring = copy_over | rename_over
+
+fn restore(backup: Str, restoring: Restoring) {
+  scenarios.main_host()
+    .run_function(
+      () => match restoring {
+        :copy_over => {
+          file = io.open_to_write(sheet_path)
+          file.resize(0)
+          file.write_at(0, backup)
+          file.sync()
+        }
+        :rename_over => io.save(sheet_path, backup)
+      } catch e {
+        panic("the test's disk works")
+      }
+    )
+}
+
+fn restart_with_empty_sheet() {
+  scenarios.remove_file(sheet_path)
+  start([])
+  log_in("pat")
+}
+
+const not_saved = "error not_saved the broker couldn't save that on its disk\n"
+
+test "a backup that's restored under a running broker is left alone, until a restart takes it up" {
+  restoring = each(Restoring.all)
+  with_server(() => {
+    backup = make_three_entries()
+    restart_with_empty_sheet()
+    expect send("pat", "rule a: b\n") == "ruled 1 0\n"
+    restore(backup, restoring)
+    since = checkpoint()
+    expect send("pat", "rule website: Closed up.\n".repeat(3) + "withdraw 1\n")
+      == not_saved.repeat(4)
+    expect saved_sheet() == backup and since.was_logged("somebody else has changed the sheet")
+
+    restart(:shutdown)
+    log_in("sam")
+    expect send("sam", "sheet\nrule website: Closed up.\n")
+      == "sheet 1\nstanding 2 email: One word.\nruled 4 0\n"
+  })
+}
+
+test "a backup that's restored before the first ruling is left alone" {
+  (restoring, entry_count) = (each(Restoring.all), each(1, 3))
+  with_server(() => {
+    backup = make_three_entries().lines()[..entry_count].map(line => "{line}\n").join("")
+    restart_with_empty_sheet()
+    restore(backup, restoring)
+    expect send("pat", "rule website: Closed up.\n".repeat(2) + "withdraw 1\n")
+      == not_saved.repeat(3)
+    expect saved_sheet() == backup
+  })
+}
+
 test "a ruling that can't be saved reaches nobody, and uses no number" {
   fault = each(scenarios.DiskFault.full, scenarios.DiskFault.error)
   with_server(() => {

@@ -39,6 +39,7 @@ A withdrawal is delivered as a ruling is, so what's said here of delivering ruli
 - A `rule` or a `withdraw` that gets `error not_saved` reaches nobody, which limits rule 7. Its number goes to the next entry, unless the broker stops first and the disk kept it after all.
 - An unfinished last line could be the start of the next entry if it has that entry's number and layout, and no whole entry begins it. A ruling's text may be any printable UTF-8 of under 2,000 bytes. A withdrawal has to match its ruling, and its checksum.
 - If the disk has no room for the line end that the last entry lacks, the broker doesn't start.
+- Once the broker has seen somebody else's change to the sheet, putting the file back doesn't help until a restart. A line that's malformed, such as `withdraw x`, still gets its usual error.
 - An editor's name is only a label. Two connections with the same name are two subscriptions, and each gets its own copy of a ruling.
 - Each `rule` is a new ruling, even if its text was sent before.
 - A ruling that matched an editor's old filter may arrive just after the reply to their new one. With `since`, it comes before the reply.

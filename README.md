@@ -66,6 +66,15 @@ For any other damage it doesn't start, leaves the sheet alone, and logs `the she
 
 If entries were lost, make them again, and have every editor reconnect and catch up with `since 0`, since the numbers that they hold may now mean something else.
 
+### Backups
+You can copy sheet.log at any time, but **stop the broker before you restore it.** Once somebody else has changed the sheet's length, put another file in its place or removed it, every `rule` and `withdraw` gets `error not_saved`, and the log says why. The broker leaves that file alone until a restart takes it up. Meanwhile a catch-up or a `sheet` may be reset, or have that file's entries.
+
+The broker looks at each `rule` and `withdraw`. It can't notice these:
+- An edit in place that keeps the length, or a change that's undone before it looks. It goes on adding entries after what's there.
+- A change that leaves, past its last entry, just the bytes of its own failed or interrupted save, a first part of them, or zeros in their place. It takes those for its own, and removes them.
+- A change in the instant between its look and its write, which may add one entry to the other file. Nobody is told of that entry.
+- A restore while it's starting, which its own copy of the sheet may replace.
+
 ### Catching up
 After `subscribed` come the entries above N that concern the filter, in order and in their usual lines. Then comes `current M`, where M was the sheet's last number on subscribing, or 0. Entries above M follow that line.
 - A withdrawn ruling is left out, but its withdrawal is sent. One that's withdrawn during the catch-up may be sent or not.
@@ -182,5 +191,6 @@ The scripts run the built program. test/model.py follows the recipes under Forms
 | test/load.py | Deliveries to 2,000 editors match the model's. slow/full_load.sh does that for 10,000. |
 | test/limits.py | With 32 MB, and up to as many editors as can connect, those who are furthest behind give way and nobody else is held up. A full broker still lets eight publishers in, and one with 96 MB takes the longest rulings. slow/low_memory.sh tries 128 MB. |
 | test/sheet.py | A 32 MB broker serves a 40 MB sheet, with every editor stalled in a catch-up. Catch-ups are quick, meet new rulings exactly, and don't hold up a publisher. Kills lose nothing that anyone was told of. |
+| test/restore.py | A backup that's copied or moved over a running broker's sheet is left alone, and making one disturbs nothing. |
 | test/current.py | `current` is exact among new rulings, and a flood of it holds up nobody. |
 | slow/stalled_editors.py | A publisher and one editor carry on while 9,999 others never read. |

@@ -878,6 +878,20 @@ test "a backup that's restored before the first ruling is left alone" {
   })
 }
 
+test "a backup that's restored while an entry is being synced is left alone" {
+  with_server(() => {
+    backup = make_three_entries()
+    restart_with_empty_sheet()
+    expect send("pat", "rule a: b\n") == "ruled 1 0\n"
+    set_disk_fault(:slow(10s))
+    expect send("pat", "rule website: Closed up.\n") == ""
+    write_file(sheet_path, backup)
+    wait(1m)
+    expect send("pat", "rule fig: Roman.\n") == not_saved.repeat(2)
+    expect saved_sheet() == backup
+  })
+}
+
 test "a ruling that can't be saved reaches nobody, and uses no number" {
   fault = each(scenarios.DiskFault.full, scenarios.DiskFault.error)
   with_server(() => {

@@ -463,6 +463,12 @@ fn in_saving_turn<E>(work: fn(Sheet) -> broker.Receipt fails E | Refusal) -> bro
 }
 
 fn withdraw(file: SheetFile, sheet: Sheet, number: Int) -> broker.Receipt {
+  // The ruling may be standing in a file that has taken the sheet's place.
+  file.check_unchanged(sheet.end) catch e {
+    Log.line("can't withdraw ruling {number}: {e}")
+    fail Refusal.not_saved
+  }
+
   if not sheet.is_standing(number) { fail Refusal.no_ruling }
   ruling = file.read_entry(number, sheet.end) catch e {
     Log.line("can't read the sheet: {e}")

@@ -9,8 +9,9 @@ import ./sheet { Mark, Sheet }
 const max_record_size = 2100
 const page_size = 4096
 
-// The lock keeps a second broker out of the folder.
-pub type SheetFile { path: Path, lock: io.Lock }
+// The lock keeps a second broker out of the folder. `original` is the file that the sheet was taken
+// from. While it's held open, no other can be given its identity.
+pub type SheetFile { path: Path, original: io.File, lock: io.Lock }
 
 // The file stays open between saves, since the first after it's opened takes a second sync.
 shared port KeptOpen = OpenLog { take_out, put_back }
@@ -21,6 +22,25 @@ type OpenLog { log: io.Appender? = none }
 fn OpenLog.take_out(edit self) -> io.Appender? { @log.take() }
 
 fn OpenLog.put_back(edit self, take log: io.Appender) { @log = log }
+
+// What the last save may have left in the file. It's none once somebody else has changed the file.
+shared port LastSave = SaveMemory { get, set }
+default LastSave = SaveMemory {}
+
+type Written { offset: Size = 0, bytes: List<u8> = [] }
+type SaveMemory { written: Written? = Written {} }
+
+fn SaveMemory.get(self) -> Written? { @written }
+
+fn SaveMemory.set(edit self, take written: Written?) { @written = written }
+
+pub type Changed {}
+
+pub Changed is Shown {
+  fn text(self) -> LogLine {
+    "somebody else has changed the sheet's file, so it's left alone until the broker is restarted"
+  }
+}
 
 pub type Damaged { last_good_number: Int }
 
@@ -35,7 +55,7 @@ pub fn open(folder: Path) -> (SheetFile, Sheet) {
   lock = io.lock("{folder}/", 1s)
   path: Path = "{folder}/sheet.log"
   var log = io.open_appender(path, wait: 0s)
-  file = SheetFile { path, lock }
+  var file = SheetFile { path, original: io.open(path), lock }
   var sheet = read_sheet(log.file, log.size)
   if sheet.end.offset < log.size { file.mend_last_line(edit log, edit sheet) }
 
@@ -46,6 +66,7 @@ pub fn open(folder: Path) -> (SheetFile, Sheet) {
     Log.line("the disk has no room for a new copy of the sheet, so the old one stays in use")
   }
 
+  file.original = io.open(path)
   (file, sheet)
 }
 
@@ -185,8 +206,31 @@ pub fn SheetFile.read_entry(self, number: Int, end: Mark) -> Entry {
   @read_page(@find_mark(number - 1, end), end).entries[0]
 }
 
-// Saves the entry after `end`. Whatever is there was left by a save that failed or was stopped, so
-// nobody was told of it.
+// Fails unless the file is the broker's own, and all that's past `end` was left by a save that
+// failed or was stopped, so that nobody was told of it.
+pub fn SheetFile.check_unchanged(self, end: Mark) {
+  written = LastSave.get() else fail Changed {}
+  own = if written.offset == end.offset { written.bytes[..] } else { [] }
+  leftover = @own_leftover(end, own)
+  LastSave.set(leftover.map(bytes => Written { offset: end.offset, bytes }))
+  if leftover is none { fail Changed {} }
+}
+
+// Returns as much of `own` as the file has past `end`, or none if it has anything else.
+fn SheetFile.own_leftover(self, end: Mark, own: [u8]) -> List<u8>? {
+  named = try io.stat(@path)
+  size = named.size - end.offset
+  if not named.is_same_file(@original.stat()) or not 0 <= size <= own.size { return none }
+
+  // What a failed sync lost reads as zeros.
+  for at, byte in try @original.read_exact(end.offset, size) {
+    if byte != own[at] and byte != 0 { return none }
+  }
+
+  copy own[..size]
+}
+
+// Saves the entry after `end`, in place of whatever an earlier save left there.
 pub fn SheetFile.append(self, end: Mark, entry: Entry) {
   claim before io.Appender.add(log, bytes) {
     log.size == end.offset and bytes == entry.record().bytes
@@ -196,9 +240,23 @@ pub fn SheetFile.append(self, end: Mark, entry: Entry) {
   claim io.Appender.add.calls.size <= 1
   claim if succeeds { io.Appender.sync returned _ }
 
-  var log = KeptOpen.take_out() else io.open_appender(@path, wait: 0s)
+  var log = KeptOpen.take_out() else {
+    @check_unchanged(end)  // Opening would create a file that has been removed.
+    io.open_appender(@path, wait: 0s)
+  }
+
+  // From here on, the appender itself fails if the file is changed.
+  @check_unchanged(end)
   if log.size != end.offset { log.cut_to(end.offset) }
-  log.add(entry.record())
-  log.sync()
+  LastSave.set(Written { offset: end.offset, bytes: entry.record().into_bytes() })
+  {
+    log.add(entry.record())
+    log.sync()
+  } catch e {
+    // This notes what's really left, so that a backup with the same entry isn't taken for that.
+    @check_unchanged(end) catch io.Error(_) {}
+    fail e
+  }
+
   KeptOpen.put_back(log)
 }

@@ -1470,3 +1470,29 @@ test "fingerprint refuses text in another encoding, whose words it would get wro
     expect run_command("fingerprint", input: ['c', 'a', 'f', 0xe9]) == refusal
   })
 }
+
+const no_words = CommandResult { exit_code: 1, stderr: "the text has no words\n" }
+
+const zero_byte = CommandResult {
+  exit_code: 1,
+  stderr: "the text has a zero byte, so it may be in UTF-16\n",
+}
+
+test "fingerprint refuses a text with no words or with a zero byte, whose filter would be useless" {
+  scenarios.run(main, autostart: false, () => {
+    for input in ["", " ... \n"] { expect run_command("fingerprint", input: input) == no_words }
+
+    little_endian = "Two e-mails".bytes.flat_map(byte => [byte, 0])
+    for input in [little_endian, "Two e-mails".bytes.flat_map(byte => [0, byte])] {
+      expect run_command("fingerprint", input: input) == zero_byte
+    }
+
+    expect run_command("fingerprint", input: "Two\u{0}e-mails") == zero_byte
+    stdout = "{Filter.of([229_650, 245_194, 143_795, 253_005]).encode()}\n"
+    expect run_command("fingerprint", input: "a") == CommandResult { stdout }
+  })
+}
+
+test "a filter of all zeros can still subscribe" {
+  with_server(() => expect subscribe_with_bits("ann", 0) == "subscribed\n")
+}

@@ -11,6 +11,7 @@ import ./broker { Shared }
 import ./listing { SearchingTurn }
 import ./session { SavingTurn }
 import ./sheet_file
+import ./words
 
 // Routes spelling rulings to editors through Bloom filters of their chapters.
 type Action =
@@ -57,10 +58,26 @@ fn print_filter() {
   claim never uses network
   claim never uses programs
 
+  // What's printed is the filter of a usable text, and only another text is complained of.
+  claim before Console.print(line) {
+    any io.read_stdin(_) returned input {
+      is_usable(input) and input.utf8() is some(text) and line == Filter.of_text(text).encode()
+    }
+  }
+
+  claim before Log.line(_) {
+    any io.read_stdin(_) returned input { not is_usable(input) }
+  }
+
   chapters = io.read_stdin().into_text() else {
     Log.line("the text isn't in UTF-8")
     tasks.quit(1)
   }
 
   Console.print(Filter.of_text(chapters).encode())
+}
+
+// Any other text's filter would miss rulings with no warning.
+spec fn is_usable(input: [u8]) -> Bool {
+  input.utf8() is some(text) and not input.has(0) and not words.terms(text).is_empty()
 }

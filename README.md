@@ -16,6 +16,8 @@ An editor makes a filter from UTF-8 text on their own machine, subscribes with i
     echo "subscribe ann $filter since 0" >&3
     head -n 2 <&3    # subscribed, and then on a new sheet: current 0
 
+`fingerprint` refuses a text that isn't UTF-8, has a zero byte (as UTF-16 usually does) or has no words. It then prints no filter, gives the reason on standard error, and exits with 1.
+
 A publisher makes a ruling:
 
     exec 4<>/dev/tcp/127.0.0.1/7400
@@ -147,7 +149,7 @@ The proofs cover calls that return, so they say nothing of a panic or of memory 
 The proofs cover one run of the broker. Reading the sheet back from its file is only tested. So it's only tested that a restart or a crash loses no entry, uses no number again, and brings back no withdrawn ruling.
 
 Proved:
-- **Making a filter.** A text's filter has just the bits that step 3 gives for the terms that were found in it. So it contains any form whose terms were all found. Finding the terms is only tested.
+- **Making a filter.** A text's filter has just the bits that step 3 gives for the terms that were found in it. So it contains any form whose terms were all found. `fingerprint` prints it only for UTF-8 that has a term and no zero byte. Finding the terms is only tested.
 - **Sending it.** A filter is written and read as step 4 says, and any 32,768 bytes can be read as one. A `subscribe` that succeeds gives the broker just the bits that were sent.
 - **Overfull.** A filter is overfull exactly when over a third of its bits are set. The reply that's made for a `subscribe` says so, with the percentage rounded up. The list in `report` is only tested.
 - **Routing.** A ruling looks for the bits of every form that was listed for it. It's queued exactly once for each subscriber whose filter has all the bits of any of them, and for nobody else. The exception is an editor who has fallen behind, by having 1,000 rulings waiting or by giving way. Nothing is ever queued for them again. Listing the forms is only tested.

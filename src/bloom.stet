@@ -59,6 +59,8 @@ pub fn fingerprint(text: Str) -> Fingerprint {
     result.has(position) == any term in words.terms(text) { sets_bit(term, position) }
   }
 
+  claim result.is_empty() == words.terms(text).is_empty()
+
   positions_of(words.terms(text))
 }
 
@@ -66,6 +68,8 @@ fn positions_of(terms: Set<Text>) -> Fingerprint {
   claim every position: Position {
     result.has(position) == any term in terms { sets_bit(term, position) }
   }
+
+  claim result.is_empty() == terms.is_empty()
 
   var positions = List<Position>()
   for term in terms { positions.extend(term_positions(term)) }

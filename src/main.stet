@@ -69,12 +69,16 @@ fn print_filter() {
     any io.read_stdin(_) returned input { not is_usable(input) }
   }
 
-  chapters = io.read_stdin().into_text() else {
-    Log.line("the text isn't in UTF-8")
-    tasks.quit(1)
-  }
+  chapters = io.read_stdin().into_text() else refuse("the text isn't in UTF-8")
+  if chapters.has(0) { refuse("the text has a zero byte, so it may be in UTF-16") }
+  positions = bloom.fingerprint(chapters)
+  if positions.is_empty() { refuse("the text has no words") }
+  Console.print(Filter.of(positions).encode())
+}
 
-  Console.print(Filter.of_text(chapters).encode())
+fn refuse(reason: LogLine) -> never {
+  Log.line(reason)
+  tasks.quit(1)
 }
 
 // Any other text's filter would miss rulings with no warning.

@@ -24,8 +24,16 @@ OTHERS += ["\u20e3", "\u2139"]
 
 
 def check_filter(chapter):
-    printed = subprocess.check_output([PROGRAM, "fingerprint"], input=chapter.encode())
-    assert base64.b64decode(printed) == model.filter_of(chapter), ascii(chapter[:200])
+    run = subprocess.run([PROGRAM, "fingerprint"], input=chapter.encode(), capture_output=True)
+    if "\0" in chapter or not model.positions(chapter):
+        assert (run.returncode, run.stdout) == (1, b"") and run.stderr, ascii(chapter[:200])
+    else:
+        assert run.returncode == 0, ascii(chapter[:200])
+        assert base64.b64decode(run.stdout) == model.filter_of(chapter), ascii(chapter[:200])
+
+    # The rest of such a text is still worth checking.
+    if "\0" in chapter:
+        check_filter(chapter.replace("\0", "\1"))
 
 
 def check_every_character():

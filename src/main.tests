@@ -1378,9 +1378,9 @@ test "an editor who gives way after asking gets no number past the hole" {
 }
 
 // Makes rulings until one misses the only editor, and returns the number of the one before it.
-fn fill_outbox() -> Int {
+fn fill_outbox(text: Str = "x: A.") -> Int {
   loop {
-    for receipt in send_until("pat", "rule x: A.\n".repeat(100) + "report\n", "overfull 0\n")
+    for receipt in send_until("pat", "rule {text}\n".repeat(100) + "report\n", "overfull 0\n")
         .lines() {
       if receipt.words().list() is ["ruled", number, "0"] {
         return (number.to_int() else panic("that's a receipt")) - 1
@@ -1406,6 +1406,32 @@ test "an editor who has missed a ruling gets no number by asking" {
     stalled.add("current\n")
     expect read_to_end(stalled)
       .ends_with(".\ncurrent 100\n{ruling_lines(101, last, "x: A.")}bye behind\n")
+  })
+}
+
+// Reads up to `size` bytes a second, and sends `chatter` before each read.
+fn read_slowly(connection: net.Conn, size: Size, chatter: Str) -> Text {
+  var heard = List<u8>()
+  loop {
+    connection.add(chatter)
+    wait(1s)
+    match Net.read(connection, edit heard, size) {
+      :ok(_) => {}
+      :closed => return heard.utf8_lossy()
+      else => panic("the connection was reset")
+    }
+  }
+}
+
+test "an editor who is behind, and asks for the current number as they read, gets it all" {
+  with_server(() => {
+    ann = net.connect("127.0.0.1", 8090)
+    ann.add(subscription("ann", "email"))
+    log_in("pat")
+    text = "email: {"x".repeat(200)}"
+    last = fill_outbox(text)
+    expect read_slowly(ann, 100 * text.size, "current\n")
+      == "subscribed\n{ruling_lines(1, last, text)}bye behind\n"
   })
 }
 

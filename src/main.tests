@@ -1435,6 +1435,60 @@ test "an editor who is behind, and asks for the current number as they read, get
   })
 }
 
+// Each way that the broker can end an editor's connection, short of a shutdown or a reset.
+table Dismissal | last_words: Str {
+  outbox_full   | "bye behind\n"
+  gave_way      | "bye behind\n"
+  bad_command   | "error bad_command that isn't a command\n"
+  bad_token     | "error bad_token that isn't a publisher's token\n"
+  too_long      | "bye too_long\n"
+}
+
+type Chatter = asking | revising | rambling
+
+// A socket holds 64 KB, which takes 55 s at the slowest of these.
+type BytesPerSecond = Int where 1200 <= it <= 70_000
+
+test "however an editor is dismissed, what they send as they read costs them nothing" (
+  chatter: Chatter,
+  pace: BytesPerSecond,
+) {
+  dismissal = each(Dismissal.all)
+  with_server(() => {
+    ann = net.connect("127.0.0.1", 8090)
+    ann.add(subscription("ann", "x"))
+    log_in("pat")
+    _ = send_until("pat", "rule {long_text}\n".repeat(60), "ruled 60 1\n")
+    var owed = "subscribed\n{ruling_lines(1, 60, long_text)}"
+    match dismissal {
+      :outbox_full => owed += ruling_lines(61, fill_outbox(), "x: A.")
+      :gave_way => {
+        runtime.simulate_memory_shortage(true)
+        expect send("pat", "rule y: A.\n") == "ruled 61 0\n"
+        runtime.simulate_memory_shortage(false)
+      }
+      :bad_command => ann.add("goodbye\n")
+      :bad_token => ann.add("login guess\n")
+      :too_long => ann.add("x".repeat(44_002))
+    }
+
+    // Until the broker stops taking commands, they wait their turn, so only short lines fit.
+    line = match chatter {
+      :revising if dismissal is :outbox_full | :gave_way => subscription("ann", "x y")
+      :rambling => "and so on "
+      else => "current\n"
+    }
+
+    heard = read_slowly(ann, pace, line)
+    rulings = heard.replace(dismissal.last_words, "")
+    expect heard.count(dismissal.last_words) == 1
+    expect rulings == owed or (dismissal is :gave_way and owed.starts_with(rulings))
+    if dismissal.last_words.starts_with("bye ") {
+      expect heard.ends_with(".\n{dismissal.last_words}")
+    }
+  })
+}
+
 test "asking saves nothing, and makes nobody give way even when memory is short" {
   with_server(() => {
     subscribe("ann", "y")

@@ -30,7 +30,7 @@ A withdrawal is delivered as a ruling is, so what's said here of delivering ruli
 - Rule 1 has the limits under "Falling behind" in README.md, which rule 7 needs. `bye behind` is sent even if the connection was ending for another reason.
 - Memory is short when the filters, the waiting rulings, 64 KB for each connection and the forms of the command in hand would come to 70% of it. That's checked at each new connection, `subscribe`, `rule`, `withdraw` and `forms`. Memory is freed by the page, so many editors may have to give way at once, above all for a long spelling.
 - The editor who is furthest behind is the one with the most rulings waiting, whatever their sizes. One who has left, but is still being sent what they're owed, gives way like any other.
-- An editor holds their place until their connection ends. That may be up to 2 s after `bye behind`, unless they close it first.
+- An editor holds their place until their connection ends. The 60 s to finish reading also go for one who has been sent any entry, and is then closed for another reason, such as `bad_command` or `too_long`. A shutdown ends those at once.
 - Once three quarters of the connections are taken, a public address that holds many of them is refused more, even for a publisher. Local and private addresses aren't limited.
 - While memory is over half full, about a sixth of the connections may pause partway through a filter at once. The listener sends any more `bye full`.
 - If memory runs out altogether, any connection may be reset, and the rulings that it was owed are lost.

@@ -104,14 +104,14 @@ An editor who is subscribed may send `current` as often as they like, to note th
 ### Places
 The broker allows four connections for each MB that it may use (`STET_MEMORY`, or else the machine's or container's memory), or fewer if it's short of files. Editors may take all but 8 of those, so that a publisher can always get in, and 10,000 at most. That many need a limit of 2.7 GB. They take about 850 MB, or 1.3 GB if they all fall behind on the same rulings.
 
-A `subscribe` that finds no place gets `bye full` and is closed. If the connection has logged in, it gets `error full` and stays open. An editor who has a place may always replace their filter, and never loses the place to a newcomer. One who has given way (see below) holds it until their connection ends, so for about a minute a newcomer may be refused while `report` counts fewer editors.
+A `subscribe` that finds no place gets `bye full` and is closed. If the connection has logged in, it gets `error full` and stays open. An editor who has a place may always replace their filter, and never loses the place to a newcomer. One who has given way (see below) holds it until their connection ends, so for a minute or two a newcomer may be refused while `report` counts fewer editors.
 
 ### Falling behind
 An editor who stops reading holds up nobody else, and waiting rulings never get a `rule` or a `subscribe` refused. Instead, that editor may lose their subscription:
 - Once 1,000 rulings are waiting for them, they get those and no more.
 - When memory is short, the editors who have the most rulings waiting give way until there's room, and those rulings are dropped. Nobody gives way who has fewer than 16 waiting, since an editor who is reading may have a few.
 
-Either way they get an unbroken first part of their rulings, and then `bye behind`. A connection that blocks the broker's writes for 60 s is reset.
+Either way they get an unbroken first part of their rulings, and then `bye behind`. Whatever they send once they're behind is ignored, and costs them nothing. They have **60 s after the broker's last line** to finish reading, and hold their place until they close or that's up. A shutdown cuts those 60 s to 2 s. A connection that blocks the broker's writes for 60 s is reset.
 
 ### Forms
 A spelling is read as words, just as a chapter is (see Filters). It stands for itself and its plurals, on the last word or the first ("mothers-in-law"). Each of those is listed:
@@ -180,6 +180,7 @@ Only tested, besides what's named above:
 - The list and the count in `sheet`, and reading a `since` or a withdrawal's number.
 - That a catch-up is quick and holds up nobody, and that no filter, name or token is saved.
 - That a stalled editor holds up nobody, is reset after 60 s, and leaves the tree when reset.
+- That an editor has 60 s to finish reading, whatever they send.
 - Races between publishers and editors, and shutdowns.
 - The refusals for too many wrong tokens and too many connections.
 - That an editor's connection shows nothing of another's chapter, and that a token isn't logged.
@@ -195,4 +196,5 @@ The scripts run the built program. test/model.py follows the recipes under Forms
 | test/sheet.py | A 32 MB broker serves a 40 MB sheet, with every editor stalled in a catch-up. Catch-ups are quick, meet new rulings exactly, and don't hold up a publisher. Kills lose nothing that anyone was told of. |
 | test/restore.py | A backup that's copied or moved over a running broker's sheet is left alone, and making one disturbs nothing. |
 | test/current.py | `current` is exact among new rulings, and a flood of it holds up nobody. |
+| test/behind.py | An editor who is behind gets their whole backlog, whatever they send as they read it. They hold their place until they close, and a shutdown doesn't wait for them. |
 | slow/stalled_editors.py | A publisher and one editor carry on while 9,999 others never read. |

@@ -17,6 +17,7 @@ const max_outbox_size = 1000
 const min_backlog_to_give_way = 16
 
 const entry_queued = tasks.Notify.new()
+const editor_behind = tasks.Notify.new()
 
 pub shared port Shared = SharedState<Broker>
 
@@ -234,6 +235,7 @@ pub fn Broker.publish(edit self, edit tx: Tx, entry: Entry, forms: [Fingerprint]
     outbox.entries.push(queued)
     outbox.is_behind = outbox.entries.size >= max_outbox_size
     tx.wake_all(outbox_changed(id))
+    if outbox.is_behind { tx.wake_all(fell_behind(id)) }
   }
 
   Receipt { number: entry.number, recipient_count: recipients.size }
@@ -257,6 +259,8 @@ spec fn has_gained(before: Outboxes, after: Outboxes, id: EditorId, entry: Entry
 }
 
 pub fn outbox_changed(id: EditorId) -> tasks.Notify { entry_queued.derive(id) }
+
+pub fn fell_behind(id: EditorId) -> tasks.Notify { editor_behind.derive(id) }
 
 pub fn Broker.waiting_count(self, id: EditorId) -> Size {
   claim result == waiting(@outboxes, id).size
@@ -309,6 +313,7 @@ pub fn Broker.give_way(edit self, edit tx: Tx) -> EditorId? {
   @unsubscribe(id)
   @outboxes.at_to_edit(id) = Outbox { is_behind: true }
   tx.wake_all(outbox_changed(id))
+  tx.wake_all(fell_behind(id))
   id
 }
 

@@ -3,6 +3,7 @@
 import codec
 import fake_net
 import runtime
+import sim
 import server/scenarios {
   CommandResult, checkpoint, close, count_files_containing, kill, power_loss, read_file,
   run_command, send_sigterm, set_disk_fault, start, wait, write_bytes, write_bytes_until,
@@ -1486,6 +1487,47 @@ test "however an editor is dismissed, what they send as they read costs them not
     if dismissal.last_words.starts_with("bye ") {
       expect heard.ends_with(".\n{dismissal.last_words}")
     }
+  })
+}
+
+// Leaves an editor who was sent `bye behind` a second ago, and has read only the catch-up.
+fn linger_behind() -> net.Conn {
+  sim.set_max_delay(0ms)
+  stalled = stall_in_catch_up()
+  _ = fill_outbox()
+  var heard = List<u8>()
+  while not heard.contains("current 100\n") { expect Net.read(stalled, edit heard, 4096) is :ok(_) }
+
+  wait(1s)
+  stalled
+}
+
+test "an editor has 60 s after the last line, and no longer whatever they send" {
+  with_server(() => {
+    stalled = linger_behind()
+    for _ in 0..58 {
+      stalled.add("current\n")
+      wait(1s)
+    }
+
+    expect Net.peek(stalled) is not :broken
+    wait(2s)
+    stalled.add("current\n") catch _ {}
+    wait(1s)
+    expect Net.peek(stalled) is :broken
+  })
+}
+
+test "a shutdown waits no more than 2 s after the last line for an editor to finish reading" {
+  delay = each(0s, 5s)
+  with_server(() => {
+    stalled = linger_behind()
+    wait(delay)
+    since = checkpoint()
+    send_sigterm()
+    expect since.exit_codes() == [0]
+    expect checkpoint().at - since.at < if delay == 0s { 1200 } else { 200 }
+    expect read_to_end(stalled).ends_with("bye behind\n")
   })
 }
 

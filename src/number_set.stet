@@ -12,6 +12,8 @@ pub fn NumberSet.new() -> NumberSet {
   NumberSet {}
 }
 
+pub fn NumberSet.is_empty(self) -> Bool { @pages.is_empty() }
+
 pub fn NumberSet.has(self, number: Int) -> Bool {
   @pages.get(number.floor_div(page_size)) is some(page) and page.has(number.floor_mod(page_size))
 }

@@ -29,6 +29,11 @@ pub const options: listener.Options = listener.Options {
 // About what a connection holds in buffers while it reads a filter, or its writes are blocked.
 const buffer_memory = 64 << 10
 
+// How long an editor has to finish reading, after the broker's last line.
+const reading_time = 60s
+
+const never_woken = tasks.Notify.new()
+
 // Publishers take turns, so that entries are numbered, saved and queued in the same order.
 pub shared port SavingTurn = semaphore.Semaphore
 
@@ -99,14 +104,30 @@ pub fn handle_connection(
   var session = Session { id: shared_state.change(Shared, (state, _) => state.connect()) }
   make_room(0)
 
+  (id, socket) = (session.id, connection.socket)
   var interruption: listener.EndReason? = none
-  session.converse(edit connection, publishers, file) catch reason {
-    if reason is :aborted { fail reason }
-    interruption = reason
+  was_behind = tasks.cancel_when(
+    () => {
+      session.converse(edit connection, publishers, file) catch reason {
+        if reason is :aborted { fail reason }
+        interruption = reason
+      }
+
+      see_off(edit connection, id, edit session.heard)
+    },
+    () => discard_input_once_behind(socket, id),
+  )
+
+  if was_behind { return hang_up(edit connection, options.close_wait) }
+
+  // The listener soon closes a connection, which is safe if no entry can still be on its way.
+  if session.heard.is_empty() or listener.is_draining() {
+    if interruption is some(reason) { fail reason }
+    return
   }
 
-  was_behind = see_off(edit connection, session.id, edit session.heard)
-  if not was_behind and interruption is some(reason) { fail reason }
+  if interruption is some(reason) { send_goodbye(socket, reason) }
+  hang_up(edit connection, 0s)
 }
 
 // Ends any subscription, and sends the entries that it's owed. Returns true if the editor was
@@ -127,23 +148,39 @@ fn see_off(edit connection: listener.Connection, id: EditorId, edit heard: Numbe
   if not is_behind(id) { return false }
   connection.send("bye behind\n")
   connection.flush()
-  hang_up(connection.socket)
   true
 }
 
-// Closes as the listener would, once the client has had time to read the last line. Many editors
-// fall behind at once, and if the listener did this after they had given up their places, they
-// would hold the connections that are left for publishers.
-fn hang_up(socket: net.Conn) {
-  Net.shutdown(socket)
+// No more commands are taken from an editor who is behind. If what they sent were left to back up
+// while the broker's writes are blocked, each side could wait for the other.
+fn discard_input_once_behind(socket: net.Conn, id: EditorId) {
+  if broker.fell_behind(id).wait_until(forever, () => is_behind(id)) { discard_input(socket) }
+  _ = tasks.sleep(forever)  // To return would cancel the writes.
+}
 
-  // To close with unread input would reset the connection.
+fn discard_input(socket: net.Conn) {
   var ignored = List<u8>()
-  tasks.limit_waits(options.close_wait, () => {
-    while Net.read(socket, edit ignored, 4096) is :ok(_) { ignored.clear() }
+  while Net.read(socket, edit ignored, 4096) is :ok(_) { ignored.clear() }
+}
+
+// Closes once the editor has closed, or has had time to finish reading. Any input after that resets
+// the connection, and loses what's still on its way. A shutdown cuts the wait to `least_wait`.
+// The editor keeps their place meanwhile, or they would hold a connection that's left for
+// publishers.
+fn hang_up(edit connection: listener.Connection, least_wait: Duration) {
+  Net.shutdown(connection.socket)
+  tasks.limit_waits(reading_time, () => {
+    tasks.limit_waits(least_wait, () => discard_input(connection.socket))
+
+    // Unlike a read of the socket, this wait ends at a shutdown.
+    while not listener.is_draining() and not tasks.is_canceled() {
+      connection.skip(connection.buffered_size())
+      connection.mark_idle()
+      _ = connection.wait_for_input_or(never_woken, reading_time, () => false) catch _ { return }
+    }
   })
 
-  Net.close(socket)
+  Net.close(connection.socket)
 }
 
 // Sends the entries that are waiting now. Later ones are left, so that a command gets its turn.
@@ -223,6 +260,9 @@ fn Session.converse(
       broker.outbox_changed(@id),
       () => waiting_count(@id) > 0 or is_behind(@id),
     ) else continue
+
+    // Part of the line may have been discarded.
+    if is_behind(@id) { return }
 
     reply = @run(protocol.parse(line), edit connection, publishers, file) catch Refusal(refusal) {
       // A refused editor mustn't keep one of the connections that are left for publishers.

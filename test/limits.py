@@ -243,9 +243,11 @@ def check_turnover():
     for word in ["email"] * 400 + words[60:] * 150:
         press.rule(word)
 
-    # Their connections end within a few seconds, and a publisher can get in all the while.
-    deadline = time.monotonic() + 4
+    # They close one by one, and a publisher can get in all the while.
+    leaving, deadline = editors[:60], time.monotonic() + 4
     while time.monotonic() < deadline:
+        if leaving and rng.random() < 0.3:
+            leaving.pop().close()
         client = Client()
         reply = client.ask(line)
         if reply == "subscribed":

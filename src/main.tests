@@ -1148,6 +1148,14 @@ test "a bad since leaves an editor subscribed with their old filter" {
   })
 }
 
+test "a refused editor stays connected where there's room, and can try again" {
+  with_server(() => {
+    expect catch_up("bob", "A pear", 5).starts_with("error bad_since ")
+    wait(5s)
+    expect catch_up("bob", "A pear", 0) == "subscribed\ncurrent 0\n"
+  })
+}
+
 const long_text = "x: ".pad_end(2000, '.')
 
 fn ruling_lines(first: Int, last: Int, text: Str) -> Text {

@@ -1,0 +1,56 @@
+#!/usr/bin/env python3
+"""Runs a full 32 MB broker, with editors who were refused and stay connected."""
+import time
+from contextlib import suppress
+
+from harness import Client, Editor, Publisher, running_broker
+from limits import subscription
+from model import filter_of
+
+GOOD = subscription("email")
+REFUSED_LINES = {
+    "bad_since": f"{GOOD} since 5",
+    "bad_name": GOOD.replace("editor", "José", 1),
+    "bad_filter": GOOD[:-4],
+    "not_subscribed": "current",
+}
+
+
+def refused_clients(code, count):
+    clients = []
+    for _ in range(count):
+        clients.append(Client())
+        assert clients[-1].ask(REFUSED_LINES[code]).startswith(f"error {code} ")
+    return clients
+
+
+def fill_places():
+    editors = [Editor(filter_of("email")) for _ in range(120)]
+    assert Client().ask(GOOD) == "bye full"
+    return editors
+
+
+def check_refused(code, count, comes_first):
+    with running_broker(STET_MEMORY="32M"):
+        editors = [] if comes_first else fill_places()
+        refused = refused_clients(code, count)
+        editors = editors or fill_places()
+        for number in [1, 2]:
+            start = time.monotonic()
+            publisher = Publisher()
+            assert time.monotonic() - start < 1
+            assert publisher.ask("rule email: One word.") == f"ruled {number} {len(editors)}"
+            for client in refused:
+                with suppress(ConnectionError):
+                    client.send("current")
+            time.sleep(0.1)
+
+
+def main():
+    for code in REFUSED_LINES:
+        for count, comes_first in [(8, False), (8, True), (300, False), (300, True)]:
+            check_refused(code, count, comes_first)
+
+
+if __name__ == "__main__":
+    main()

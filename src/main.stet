@@ -31,20 +31,20 @@ fn main() {
   }
 }
 
-fn serve(address: net.Address) {
+fn serve(address: net.Address, options: listener.Options = session.options) {
   publishers = config.tokens_from_env("PUBLISHERS")
   (file, sheet) = sheet_file.open(settings.path("DATA") else "data") catch e {
     Log.line("can't use the sheet's folder, which DATA names: {e}")
     tasks.quit(1)
   }
 
-  with Shared = broker.new(session.options.effective_max_connections(), sheet),
+  with Shared = broker.new(options.effective_max_connections(), sheet),
       SavingTurn = Semaphore.new(1),
       SearchingTurn = Semaphore.new(1) {
     has_listened = listener.serve(
       address.host,
       address.port,
-      session.options,
+      options,
       port => Console.line("listening on {address.line_with_port(port)}"),
       connection => session.handle_connection(edit connection, publishers, file),
       session.send_goodbye,

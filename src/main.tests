@@ -1156,6 +1156,118 @@ test "a refused editor stays connected where there's room, and can try again" {
   })
 }
 
+// That leaves four places for editors.
+fn serve_twelve_connections() -> u8 {
+  {
+    :serve(given) = cli.read<Action>("rulings") else return 2
+    serve(given.listen, listener.Options { ..session.options, max_connections: 12 })
+  } catch _ {
+    return 1
+  }
+
+  0
+}
+
+type Mistake = bad_since | bad_name | bad_filter | not_subscribed | not_logged_in
+
+fn Mistake.line(self) -> Text {
+  match self {
+    :bad_since => subscription_since("ann", "pears", "5000")
+    :bad_name => subscription("José", "pears")
+    :bad_filter => "subscribe ann AAAA\n"
+    :not_subscribed => "current\n"
+    :not_logged_in => "report\n"
+  }
+}
+
+type CrowdSize = Int where 1 <= it <= 9
+
+type Arrival =
+  | editor
+  | refused(Mistake, CrowdSize)
+  | refused_and_not_reading
+  | refused_again
+  | second_try
+  | editor_leaves
+  | publishers(CrowdSize)
+
+type Arrivals = List<Arrival> where it.size <= 10
+
+// `has_room` is true while the refused editors would all have had places, and few publishers came.
+type Lobby {
+  editors: List<Text> = [],
+  refused: List<Text> = [],
+  name_count: Int = 0,
+  has_room: Bool = true,
+}
+
+fn Lobby.new_name(edit self) -> Text {
+  @name_count += 1
+  "client{@name_count}"
+}
+
+fn Lobby.follow(edit self, arrival: Arrival) {
+  match arrival {
+    :editor => {
+      name = @new_name()
+      has_place = @editors.size < 4
+      expect send(name, subscription(name, "pears"))
+        == if has_place { "subscribed\n" } else { "bye full\n" }
+      if has_place { @editors.push(name) } else { @has_room = false }
+    }
+    :refused(mistake, count) => for _ in 0..count {
+      name = @new_name()
+      expect send(name, mistake.line()).starts_with("error {mistake} ")
+      @refused.push(name)
+    }
+    :refused_and_not_reading => {
+      connection = net.connect("127.0.0.1", 8090)
+      connection.add("current\n".repeat(2000))
+      Net.keep_open(connection)
+      @has_room = false
+      wait(1s)
+    }
+    :refused_again => for name in @refused {
+      reply = send(name, "current\n")
+      if @has_room { expect reply == not_subscribed }
+    }
+    :second_try => if @refused.pop() is some(name) {
+      reply = send(name, subscription(name, "pears"))
+      if @has_room { expect reply == "subscribed\n" }
+      if reply == "subscribed\n" { @editors.push(name) }
+    }
+    :editor_leaves => if @editors.pop() is some(name) {
+      close(name)
+      wait(1s)
+    }
+    :publishers(count) => {
+      names = List.filled_by(min(count, 8), _ => @new_name())
+      _ = tasks.map(names, name => log_in(name))
+      expect send(names[0], "rule pear: A.\n").ends_with(" {@editors.size}\n")
+      for name in @editors { expect receive(name).ends_with(" pear: A.\n") }
+
+      for name in names { close(name) }
+
+      if count > 4 { @has_room = false }
+      wait(1s)
+    }
+  }
+
+  if @editors.size + @refused.size > 4 { @has_room = false }
+}
+
+test "whoever was refused, and whenever, editors get their places and eight publishers get in" (
+  arrivals: Arrivals,
+) {
+  settings = ["PUBLISHERS=press:{token}", "serve", "--listen", "127.0.0.1:8090"]
+  scenarios.run(serve_twelve_connections, settings: settings, () => {
+    var lobby = Lobby {}
+    for arrival in arrivals { lobby.follow(arrival) }
+
+    lobby.follow(:publishers(8))
+  })
+}
+
 const long_text = "x: ".pad_end(2000, '.')
 
 fn ruling_lines(first: Int, last: Int, text: Str) -> Text {

@@ -22,6 +22,7 @@ None.
 16. My asking for `current` changes nothing on the sheet, or for anybody else.
 17. The broker never removes or overwrites a whole entry on the sheet, except its own that nobody was told of.
 18. A broker that's killed at any moment starts again by itself, with every entry that anyone was told of.
+19. Editors who were refused never keep a publisher out.
 
 A withdrawal is delivered as a ruling is, so what's said here of delivering rulings goes for withdrawals too.
 
@@ -31,6 +32,8 @@ A withdrawal is delivered as a ruling is, so what's said here of delivering ruli
 - Memory is short when the filters, the waiting rulings, 64 KB for each connection and the forms of the command in hand would come to 70% of it. That's checked at each new connection, `subscribe`, `rule`, `withdraw` and `forms`. Memory is freed by the page, so many editors may have to give way at once, above all for a long spelling.
 - The editor who is furthest behind is the one with the most rulings waiting, whatever their sizes. One who has left, but is still being sent what they're owed, gives way like any other.
 - An editor holds their place until their connection ends. The 60 s to finish reading also go for one who has been sent any entry, and is then closed for another reason, such as `bad_command` or `too_long`. A shutdown ends those at once.
+- Refused connections also leave while fewer than 4 connections are free, as when many publishers are logged in. One that isn't reading is reset, with no `bye full`.
+- A connection that's closed before it was sent any entry has 2 s to read the last line. If it has no place and no login, that ends as soon as its room is needed.
 - Once three quarters of the connections are taken, a public address that holds many of them is refused more, even for a publisher. Local and private addresses aren't limited.
 - While memory is over half full, about a sixth of the connections may pause partway through a filter at once. The listener sends any more `bye full`.
 - If memory runs out altogether, any connection may be reset, and the rulings that it was owed are lost.
@@ -50,4 +53,4 @@ A withdrawal is delivered as a ruling is, so what's said here of delivering ruli
 - The broker keeps up to a bit in memory for each entry, to know which are withdrawn, and each connection as much again, to know which it was sent. The connections' bits aren't counted for giving way, so a sheet of millions of entries needs a larger limit for many editors.
 - A `sheet` lists the rulings that were standing when it was asked for, however long it takes to read.
 - A number may have zeros in front, but no sign. A `since` with nothing after it, or with several words, gets `bad_since`, and such a `withdraw` gets `no_ruling`.
-- A client that has neither subscribed nor logged in is dropped after 60 s of silence.
+- A client that has neither subscribed nor logged in is dropped after 60 s of silence. If it has sent nothing at all, it may get `bye full` sooner, when a newcomer finds every connection taken.

@@ -50,7 +50,7 @@ SPELLINGS is 1 to 8 words or phrases of up to 100 bytes, as in `color, colour`. 
 
 A filter is overfull at about 26,000 different words and pairs, and then gets many rulings that it doesn't need. The cure is to divide the chapters among several connections.
 
-A refusal is `error CODE ADVICE`. The connection stays open after `bad_name`, `bad_filter`, `bad_spelling`, `bad_ruling`, `bad_since`, `no_ruling`, `not_saved`, `not_logged_in`, `not_subscribed` and `full`, and is closed after `bad_command`, `bad_token` and `try_later`. The broker may also end it with `bye` and one of `shutdown`, `behind`, `idle`, `too_long` and `full`.
+A refusal is `error CODE ADVICE`. Where there's room (see Places), the connection stays open after `bad_name`, `bad_filter`, `bad_spelling`, `bad_ruling`, `bad_since`, `no_ruling`, `not_saved`, `not_logged_in`, `not_subscribed` and `full`, and is closed after `bad_command`, `bad_token` and `try_later`. The broker may also end it with `bye` and one of `shutdown`, `behind`, `idle`, `too_long` and `full`.
 
 ### The sheet
 Rulings and withdrawals are the sheet's *entries*, and each takes the next number. An entry is saved before anyone is told of it, and numbers carry on after a restart or a crash. One that can't be saved gets `error not_saved`. It may yet be on the sheet after a restart, so a publisher should then look at `sheet` before sending it again.
@@ -106,6 +106,8 @@ The broker allows four connections for each MB that it may use (`STET_MEMORY`, o
 
 A `subscribe` that finds no place gets `bye full` and is closed. If the connection has logged in, it gets `error full` and stays open. An editor who has a place may always replace their filter, and never loses the place to a newcomer. One who has given way (see below) holds it until their connection ends, so for a minute or two a newcomer may be refused while `report` counts fewer editors.
 
+A connection that was refused, and has neither subscribed nor logged in, stays open only while there's room. Such connections and the editors together leave those 8 free, and the earliest to be refused gets `bye full` and is closed when they wouldn't. So when every place is held, `bye full` comes straight after the error.
+
 ### Falling behind
 An editor who stops reading holds up nobody else, and waiting rulings never get a `rule` or a `subscribe` refused. Instead, that editor may lose their subscription:
 - Once 1,000 rulings are waiting for them, they get those and no more.
@@ -146,7 +148,7 @@ Each editor's filter is a leaf of a balanced binary tree, and each branch holds 
 ## What's proved, and what's tested
 The proofs cover calls that return, so they say nothing of a panic or of memory running out. They trust Stet's libraries for base64, SHA-256, files, sockets and checking a token. What they say of routing and delivering a ruling goes for a withdrawal too.
 
-The proofs cover one run of the broker. Reading the sheet back from its file is only tested. So it's only tested that a restart or a crash loses no entry, uses no number again, and brings back no withdrawn ruling.
+The proofs cover one run of the broker. Reading the sheet back from its file is only tested. So it's only tested that a restart or a crash loses no entry, uses no number again, and brings back no withdrawn ruling, and that a damaged sheet is left alone.
 
 Proved:
 - **Making a filter.** A text's filter has just the bits that step 3 gives for the terms that were found in it. So it contains any form whose terms were all found. `fingerprint` prints it only for UTF-8 that has a term and no zero byte. Finding the terms is only tested.
@@ -157,7 +159,7 @@ Proved:
 - **Queues.** A queue holds at most 1,000 rulings, in the order of their numbers, and none twice. Its oldest ruling is taken first. Replacing a filter keeps the queue, and so does leaving, until the connection ends. None of those touches another editor's queue or filter.
 - **Giving way.** An editor only gives way after memory was found to be short. It's one who has the most rulings waiting, and at least 16, and nobody else's queue or filter is touched. An editor who loses a waiting ruling is marked as behind. Measuring the memory, and that this frees enough, are only tested.
 - **Delivery.** Unless the connection breaks, each ruling that's taken from its queue is written to it, once and in order, with its own number and text. So is what's left in the queue when it ends, and then `bye behind` if the editor is marked as behind. No ruling follows one whose write failed. That a waiting connection wakes up to take its queue is only tested.
-- **Saving.** An entry is only queued, or given a receipt, after it has been written to the sheet's file and that has been synced.
+- **Saving.** An entry is only queued, or given a receipt, after it has been written to the sheet's file and that has been synced. A save cuts the file only at the sheet's end, and it cuts or adds only after a check that nobody else has changed the file. What that check notices is only tested.
 - **Withdrawing.** A ruling stands from when it's made until it's withdrawn, and never again. A withdrawal has the text that was read from the file for its ruling, and looks for the same forms. That only a standing ruling is withdrawn is checked on every call.
 - **Catching up.**
   - A catch-up uses the filter and the N that were sent. It sends only standing rulings and withdrawals that concern the filter, from above N up to M, in order.
@@ -169,7 +171,7 @@ Proved:
   - An editor only gets it if they weren't behind then, all that was waiting for them has been written, and they didn't give way meanwhile.
   - Asking uses no file, and changes nothing in the broker but that editor's queue.
   - Only tested: that the number is no lower than any that anyone was told of, that later entries follow the reply, and `not_subscribed`.
-- **Places.** The places that are worked out from a limit on connections are 8 fewer than it, and 10,000 at most. The broker refuses a `subscribe` just when it's a newcomer's and all of them are held. An editor keeps their place until they disconnect. That the limit is the listener's own, and that a publisher then gets in, are only tested.
+- **Places.** The places that are worked out from a limit on connections are 8 fewer than it, and 10,000 at most. The broker refuses a `subscribe` just when it's a newcomer's and all of them are held. An editor keeps their place until they disconnect. That the limit is the listener's own, that only refused connections leave to make room, and that a publisher then gets in, are only tested.
 - **The tree.** Every branch equals the bitwise union of the filters beneath it, and the tree stays balanced. Regrouping never changes who receives a ruling, and nor does another editor's coming or going.
 - **Logins.** A connection can't use `rule`, `withdraw`, `forms`, `report` or `sheet` until it has passed a check of a token. That the check is of the token that it sent, against `PUBLISHERS`, is only tested. A login doesn't keep the rulings secret, since anyone can catch up on them all.
 
@@ -197,4 +199,5 @@ The scripts run the built program. test/model.py follows the recipes under Forms
 | test/restore.py | A backup that's copied or moved over a running broker's sheet is left alone, and making one disturbs nothing. |
 | test/current.py | `current` is exact among new rulings, and a flood of it holds up nobody. |
 | test/behind.py | An editor who is behind gets their whole backlog, whatever they send as they read it. They hold their place until they close, and a shutdown doesn't wait for them. |
+| test/refused.py | A publisher gets into a full broker past hundreds of refused editors, whether they go on sending or stop reading. |
 | slow/stalled_editors.py | A publisher and one editor carry on while 9,999 others never read. |

@@ -1,6 +1,6 @@
 // The state that all connections share. A change runs on a draft, so one that fails or panics
 // leaves the state as it was.
-import shared_state { SharedState, Table, Tx, Visitor }
+import shared_state { KeyQueue, SharedState, Table, Tx, Visitor }
 import tasks
 import ./bloom { Filter, Fingerprint }
 import ./chain { Chain }
@@ -16,7 +16,7 @@ const max_outbox_size = 1000
 // An editor who is reading may have a few entries waiting, until their connection's turn comes.
 const min_backlog_to_give_way = 16
 
-const entry_queued = tasks.Notify.new()
+const news_for_connection = tasks.Notify.new()
 const editor_behind = tasks.Notify.new()
 
 pub shared port Shared = SharedState<Broker>
@@ -38,6 +38,8 @@ pub type Broker {
   outboxes: Outboxes = Table(),
   tree: Tree = Tree(),
   capacity: Size = max_editors,
+  max_connections: Int = max_editors + spare_connections,
+  refused: KeyQueue<EditorId> = KeyQueue(),  // They have no place or login. The earliest is first.
   pub readonly connection_count: Int = 0,
   last_id: EditorId = 0,
   pub readonly sheet: Sheet = Sheet(),
@@ -53,6 +55,10 @@ pub type Broker {
   }
   // Editors hold no more connections than there are places, counting those who are being seen off.
   claim @outboxes.size() <= @capacity
+  // An editor who has a place is never among those who may have to leave.
+  claim every id: EditorId {
+    if @refused.has(id) { not @outboxes.has(id) }
+  }
   // No editor is owed an entry twice, or out of order, or more than 1,000 of them.
   claim every id: EditorId {
     if @outboxes.get(id) is some(outbox) {
@@ -118,10 +124,12 @@ spec fn waiting(outboxes: Outboxes, id: EditorId) -> [Frozen<Entry>] {
 fn Broker.visit_tables(edit self, edit visitor: Visitor) {
   @editors.visit(edit visitor)
   @outboxes.visit(edit visitor)
+  @refused.visit(edit visitor)
 }
 
 pub fn new(max_connections: Int, take sheet: Sheet) -> SharedState<Broker> {
-  shared_state.new(Broker { capacity: place_count(max_connections), sheet }, Broker.visit_tables)
+  broker = Broker { capacity: place_count(max_connections), max_connections, sheet }
+  shared_state.new(broker, Broker.visit_tables)
 }
 
 // Editors leave some connections free, so that a publisher can always get in.
@@ -132,19 +140,46 @@ fn place_count(max_connections: Int) -> Size {
   (max_connections - spare_connections).clamp(0, max_editors)
 }
 
-pub fn Broker.connect(edit self) -> EditorId {
+pub fn Broker.connect(edit self, edit tx: Tx) -> EditorId {
   claim result == @last_id and result > old @last_id
   claim identical(@editors, old @editors) and identical(@outboxes, old @outboxes)
 
   @connection_count += 1
   @last_id += 1
+  @wake_first_refused(edit tx)
   @last_id
+}
+
+// Notes that a connection with no login was refused, or is being closed. One that has a place is
+// safe.
+pub fn Broker.note_refusal(edit self, edit tx: Tx, id: EditorId) {
+  if not @outboxes.has(id) and not @refused.has(id) { @refused.push_back(id) }
+  @wake_first_refused(edit tx)
+}
+
+pub fn Broker.forget_refusal(edit self, edit tx: Tx, id: EditorId) {
+  @refused.remove(id)
+  @wake_first_refused(edit tx)
+}
+
+// The listener turns a newcomer away before we hear of them, so room has to be made beforehand.
+// Refused connections may not take the spare ones, nor the last few if publishers have taken more.
+fn Broker.is_crowded(self) -> Bool {
+  @outboxes.size() + @refused.size() + spare_connections > @max_connections
+    or @connection_count + spare_connections / 2 > @max_connections
+}
+
+// Refused connections leave one at a time, until there's room.
+pub fn Broker.must_leave(self, id: EditorId) -> Bool { @refused.first() == id and @is_crowded() }
+
+fn Broker.wake_first_refused(self, edit tx: Tx) {
+  if @is_crowded() and @refused.first() is some(id) { tx.wake_all(has_news(id)) }
 }
 
 pub data TooManyEditors {}
 
 // An editor who has already subscribed replaces their filter, and keeps their outbox.
-pub fn Broker.subscribe(edit self, id: EditorId, name: Str, filter: Filter) {
+pub fn Broker.subscribe(edit self, edit tx: Tx, id: EditorId, name: Str, filter: Filter) {
   claim fails == (old @outboxes.size() >= @capacity and not (old @outboxes).has(id))
   claim if succeeds {
     @editors.get(id) is some(editor) and identical(editor.filter, filter)
@@ -156,11 +191,13 @@ pub fn Broker.subscribe(edit self, id: EditorId, name: Str, filter: Filter) {
 
   if not @outboxes.has(id) {
     if @outboxes.size() >= @capacity { fail TooManyEditors {} }
+    @refused.remove(id)
     @outboxes.put(id, Outbox {})
   }
 
   @editors.put(id, Editor { name, filter })
   @tree.put(id, filter)
+  @wake_first_refused(edit tx)
 }
 
 // The editor is still owed what's in their outbox.
@@ -172,13 +209,14 @@ pub fn Broker.unsubscribe(edit self, id: EditorId) {
   @tree.remove(id)
 }
 
-pub fn Broker.disconnect(edit self, id: EditorId) {
+pub fn Broker.disconnect(edit self, edit tx: Tx, id: EditorId) {
   claim not @editors.has(id) and not @outboxes.has(id)
   claim are_others_unchanged(old self, self, id)
 
   @unsubscribe(id)
   @outboxes.remove(id)
   @connection_count -= 1
+  @forget_refusal(edit tx, id)
 }
 
 pub data Receipt { number: Int, recipient_count: Size }
@@ -234,7 +272,7 @@ pub fn Broker.publish(edit self, edit tx: Tx, entry: Entry, forms: [Fingerprint]
     edit outbox = @outboxes.at_to_edit(id)
     outbox.entries.push(queued)
     outbox.is_behind = outbox.entries.size >= max_outbox_size
-    tx.wake_all(outbox_changed(id))
+    tx.wake_all(has_news(id))
     if outbox.is_behind { tx.wake_all(fell_behind(id)) }
   }
 
@@ -258,7 +296,8 @@ spec fn has_gained(before: Outboxes, after: Outboxes, id: EditorId, entry: Entry
     and now.is_behind == (now.entries.size >= 1000)
 }
 
-pub fn outbox_changed(id: EditorId) -> tasks.Notify { entry_queued.derive(id) }
+// It's woken when the connection has entries waiting, has given way, or must leave.
+pub fn has_news(id: EditorId) -> tasks.Notify { news_for_connection.derive(id) }
 
 pub fn fell_behind(id: EditorId) -> tasks.Notify { editor_behind.derive(id) }
 
@@ -312,7 +351,7 @@ pub fn Broker.give_way(edit self, edit tx: Tx) -> EditorId? {
   id = try ids.max_by(id => @waiting_count(id))
   @unsubscribe(id)
   @outboxes.at_to_edit(id) = Outbox { is_behind: true }
-  tx.wake_all(outbox_changed(id))
+  tx.wake_all(has_news(id))
   tx.wake_all(fell_behind(id))
   id
 }

@@ -5,27 +5,27 @@ fn Broker.rule(edit self, edit tx: Tx, text: Str, forms: [Fingerprint]) -> Recei
 }
 
 test "a full broker refuses a newcomer, but lets an editor replace their filter" {
-  var broker = Broker { capacity: 3 }
+  var broker = Broker { capacity: 3 }, tx = Tx.for_test()
   empty = Filter.of([])
-  for id in 0..3 { broker.subscribe(id, "editor", empty) }
+  for id in 0..3 { broker.subscribe(edit tx, id, "editor", empty) }
 
-  expect broker.subscribe(3, "newcomer", empty) fails TooManyEditors {}
-  broker.subscribe(0, "editor", Filter.of([1]))
+  expect broker.subscribe(edit tx, 3, "newcomer", empty) fails TooManyEditors {}
+  broker.subscribe(edit tx, 0, "editor", Filter.of([1]))
   broker.unsubscribe(1)
-  expect broker.subscribe(3, "newcomer", empty) fails TooManyEditors {}
-  broker.disconnect(1)
-  broker.subscribe(3, "newcomer", empty)
+  expect broker.subscribe(edit tx, 3, "newcomer", empty) fails TooManyEditors {}
+  broker.disconnect(edit tx, 1)
+  broker.subscribe(edit tx, 3, "newcomer", empty)
   expect broker.report().editor_count == 3
 }
 
 test "an editor whose outbox filled gets nothing later, even with a new filter" {
   var broker = Broker {}, tx = Tx.for_test()
-  broker.subscribe(1, "ann", Filter.of([7]))
+  broker.subscribe(edit tx, 1, "ann", Filter.of([7]))
   for _ in 0..1000 {
     expect broker.rule(edit tx, "early", [[7]]).recipient_count == 1
   }
 
-  broker.subscribe(1, "ann", Filter.of([7, 8]))
+  broker.subscribe(edit tx, 1, "ann", Filter.of([7, 8]))
   expect broker.rule(edit tx, "late", [[7]]).recipient_count == 0
   for number in 1..=1000 { expect broker.take_entry(1)?.number == number }
 
@@ -37,7 +37,7 @@ test "editors give way in order of their backlogs, even after leaving, but not f
   var broker = Broker {}, tx = Tx.for_test()
   for id, backlog in [17, 0, 20, 16, 19, 15] {
     forms: List<Fingerprint> = [[bloom.Position(id)]]
-    broker.subscribe(id, "editor", Filter.of(forms[0]))
+    broker.subscribe(edit tx, id, "editor", Filter.of(forms[0]))
     for _ in 0..backlog { _ = broker.rule(edit tx, "A.", forms) }
   }
 
@@ -57,16 +57,16 @@ fn within_share_of_memory<R: Owned + Copy>(editor_count: Size, work: fn() -> R) 
 }
 
 test "whatever the editors' backlogs, a publisher's command fits in its connection's memory" {
-  var broker = Broker {}
+  var broker = Broker {}, tx = Tx.for_test()
   overfull = Filter.of(List.filled_by(100_000, i => bloom.Position(i)))
-  for id in 0..100 { broker.subscribe(id, "x".repeat(64), overfull) }
+  for id in 0..100 { broker.subscribe(edit tx, id, "x".repeat(64), overfull) }
 
   text = "x".repeat(2000)
   with Shared = shared_state.new(broker, Broker.visit_tables) {
     for backlog in 0..=1000 {
       receipt = within_share_of_memory(
         100,
-        () => shared_state.change(Shared, (state, tx) => state.rule(edit tx, text, [[7]])),
+        () => shared_state.change(Shared, (state, draft) => state.rule(edit draft, text, [[7]])),
       )
       expect receipt.recipient_count == if backlog < 1000 { 100 } else { 0 }
       report = within_share_of_memory(100, () => shared_state.read(Shared, state => state.report()))

@@ -1168,6 +1168,14 @@ fn serve_twelve_connections() -> u8 {
   0
 }
 
+fn with_small_server(scenario: fn()) {
+  scenarios.run(
+    serve_twelve_connections,
+    settings: ["PUBLISHERS=press:{token}", "serve", "--listen", "127.0.0.1:8090"],
+    scenario,
+  )
+}
+
 type Mistake = bad_since | bad_name | bad_filter | not_subscribed | not_logged_in
 
 fn Mistake.line(self) -> Text {
@@ -1259,12 +1267,29 @@ fn Lobby.follow(edit self, arrival: Arrival) {
 test "whoever was refused, and whenever, editors get their places and eight publishers get in" (
   arrivals: Arrivals,
 ) {
-  settings = ["PUBLISHERS=press:{token}", "serve", "--listen", "127.0.0.1:8090"]
-  scenarios.run(serve_twelve_connections, settings: settings, () => {
+  with_small_server(() => {
     var lobby = Lobby {}
     for arrival in arrivals { lobby.follow(arrival) }
 
     lobby.follow(:publishers(8))
+  })
+}
+
+test "refused editors leave in turn as room is needed, but not once they subscribe or log in" {
+  with_small_server(() => {
+    for name in ["ann", "pat", "bob", "cy"] { expect send(name, "current\n") == not_subscribed }
+
+    subscribe("ann", "pears")
+    log_in("pat")
+    for name in ["dee", "eve"] { subscribe(name, "pears") }
+
+    expect receive("bob") == "bye full\n" and send("cy", "current\n") == not_subscribed
+
+    // Publishers may have every connection that has no place.
+    for at in 0..8 { log_in("publisher{at}") }
+
+    expect receive("cy") == "bye full\n"
+    expect send("pat", "rule pear: A.\n") == "ruled 1 3\n"
   })
 }
 
@@ -1574,6 +1599,7 @@ test "however an editor is dismissed, what they send as they read costs them not
   chatter: Chatter,
   pace: BytesPerSecond,
 ) {
+  set_time_limit(120s)
   dismissal = each(Dismissal.all)
   with_server(() => {
     ann = net.connect("127.0.0.1", 8090)

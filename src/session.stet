@@ -32,7 +32,8 @@ const buffer_memory = 64 << 10
 // How long an editor has to finish reading, after the broker's last line.
 const reading_time = 60s
 
-const never_woken = tasks.Notify.new()
+// A write of one line takes no longer than this, unless the client has stopped reading.
+const refusal_write_time = 100ms
 
 // Publishers take turns, so that entries are numbered, saved and queued in the same order.
 pub shared port SavingTurn = semaphore.Semaphore
@@ -46,7 +47,7 @@ unique type Session { id: EditorId, publisher: Text? = none, heard: NumberSet = 
 type Reply { text: Text, listing: Listing? = none }
 
 fn disconnect(id: EditorId) {
-  shared_state.change(Shared, (state, _) => state.disconnect(id))
+  shared_state.change(Shared, (state, tx) => state.disconnect(edit tx, id))
 }
 
 fn current_sheet() -> Sheet { shared_state.read(Shared, state => state.sheet) }
@@ -70,6 +71,8 @@ fn is_behind(id: EditorId) -> Bool {
 
   shared_state.read(Shared, state => state.is_behind(id))
 }
+
+fn must_leave(id: EditorId) -> Bool { shared_state.read(Shared, state => state.must_leave(id)) }
 
 fn take_entry(id: EditorId) -> Frozen<Entry>? {
   claim any broker.Broker.take_entry(_, asked) returned taken {
@@ -101,7 +104,7 @@ pub fn handle_connection(
     see_off failed _ or any see_off(_, id, _) returned _ { broker.Broker.connect returned id }
   }
 
-  var session = Session { id: shared_state.change(Shared, (state, _) => state.connect()) }
+  var session = Session { id: shared_state.change(Shared, (state, tx) => state.connect(edit tx)) }
   make_room(0)
 
   (id, socket) = (session.id, connection.socket)
@@ -118,16 +121,26 @@ pub fn handle_connection(
     () => discard_input_once_behind(socket, id),
   )
 
-  if was_behind { return hang_up(edit connection, options.close_wait) }
+  if was_behind {
+    hang_up(edit connection, id, reading_time, time_in_shutdown: options.close_wait)
+  } else {
+    session.dismiss(edit connection, interruption)
+  }
+}
 
-  // The listener soon closes a connection, which is safe if no entry can still be on its way.
-  if session.heard.is_empty() or listener.is_draining() {
+// Ends a connection that has been sent all that it's owed. The listener would close too soon for an
+// editor whose entries are still on their way, and would let a refused one who goes on sending hold
+// a connection that's left for publishers. So it's left only the others.
+fn Session.dismiss(self, edit connection: listener.Connection, interruption: listener.EndReason?) {
+  has_heard = not @heard.is_empty()
+  is_only_publisher = @publisher is not none and not has_heard
+  if is_only_publisher or interruption is some(:closed) or listener.is_draining() {
     if interruption is some(reason) { fail reason }
     return
   }
 
-  if interruption is some(reason) { send_goodbye(socket, reason) }
-  hang_up(edit connection, 0s)
+  @send_refusal(edit connection, if interruption is some(reason) { goodbye(reason) } else { "" })
+  hang_up(edit connection, @id, if has_heard { reading_time } else { options.close_wait })
 }
 
 // Ends any subscription, and sends the entries that it's owed. Returns true if the editor was
@@ -163,20 +176,26 @@ fn discard_input(socket: net.Conn) {
   while Net.read(socket, edit ignored, 4096) is :ok(_) { ignored.clear() }
 }
 
-// Closes once the editor has closed, or has had time to finish reading. Any input after that resets
-// the connection, and loses what's still on its way. A shutdown cuts the wait to `least_wait`.
-// The editor keeps their place meanwhile, or they would hold a connection that's left for
-// publishers.
-fn hang_up(edit connection: listener.Connection, least_wait: Duration) {
+// Closes once the client has closed, has had `time` to finish reading, or must leave. Any input
+// after that resets the connection, and loses what's still on its way. An editor keeps their place
+// meanwhile, or they would hold a connection that's left for publishers.
+fn hang_up(
+  edit connection: listener.Connection,
+  id: EditorId,
+  time: Duration,
+  time_in_shutdown: Duration = 0s,
+) {
   Net.shutdown(connection.socket)
-  tasks.limit_waits(reading_time, () => {
-    tasks.limit_waits(least_wait, () => discard_input(connection.socket))
+  tasks.limit_waits(time, () => {
+    tasks.limit_waits(time_in_shutdown, () => discard_input(connection.socket))
 
     // Unlike a read of the socket, this wait ends at a shutdown.
-    while not listener.is_draining() and not tasks.is_canceled() {
+    while not (listener.is_draining() or tasks.is_canceled() or must_leave(id)) {
       connection.skip(connection.buffered_size())
       connection.mark_idle()
-      _ = connection.wait_for_input_or(never_woken, reading_time, () => false) catch _ { return }
+      _ = connection.wait_for_input_or(broker.has_news(id), time, () => must_leave(id)) catch _ {
+        return
+      }
     }
   })
 
@@ -254,11 +273,12 @@ fn Session.converse(
   loop {
     send_entries(edit connection, @id, edit @heard)
     if is_behind(@id) { return }
+    if must_leave(@id) { fail listener.EndReason.full }
 
     line = connection.read_line_or(
       protocol.max_line_size,
-      broker.outbox_changed(@id),
-      () => waiting_count(@id) > 0 or is_behind(@id),
+      broker.has_news(@id),
+      () => waiting_count(@id) > 0 or is_behind(@id) or must_leave(@id),
     ) else continue
 
     // Part of the line may have been discarded.
@@ -267,7 +287,7 @@ fn Session.converse(
     reply = @run(protocol.parse(line), edit connection, publishers, file) catch Refusal(refusal) {
       // A refused editor mustn't keep one of the connections that are left for publishers.
       if refusal is :full and @publisher is none { fail listener.EndReason.full }
-      connection.send("error {refusal.name} {refusal.advice}\n")
+      @send_refusal(edit connection, "error {refusal.name} {refusal.advice}\n")
       if refusal.closes { return }
       continue
     }
@@ -281,6 +301,25 @@ fn Session.converse(
   }
 }
 
+// A client with no place and no login may then have to leave, so that a publisher can get in.
+fn Session.send_refusal(self, edit connection: listener.Connection, line: Str) {
+  if @publisher is none {
+    shared_state.change(Shared, (state, tx) => state.note_refusal(edit tx, @id))
+  }
+
+  // One who isn't reading can't be told to leave, and is reset.
+  tasks.cancel_when(
+    () => {
+      connection.send(line)
+      connection.flush()
+    },
+    () => {
+      _ = tasks.sleep(refusal_write_time)
+      _ = broker.has_news(@id).wait_until(forever, () => must_leave(@id))
+    },
+  )
+}
+
 // A client that has subscribed or logged in may be silent for as long as it likes.
 fn Session.run(
   edit self,
@@ -290,7 +329,7 @@ fn Session.run(
   file: SheetFile,
 ) -> Reply {
   claim if send_entries failed _ { fails :aborted }
-  claim before broker.Broker.subscribe(_, id, _, filter) {
+  claim before broker.Broker.subscribe(_, _, id, _, filter) {
     id == old @id and command is :subscribe(_, given, _) and identical(filter, given)
   }
 
@@ -332,8 +371,8 @@ fn Session.run(
         make_room(0)
       }
 
-      catch_up = shared_state.change(Shared, (state, _) => {
-        state.subscribe(@id, name, filter)
+      catch_up = shared_state.change(Shared, (state, tx) => {
+        state.subscribe(edit tx, @id, name, filter)
 
         // An editor who is behind has missed entries, so later ones would leave a hole.
         if state.is_behind(@id) { return none }
@@ -358,6 +397,7 @@ fn Session.run(
     :login(token) => {
       name = token_owner(connection.socket, token, publishers)
       @publisher = name
+      shared_state.change(Shared, (state, tx) => state.forget_refusal(edit tx, @id))
       connection.idle_timeout = forever
       Reply { text: "welcome {name}\n" }
     }
@@ -543,15 +583,15 @@ fn report_text(report: broker.Report) -> Text {
   text
 }
 
+table goodbye(reason: listener.EndReason) -> Str {
+  :full                              => "bye full\n"
+  :draining                          => "bye shutdown\n"
+  :idle                              => "bye idle\n"
+  :too_long                          => "bye too_long\n"
+  :stopped(_) or :closed or :aborted => ""
+}
+
 // The listener calls this whenever a connection ends, unless handle_connection returned normally.
 pub fn send_goodbye(socket: net.Conn, reason: listener.EndReason) {
-  word = match reason {
-    :full => "full"
-    :draining => "shutdown"
-    :idle => "idle"
-    :too_long => "too_long"
-    :stopped(_) | :closed | :aborted => return
-  }
-
-  _ = Net.write(socket, "bye {word}\n")
+  if goodbye(reason) != "" { _ = Net.write(socket, goodbye(reason)) }
 }

@@ -236,6 +236,12 @@ pub fn SheetFile.append(self, end: Mark, entry: Entry) {
     log.size == end.offset and bytes == entry.record().bytes
   }
 
+  // Nothing is cut or added until the file has been found unchanged, and no entry is cut.
+  claim before io.Appender.cut_to(_, size) {
+    size == end.offset and last SheetFile.check_unchanged returned _
+  }
+
+  claim before io.Appender.add(_, _) { last SheetFile.check_unchanged returned _ }
   claim before io.Appender.sync(_) { io.Appender.add returned _ }
   claim io.Appender.add.calls.size <= 1
   claim if succeeds { io.Appender.sync returned _ }

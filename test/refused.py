@@ -3,7 +3,7 @@
 import time
 from contextlib import suppress
 
-from harness import Client, Editor, Publisher, running_broker
+from harness import TOKEN, Client, Editor, Publisher, running_broker
 from limits import subscription
 from model import filter_of
 
@@ -13,6 +13,8 @@ REFUSED_LINES = {
     "bad_name": GOOD.replace("editor", "José", 1),
     "bad_filter": GOOD[:-4],
     "not_subscribed": "current",
+    "bad_command": f"{GOOD} after 5",
+    "too_long": GOOD + "A" * 400,
 }
 
 
@@ -20,7 +22,7 @@ def refused_clients(code, count):
     clients = []
     for _ in range(count):
         clients.append(Client())
-        assert clients[-1].ask(REFUSED_LINES[code]).startswith(f"error {code} ")
+        assert clients[-1].ask(REFUSED_LINES[code]).split()[1] == code
     return clients
 
 
@@ -46,10 +48,26 @@ def check_refused(code, count, comes_first):
             time.sleep(0.1)
 
 
+def check_not_reading(line_count):
+    """Their replies fill their sockets, so the broker may be blocked, or unable to say goodbye."""
+    with running_broker(STET_MEMORY="32M"):
+        refused = [Client(narrow=True) for _ in range(8)]
+        for client in refused:
+            client.socket.sendall(b"current\n" * line_count)
+        time.sleep(0.5)
+        editors = fill_places()
+        publishers = [Client() for _ in range(8)]
+        for publisher in publishers:
+            assert publisher.ask(f"login {TOKEN}") == "welcome press", line_count
+        assert publishers[0].ask("rule email: One word.") == f"ruled 1 {len(editors)}"
+
+
 def main():
     for code in REFUSED_LINES:
         for count, comes_first in [(8, False), (8, True), (300, False), (300, True)]:
             check_refused(code, count, comes_first)
+    for line_count in [50, 200, 1000, 4000]:
+        check_not_reading(line_count)
 
 
 if __name__ == "__main__":

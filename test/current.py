@@ -35,6 +35,11 @@ def check_asking_among_rulings():
 
 def check_flood_of_asking():
     """Every place but one is taken by an editor who asks and asks, and doesn't read."""
+
+    def check_answers(editor):
+        numbers = [int(editor.read().removeprefix("current ")) for _ in range(8000)]
+        assert numbers == sorted(numbers) and numbers[-1] <= 20
+
     with running_broker(STET_MEMORY="32M"):
         publisher, ann = Publisher(), Editor(filter_of("zzz"))
         flooding = [Editor(filter_of("email"), narrow=True) for _ in range(119)]
@@ -46,9 +51,11 @@ def check_flood_of_asking():
         for number in range(1, 21):
             assert ann.read() == f"ruling {number} zzz: A."
         assert ann.read() == "current 20"
-        for editor in flooding:
-            numbers = [int(editor.read().removeprefix("current ")) for _ in range(8000)]
-            assert numbers == sorted(numbers) and numbers[-1] <= 20
+
+        # A narrow socket may wait for TCP's next retry, which takes as long again as it has been
+        # blocked. Read one after another, they would double that wait until some were reset.
+        with ThreadPoolExecutor(len(flooding)) as pool:
+            list(pool.map(check_answers, flooding))
         assert publisher.ask("report") == "editors 120 overfull 0"
 
 

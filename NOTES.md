@@ -32,8 +32,9 @@ A withdrawal is delivered as a ruling is, so what's said here of delivering ruli
 - Memory is short when the filters, the waiting rulings, 64 KB for each connection and the forms of the command in hand would come to 70% of it. That's checked at each new connection, `subscribe`, `rule`, `withdraw` and `forms`. Memory is freed by the page, so many editors may have to give way at once, above all for a long spelling.
 - The editor who is furthest behind is the one with the most rulings waiting, whatever their sizes. One who has left, but is still being sent what they're owed, gives way like any other.
 - An editor holds their place until their connection ends. The 60 s to finish reading also go for one who has been sent any entry, and is then closed for another reason, such as `bad_command` or `too_long`. A shutdown ends those at once.
+- A newcomer can't be told from a publisher until its first line has arrived. So at a full broker, a publisher may get `bye full` at a moment when eight others are still sending theirs.
 - Refused connections also leave while fewer than 4 connections are free, as when many publishers are logged in. One that isn't reading is reset, with no `bye full`.
-- A connection that's closed before it was sent any entry has 2 s to read the last line. If it has no place and no login, that ends as soon as its room is needed.
+- An editor whose connection is closed before they were sent any entry has 2 s to read the last line. If they have no place, that ends as soon as their room is needed.
 - Once three quarters of the connections are taken, a public address that holds many of them is refused more, even for a publisher. Local and private addresses aren't limited.
 - While memory is over half full, about a sixth of the connections may pause partway through a filter at once. The listener sends any more `bye full`.
 - If memory runs out altogether, any connection may be reset, and the rulings that it was owed are lost.

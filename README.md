@@ -50,7 +50,7 @@ SPELLINGS is 1 to 8 words or phrases of up to 100 bytes, as in `color, colour`. 
 
 A filter is overfull at about 26,000 different words and pairs, and then gets many rulings that it doesn't need. The cure is to divide the chapters among several connections.
 
-A refusal is `error CODE ADVICE`. Where there's room (see Places), the connection stays open after `bad_name`, `bad_filter`, `bad_spelling`, `bad_ruling`, `bad_since`, `no_ruling`, `not_saved`, `not_logged_in`, `not_subscribed` and `full`, and is closed after `bad_command`, `bad_token` and `try_later`. The broker may also end it with `bye` and one of `shutdown`, `behind`, `idle`, `too_long` and `full`.
+A refusal is `error CODE ADVICE`. If there's room (see Places), the connection stays open after `bad_name`, `bad_filter`, `bad_spelling`, `bad_ruling`, `bad_since`, `no_ruling`, `not_saved`, `not_logged_in`, `not_subscribed` and `full`. It's closed after `bad_command`, `bad_token` and `try_later`. The broker may also end it with `bye` and one of `shutdown`, `behind`, `idle`, `too_long` and `full`.
 
 ### The sheet
 Rulings and withdrawals are the sheet's *entries*, and each takes the next number. An entry is saved before anyone is told of it, and numbers carry on after a restart or a crash. One that can't be saved gets `error not_saved`. It may yet be on the sheet after a restart, so a publisher should then look at `sheet` before sending it again.
@@ -106,7 +106,7 @@ The broker allows four connections for each MB that it may use (`STET_MEMORY`, o
 
 A `subscribe` that finds no place gets `bye full` and is closed. If the connection has logged in, it gets `error full` and stays open. An editor who has a place may always replace their filter, and never loses the place to a newcomer. One who has given way (see below) holds it until their connection ends, so for a minute or two a newcomer may be refused while `report` counts fewer editors.
 
-A connection that was refused, and has neither subscribed nor logged in, stays open only while there's room. Such connections and the editors together leave those 8 free, and the earliest to be refused gets `bye full` and is closed when they wouldn't. So when every place is held, `bye full` comes straight after the error.
+A connection that was refused, and has neither subscribed nor logged in, stays open only while there's room. Whenever such connections and the editors would together take one of the 8, the earliest to be refused gets `bye full` and is closed. So when every place is held, `bye full` comes straight after the error.
 
 ### Falling behind
 An editor who stops reading holds up nobody else, and waiting rulings never get a `rule` or a `subscribe` refused. Instead, that editor may lose their subscription:
@@ -148,7 +148,7 @@ Each editor's filter is a leaf of a balanced binary tree, and each branch holds 
 ## What's proved, and what's tested
 The proofs cover calls that return, so they say nothing of a panic or of memory running out. They trust Stet's libraries for base64, SHA-256, files, sockets and checking a token. What they say of routing and delivering a ruling goes for a withdrawal too.
 
-The proofs cover one run of the broker. Reading the sheet back from its file is only tested. So it's only tested that a restart or a crash loses no entry, uses no number again, and brings back no withdrawn ruling, and that a damaged sheet is left alone.
+The proofs cover one run of the broker. Reading the sheet back from its file is only tested. So it's only tested that a restart or a crash loses no entry, uses no number again, and brings back no withdrawn ruling. So is that a damaged sheet is left alone.
 
 Proved:
 - **Making a filter.** A text's filter has just the bits that step 3 gives for the terms that were found in it. So it contains any form whose terms were all found. `fingerprint` prints it only for UTF-8 that has a term and no zero byte. Finding the terms is only tested.

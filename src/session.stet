@@ -301,7 +301,8 @@ fn Session.converse(
   }
 }
 
-// A client with no place and no login may then have to leave, so that a publisher can get in.
+// Sends an error or a last line. A client with no place and no login may then have to leave, so
+// that a publisher can get in.
 fn Session.send_refusal(self, edit connection: listener.Connection, line: Str) {
   if @publisher is none {
     shared_state.change(Shared, (state, tx) => state.note_refusal(edit tx, @id))

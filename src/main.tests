@@ -935,7 +935,7 @@ fn standing_rulings(connection: Str) -> List<Text> {
 fn repair_after_torn_write(since: scenarios.Checkpoint) {
   if scenarios.program_is_running() { return }
   sheet = saved_sheet()
-  expect sheet.has(0)
+  expect sheet.has(0) and since.exit_codes() == [1]
   logged = since.log_lines().filter_map(line => line.cut_text("damaged after entry ").1?.to_int())
   good_lines = sheet.lines()[..logged.last() else panic("it logs the last good number")]
   write_file(sheet_path, good_lines.map(line => "{line}\n").join(""))

@@ -935,7 +935,8 @@ fn standing_rulings(connection: Str) -> List<Text> {
 fn repair_after_torn_write(since: scenarios.Checkpoint) {
   if scenarios.program_is_running() { return }
   sheet = saved_sheet()
-  expect sheet.has(0) and since.exit_codes() == [1]
+  expect sheet.has(0)
+  expect Set.of(since.exit_codes()).keys() == [1]  // A simulation may try to start it many times.
   logged = since.log_lines().filter_map(line => line.cut_text("damaged after entry ").1?.to_int())
   good_lines = sheet.lines()[..logged.last() else panic("it logs the last good number")]
   write_file(sheet_path, good_lines.map(line => "{line}\n").join(""))
@@ -960,9 +961,15 @@ test "whatever fails, a ruling that anyone was told of stays on the sheet, with 
     })
 
     repair_after_torn_write(since)
+    wait(10s)  // A slow save may still be under way.
     var told: List<Text> = ["1 email: Early."]
-    for at, reply in replies {
-      if reply.words().list() is ["ruled", number, _] { told.push("{number} {rulings[at].1}") }
+
+    // On a slow disk, a receipt may only arrive after its publisher's next command.
+    for (publisher, heard) in [("pat", replies[0] + replies[2]), ("sam", replies[1])] {
+      sent = rulings.filter(((name, _)) => name == publisher)
+      for at, reply in heard.lines() {
+        if reply.words().list() is ["ruled", number, _] { told.push("{number} {sent[at].1}") }
+      }
     }
 
     for line in receive("ann").lines() {

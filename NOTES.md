@@ -33,7 +33,7 @@ A withdrawal is delivered as a ruling is, so what's said here of delivering ruli
 - The editor who is furthest behind is the one with the most rulings waiting, whatever their sizes. One who has left, but is still being sent what they're owed, gives way like any other.
 - An editor holds their place until their connection ends. The 60 s to finish reading also go for one who has been sent any entry, and is then closed for another reason, such as `bad_command` or `too_long`. A shutdown ends those at once.
 - A newcomer can't be told from a publisher until its first line has arrived. So at a full broker, a publisher may get `bye full` at a moment when eight others are still sending theirs.
-- Refused connections also leave while fewer than 4 connections are free, as when many publishers are logged in. One that isn't reading is reset, with no `bye full`.
+- Refused connections also leave while fewer than 4 connections are free, as when many publishers are logged in. One that's first refused while 70% of the memory is in use leaves at once. One that isn't reading is reset, with no `bye full`.
 - An editor whose connection is closed before they were sent any entry has 2 s to read the last line. If they have no place, that ends as soon as their room is needed.
 - Once three quarters of the connections are taken, a public address that holds many of them is refused more, even for a publisher. Local and private addresses aren't limited.
 - While memory is over half full, about a sixth of the connections may pause partway through a filter at once. The listener sends any more `bye full`.

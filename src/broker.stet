@@ -152,9 +152,13 @@ pub fn Broker.connect(edit self, edit tx: Tx) -> EditorId {
 
 // Notes that a connection with no login was refused, or is being closed. One that has a place is
 // safe.
-pub fn Broker.note_refusal(edit self, edit tx: Tx, id: EditorId) {
-  if not @outboxes.has(id) and not @refused.has(id) { @refused.push_back(id) }
+// Returns false if there's no memory for the note, so that the connection can't stay.
+pub fn Broker.note_refusal(edit self, edit tx: Tx, id: EditorId, has_memory: Bool) -> Bool {
+  if @outboxes.has(id) or @refused.has(id) { return true }
+  if not has_memory { return false }
+  @refused.push_back(id)
   @wake_first_refused(edit tx)
+  true
 }
 
 pub fn Broker.forget_refusal(edit self, edit tx: Tx, id: EditorId) {

@@ -1300,6 +1300,23 @@ test "refused editors leave in turn as room is needed, but not once they subscri
   })
 }
 
+test "a shortage of memory resets nobody who is refused, and keeps no publisher out" {
+  with_server(() => {
+    for name in ["ann", "pat", "bob", "cy"] { expect send(name, "current\n") == not_subscribed }
+
+    runtime.simulate_memory_shortage(true)
+    log_in("pat")
+    log_in("sam")
+    close("bob")
+    expect send("cy", "current\n") == not_subscribed
+    expect send("ann", "goodbye\n") == "error bad_command that isn't a command\n"
+    expect send("dee", "current\n") == "{not_subscribed}bye full\n"
+    expect send("eve", "goodbye\n") == "error bad_command that isn't a command\n"
+    expect send("fay", "x".repeat(44_002)) == "bye too_long\n"
+    expect send("pat", "rule pear: A.\n") == "ruled 1 0\n"
+  })
+}
+
 const long_text = "x: ".pad_end(2000, '.')
 
 fn ruling_lines(first: Int, last: Int, text: Str) -> Text {

@@ -139,8 +139,10 @@ fn Session.dismiss(self, edit connection: listener.Connection, interruption: lis
     return
   }
 
-  @send_refusal(edit connection, if interruption is some(reason) { goodbye(reason) } else { "" })
-  hang_up(edit connection, @id, if has_heard { reading_time } else { options.close_wait })
+  last_line = if interruption is some(reason) { goodbye(reason) } else { "" }
+  may_stay = @send_refusal(edit connection, last_line)
+  time = if has_heard { reading_time } else if may_stay { options.close_wait } else { 0s }
+  hang_up(edit connection, @id, time)
 }
 
 // Ends any subscription, and sends the entries that it's owed. Returns true if the editor was
@@ -287,8 +289,9 @@ fn Session.converse(
     reply = @run(protocol.parse(line), edit connection, publishers, file) catch Refusal(refusal) {
       // A refused editor mustn't keep one of the connections that are left for publishers.
       if refusal is :full and @publisher is none { fail listener.EndReason.full }
-      @send_refusal(edit connection, "error {refusal.name} {refusal.advice}\n")
+      may_stay = @send_refusal(edit connection, "error {refusal.name} {refusal.advice}\n")
       if refusal.closes { return }
+      if not may_stay { fail listener.EndReason.full }
       continue
     }
 
@@ -302,11 +305,11 @@ fn Session.converse(
 }
 
 // Sends an error or a last line. A client with no place and no login may then have to leave, so
-// that a publisher can get in.
-fn Session.send_refusal(self, edit connection: listener.Connection, line: Str) {
-  if @publisher is none {
-    shared_state.change(Shared, (state, tx) => state.note_refusal(edit tx, @id))
-  }
+// that a publisher can get in. Returns false if they can't stay at all.
+fn Session.send_refusal(self, edit connection: listener.Connection, line: Str) -> Bool {
+  has_memory = config.has_memory_for_growth()
+  may_stay = @publisher is not none
+    or shared_state.change(Shared, (state, tx) => state.note_refusal(edit tx, @id, has_memory))
 
   // One who isn't reading can't be told to leave, and is reset.
   tasks.cancel_when(
@@ -319,6 +322,8 @@ fn Session.send_refusal(self, edit connection: listener.Connection, line: Str) {
       _ = broker.has_news(@id).wait_until(forever, () => must_leave(@id))
     },
   )
+
+  may_stay
 }
 
 // A client that has subscribed or logged in may be silent for as long as it likes.

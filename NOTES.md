@@ -4,27 +4,21 @@
 None.
 
 ## Rules that must always hold
-1. If my filter contains any listed form of a ruling that's made while I'm subscribed, I get that ruling, once.
+"I" is an editor. A withdrawal is delivered as a ruling is, so what's said here of delivering rulings goes for withdrawals too.
+
+1. If my filter contains any listed form of a ruling that's made while I'm subscribed, I get that ruling, once. No entry is sent twice on one connection, even by a catch-up.
 2. I get no ruling unless my filter contains one of its forms.
 3. If my chapter uses a form, as README.md divides words, the filter that's made from my chapter contains it.
 4. Every branch of the tree equals the bitwise union of the filters beneath it.
 5. Regrouping never changes who receives a ruling, and nor does another editor's coming or going.
 6. If my filter is overfull I'm told so, and I still get my rulings.
-7. An editor who stops reading holds up nobody else. However many editors subscribe, and however far behind they fall, a publisher can log in and rule, and the editors who are reading get their rulings, once.
-8. I never miss a ruling unawares. What I get has no hole in it, and if it stops short I get `bye behind` or my connection is reset.
-9. When I get `current M`, after a catch-up or by asking, this connection has been sent every standing ruling and every withdrawal from above my N up to M that concerns my filter, once. If I sent that filter without `since`, my N is what the sheet's last number was then. Nothing falls between the catch-up and what follows it, or comes in both.
-10. Once anyone has been told of a ruling or a withdrawal, it survives a crash, and its number never means anything else.
-11. No catch-up gives me a ruling that was withdrawn before I asked.
-12. No entry is sent twice on one connection.
-13. A catch-up holds up nobody else, even if its editor stops reading, and its length alone never puts me behind.
-14. No filter, editor's name or token is saved.
-15. The M that I get by asking is never above the sheet's last number, or below a number that anyone was told of before I asked.
-16. My asking for `current` changes nothing on the sheet, or for anybody else.
-17. The broker never removes or overwrites a whole entry on the sheet, except its own that nobody was told of.
-18. A broker that's killed at any moment starts again by itself, with every entry that anyone was told of.
-19. Editors who were refused never keep a publisher out.
-
-A withdrawal is delivered as a ruling is, so what's said here of delivering rulings goes for withdrawals too.
+7. No editor holds up anybody else by not reading, by catching up or by staying after a refusal. However many there are, and however far behind they fall, a publisher can log in and rule, and the editors who are reading get their rulings.
+8. I never miss a ruling unawares. What I get has no hole in it, and if it stops short I get `bye behind` or my connection is reset. The exception is a kill or a SIGHUP, which can end it with an ordinary close, partway through a line.
+9. When I get `current M`, after a catch-up or by asking, this connection has been sent every standing ruling and every withdrawal from above my N up to M that concerns my filter. If I sent that filter without `since`, my N is what the sheet's last number was then. Nothing falls between the catch-up and what follows it. The M that I get by asking is never above the sheet's last number, or below a number that anyone was told of before I asked.
+10. Once anyone has been told of an entry, it survives a crash, and its number never means anything else. A broker that's killed at any moment starts again with no repair. It never removes or overwrites a whole entry, except its own that nobody was told of.
+11. No catch-up gives me a ruling that was withdrawn before I asked, and its length alone never puts me behind.
+12. My asking for `current` changes nothing on the sheet, or for anybody else.
+13. No filter, editor's name or token is saved.
 
 ## Other rules
 - A subscription lasts as long as its connection. So does the broker's memory of what it has sent, so a new connection may be sent an entry again.

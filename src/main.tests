@@ -14,12 +14,31 @@ with scenarios
 
 const token = "a-token-for-these-tests"
 
-fn with_server(scenario: fn()) {
+const bad_command = "error bad_command that isn't a command\n"
+const bad_token = "error bad_token that isn't a publisher's token\n"
+
+fn run_server(program: concurrent fn() -> u8, scenario: fn()) {
   scenarios.run(
-    main,
+    program,
     settings: ["PUBLISHERS=press:{token}", "serve", "--listen", "127.0.0.1:8090"],
     scenario,
   )
+}
+
+fn with_server(scenario: fn()) { run_server(main, scenario) }
+
+// This one has four places for editors.
+fn with_small_server(scenario: fn()) { run_server(serve_twelve_connections, scenario) }
+
+fn serve_twelve_connections() -> u8 {
+  {
+    :serve(given) = cli.read<Action>("rulings") else return 2
+    serve(given.listen, listener.Options { ..session.options, max_connections: 12 })
+  } catch _ {
+    return 1
+  }
+
+  0
 }
 
 // Sends text on the named connection, which stays open, and returns what arrives within a second.
@@ -213,6 +232,24 @@ fn send_until(connection: Str, text: Str, ending: Str) -> Text {
     .utf8_lossy()
 }
 
+// Has Pat make the rulings from `first` to `last`, each of which reaches that many editors.
+fn make_rulings(first: Int, last: Int, text: Str, recipient_count: Int) {
+  receipts = List.filled_by(last - first + 1, i => "ruled {first + i} {recipient_count}\n").join("")
+  expect send_until("pat", "rule {text}\n".repeat(last - first + 1), receipts) == receipts
+}
+
+// Returns Pat's receipts, for a test that can't know whom each ruling will reach.
+fn rule_hundred_times(text: Str) -> Text {
+  send_until("pat", "rule {text}\n".repeat(100) + "report\n", "overfull 0\n")
+}
+
+// Unlike a named connection, this reads nothing until the test does.
+fn connect_and_send(text: Str) -> net.Conn {
+  connection = net.connect("127.0.0.1", 8090)
+  connection.add(text)
+  connection
+}
+
 test "an editor who stops reading delays nobody, and is told where their rulings end" {
   with_server(() => {
     subscribe("stalled", "x")
@@ -220,14 +257,14 @@ test "an editor who stops reading delays nobody, and is told where their rulings
     log_in("pat")
     text = "x: ".pad_end(300, '.')
     for first in 1..1500 by 100 {
-      _ = send_until("pat", "rule {text}\n".repeat(100) + "report\n", "overfull 0\n")
-      expect receive("ann") == List.filled_by(100, i => "ruling {first + i} {text}\n").join("")
+      _ = rule_hundred_times(text)
+      expect receive("ann") == ruling_lines(first, first + 99, text)
     }
 
     heard = send_until("stalled", "", "bye behind\n")
     count = heard.count("ruling ")
     expect 1000 < count < 1500
-    expect heard == List.filled_by(count, i => "ruling {i + 1} {text}\n").join("") + "bye behind\n"
+    expect heard == ruling_lines(1, count, text) + "bye behind\n"
     expect send("pat", "report\n") == "editors 1 overfull 0\n"
   })
 }
@@ -245,7 +282,7 @@ type Ending = half_close | shutdown | bad_command | too_long
 table Ending.last_line(self) -> Str {
   :half_close  => ""
   :shutdown    => "bye shutdown\n"
-  :bad_command => "error bad_command that isn't a command\n"
+  :bad_command => bad_command
   :too_long    => "bye too_long\n"
 }
 
@@ -270,15 +307,11 @@ fn end_and_read(connection: net.Conn, ending: Ending) -> Text {
 test "an editor who has missed rulings is told so, however their connection ends" {
   ending = each(Ending.all)
   with_server(() => {
-    stalled = net.connect("127.0.0.1", 8090)
-    stalled.add(subscription("stalled", "x"))
+    stalled = connect_and_send(subscription("stalled", "x"))
     log_in("pat")
     text = "x: ".pad_end(300, '.')
     var count = 0
-    for _ in 0..15 {
-      count += send_until("pat", "rule {text}\n".repeat(100) + "report\n", "overfull 0\n")
-        .count(" 1\n")
-    }
+    for _ in 0..15 { count += rule_hundred_times(text).count(" 1\n") }
 
     expect 1000 < count < 1500
     heard = end_and_read(stalled, ending)
@@ -292,12 +325,10 @@ test "an editor who has missed rulings is told so, however their connection ends
 test "an editor who gives way is told so, however their connection ends" {
   ending = each(Ending.all)
   with_server(() => {
-    stalled = net.connect("127.0.0.1", 8090)
-    stalled.add(subscription("stalled", "x"))
+    stalled = connect_and_send(subscription("stalled", "x"))
     subscribe("ann", "y")
     log_in("pat")
-    text = "x: ".pad_end(2000, '.')
-    _ = send_until("pat", "rule {text}\n".repeat(100), "ruled 100 1\n")
+    make_rulings(1, 100, long_text, recipient_count: 1)
 
     runtime.simulate_memory_shortage(true)
     expect send("pat", "rule x, y: A.\nreport\n") == "ruled 101 1\neditors 1 overfull 0\n"
@@ -308,10 +339,7 @@ test "an editor who gives way is told so, however their connection ends" {
     heard = end_and_read(stalled, ending)
     count = heard.count("ruling ")
     expect 0 < count < 100
-    expect heard
-      == "subscribed\n"
-        + List.filled_by(count, i => "ruling {i + 1} {text}\n").join("")
-        + "bye behind\n"
+    expect heard == "subscribed\n{ruling_lines(1, count, long_text)}bye behind\n"
   })
 }
 
@@ -322,7 +350,7 @@ test "publishers who rule at once in a shortage cost a reading editor nothing" {
     for name in ["pat", "sam"] { log_in(name) }
 
     subscribe("ann", "y")
-    _ = send_until("pat", "rule {"x: ".pad_end(2000, '.')}\n".repeat(100), "ruled 100 1\n")
+    make_rulings(1, 100, long_text, recipient_count: 1)
     runtime.simulate_memory_shortage(true)
     replies =
       simulate(only: [], () => tasks.map(["pat", "sam"], name => send(name, "rule x, y: A.\n")))
@@ -333,13 +361,12 @@ test "publishers who rule at once in a shortage cost a reading editor nothing" {
 
 test "an editor who blocks writes for 60 s is reset, and leaves the tree" {
   with_server(() => {
-    stalled = net.connect("127.0.0.1", 8090)
-    stalled.add(subscription("stalled", "x"))
+    stalled = connect_and_send(subscription("stalled", "x"))
     subscribe("ann", "y")
     log_in("pat")
 
     // That's more than a socket holds, and far less than fills an outbox.
-    _ = send_until("pat", "rule {"x: ".pad_end(2000, '.')}\n".repeat(100), "ruled 100 1\n")
+    make_rulings(1, 100, long_text, recipient_count: 1)
     wait(58s)
     expect send("pat", "report\nrule x: A.\n") == "editors 2 overfull 0\nruled 101 1\n"
     wait(3s)
@@ -353,11 +380,9 @@ test "an editor who blocks writes for under 60 s loses nothing" {
   with_server(() => {
     subscribe("slow", "x")
     log_in("pat")
-    text = "x: ".pad_end(2000, '.')
-    _ = send_until("pat", "rule {text}\n".repeat(100), "ruled 100 1\n")
+    make_rulings(1, 100, long_text, recipient_count: 1)
     wait(58s)
-    expect send_until("slow", "", "ruling 100 {text}\n")
-      == List.filled_by(100, i => "ruling {i + 1} {text}\n").join("")
+    expect send_until("slow", "", "ruling 100 {long_text}\n") == ruling_lines(1, 100, long_text)
   })
 }
 
@@ -368,7 +393,7 @@ test "an editor whose connection is reset leaves the tree, whatever it was doing
     subscribe("stalled", "pears, x")
     expect send("mid_line", "subscribe mid_line AAAA") == ""
     log_in("pat")
-    _ = send_until("pat", "rule {"x: ".pad_end(2000, '.')}\n".repeat(100), "ruled 100 1\n")
+    make_rulings(1, 100, long_text, recipient_count: 1)
     expect send("pat", "report\n") == "editors 3 overfull 0\n"
 
     fake_net.reset_connections()
@@ -589,7 +614,7 @@ test "an outsider learns nothing of another editor's chapter, or of the token" {
       == "subscribed\nruling 2 pear: B.\n"
         + "error not_logged_in only a publisher may do that\n".repeat(3)
         + "error bad_filter a filter is 32768 bytes, in base64\n"
-        + "error bad_token that isn't a publisher's token\n"
+        + bad_token
     expect since.places_reached(near_miss).is_empty()
   })
 }
@@ -613,7 +638,7 @@ test "a publisher's commands need a login on the same connection" {
 test "a wrong token closes the connection" {
   with_server(() => {
     reply = write_bytes("stranger", "login guess\nlogin {token}\n", 1s)
-    expect reply.bytes() == "error bad_token that isn't a publisher's token\n"
+    expect reply.bytes() == bad_token
     expect reply.is_closed()
   })
 }
@@ -621,23 +646,21 @@ test "a wrong token closes the connection" {
 // A named connection comes from this machine, whose guesses aren't limited.
 fn log_in_from(address: Str, guess: Str) -> Text {
   fake_net.at(address)
-  connection = net.connect("127.0.0.1", 8090)
-  connection.add("login {guess}\nreport\ngoodbye\n")
+  connection = connect_and_send("login {guess}\nreport\ngoodbye\n")
   read_to_end(connection)
 }
 
 test "an address that guesses too often is refused for a while, but nobody else is" {
   with_server(() => {
     guesser = "93.184.216.34"
-    wrong = "error bad_token that isn't a publisher's token\n"
-    for i in 0..30 { expect log_in_from(guesser, "guess{i}") == wrong }
+    for i in 0..30 { expect log_in_from(guesser, "guess{i}") == bad_token }
 
     expect log_in_from(guesser, "guess")
       == "error try_later there have been too many wrong tokens\n"
     expect log_in_from(guesser, token).starts_with("welcome press\neditors 0 overfull 0\n")
-    expect log_in_from("93.184.216.35", "guess") == wrong
+    expect log_in_from("93.184.216.35", "guess") == bad_token
     wait(2s)
-    expect log_in_from(guesser, "guess") == wrong
+    expect log_in_from(guesser, "guess") == bad_token
   })
 }
 
@@ -686,7 +709,7 @@ test "a line that isn't a command closes the connection" {
   line = lines[each(0..8)]
   with_server(() => {
     reply = write_bytes("stranger", concat([line, "\nsubscribe ann AAAA\n"]), 1s)
-    expect reply.bytes() == "error bad_command that isn't a command\n"
+    expect reply.bytes() == bad_command
     expect reply.is_closed()
   })
 }
@@ -795,7 +818,7 @@ test "a broker doesn't start on a damaged sheet, and leaves it alone" {
 test "a broker doesn't start on a sheet whose last block was zeroed" {
   with_server(() => {
     log_in("pat")
-    _ = send_until("pat", "rule pear: A.\n".repeat(100), "ruled 100 0\n")
+    make_rulings(1, 100, "pear: A.", recipient_count: 0)
     send_sigterm()
     intact = "{saved_sheet()[..saved_sheet().size - 512]}"
     expect_no_start(intact + "\u{0}".repeat(512), intact.count("\n"))
@@ -991,10 +1014,9 @@ test "a sheet that can't be read ends with a reset" {
   with_server(() => {
     log_in("pat")
     expect send("pat", "rule pear: A.\n") == "ruled 1 0\n"
-    write_file("data/sheet.log", "x".repeat(100))
+    write_file(sheet_path, "x".repeat(100))
     since = checkpoint()
-    connection = net.connect("127.0.0.1", 8090)
-    connection.add("login {token}\nsheet\ngoodbye\n")
+    connection = connect_and_send("login {token}\nsheet\ngoodbye\n")
     expect read_to_end(connection) fails _
     expect since.was_logged("can't read the sheet: the sheet is damaged after entry 0")
   })
@@ -1060,15 +1082,13 @@ test "whatever fails, a withdrawal that anyone was told of stays on the sheet" {
 test "a publisher who is slow to read the sheet gets it as it was, and holds up nobody" {
   with_server(() => {
     log_in("pat")
-    text = "x: ".pad_end(2000, '.')
-    _ = send_until("pat", "rule {text}\n".repeat(100), "ruled 100 0\n")
-    slow = net.connect("127.0.0.1", 8090)
-    slow.add("login {token}\nsheet\n")
+    make_rulings(1, 100, long_text, recipient_count: 0)
+    slow = connect_and_send("login {token}\nsheet\n")
     wait(1s)
     expect send("pat", "withdraw 100\nrule x: B.\n") == "withdrew 101 0\nruled 102 0\n"
     expect end_and_read(slow, :half_close)
       == "welcome press\nsheet 100\n"
-        + List.filled_by(100, i => "standing {i + 1} {text}\n").join("")
+        + List.filled_by(100, i => "standing {i + 1} {long_text}\n").join("")
   })
 }
 
@@ -1163,26 +1183,6 @@ test "a refused editor stays connected where there's room, and can try again" {
   })
 }
 
-// That leaves four places for editors.
-fn serve_twelve_connections() -> u8 {
-  {
-    :serve(given) = cli.read<Action>("rulings") else return 2
-    serve(given.listen, listener.Options { ..session.options, max_connections: 12 })
-  } catch _ {
-    return 1
-  }
-
-  0
-}
-
-fn with_small_server(scenario: fn()) {
-  scenarios.run(
-    serve_twelve_connections,
-    settings: ["PUBLISHERS=press:{token}", "serve", "--listen", "127.0.0.1:8090"],
-    scenario,
-  )
-}
-
 type Mistake = bad_since | bad_name | bad_filter | not_subscribed | not_logged_in
 
 fn Mistake.line(self) -> Text {
@@ -1236,8 +1236,7 @@ fn Lobby.follow(edit self, arrival: Arrival) {
       @refused.push(name)
     }
     :refused_and_not_reading => {
-      connection = net.connect("127.0.0.1", 8090)
-      connection.add("current\n".repeat(2000))
+      connection = connect_and_send("current\n".repeat(2000))
       Net.keep_open(connection)
       @has_room = false
       wait(1s)
@@ -1309,9 +1308,9 @@ test "a shortage of memory resets nobody who is refused, and keeps no publisher 
     log_in("sam")
     close("bob")
     expect send("cy", "current\n") == not_subscribed
-    expect send("ann", "goodbye\n") == "error bad_command that isn't a command\n"
+    expect send("ann", "goodbye\n") == bad_command
     expect send("dee", "current\n") == "{not_subscribed}bye full\n"
-    expect send("eve", "goodbye\n") == "error bad_command that isn't a command\n"
+    expect send("eve", "goodbye\n") == bad_command
     expect send("fay", "x".repeat(44_002)) == "bye too_long\n"
     expect send("pat", "rule pear: A.\n") == "ruled 1 0\n"
   })
@@ -1326,9 +1325,8 @@ fn ruling_lines(first: Int, last: Int, text: Str) -> Text {
 // Makes 100 rulings, which is more than a socket holds, and starts a catch-up that isn't read.
 fn stall_in_catch_up() -> net.Conn {
   log_in("pat")
-  _ = send_until("pat", "rule {long_text}\n".repeat(100), "ruled 100 0\n")
-  stalled = net.connect("127.0.0.1", 8090)
-  stalled.add(subscription_since("stalled", "x", "0"))
+  make_rulings(1, 100, long_text, recipient_count: 0)
+  stalled = connect_and_send(subscription_since("stalled", "x", "0"))
   wait(1s)
   stalled
 }
@@ -1348,7 +1346,7 @@ test "a stalled catch-up holds up nobody, and is finished however its connection
 test "only the entries that are made during a catch-up can put an editor behind" {
   with_server(() => {
     stalled = stall_in_catch_up()
-    for _ in 0..10 { _ = send_until("pat", "rule x: A.\n".repeat(100), "00 1\n") }
+    for first in 101..1100 by 100 { make_rulings(first, first + 99, "x: A.", recipient_count: 1) }
 
     expect send("pat", "rule x: A.\n") == "ruled 1101 0\n"
     earlier = ruling_lines(1, 100, long_text)
@@ -1386,7 +1384,7 @@ fn read_past(connection: net.Conn, text: Str) {
 // Leaves an editor blocked on their old filter's rulings, with a revision that's yet to be read.
 fn stall_before_revision() -> net.Conn {
   stalled = stall_in_catch_up()
-  _ = send_until("pat", "rule {long_text}\n".repeat(100), "ruled 200 1\n")
+  make_rulings(101, 200, long_text, recipient_count: 1)
   stalled.add(subscription_since("stalled", "x y", "0"))
   read_past(stalled, "ruling 101 ")
   stalled
@@ -1405,7 +1403,7 @@ test "what's waiting for an old filter comes before the new one's catch-up, and 
 test "an editor who gives way as their revision is read gets no catch-up past the hole" {
   with_server(() => {
     stalled = stall_before_revision()
-    _ = send_until("pat", "rule {long_text}\n".repeat(100), "ruled 300 1\n")
+    make_rulings(201, 300, long_text, recipient_count: 1)
     read_past(stalled, "ruling 201 ")
     runtime.simulate_memory_shortage(true)
     expect send("pat", "rule y: A.\n") == "ruled 301 0\n"
@@ -1419,7 +1417,7 @@ test "a catch-up that can't be read is reset, with no current and nothing after 
   with_server(() => {
     stalled = stall_in_catch_up()
     expect send("pat", "rule x: Last.\n") == "ruled 101 1\n"
-    write_file("data/sheet.log", "")
+    write_file(sheet_path, "")
     var heard = List<u8>()
     is_reset = {
       while stalled.next() is some(bytes) { heard.extend(bytes) }
@@ -1484,7 +1482,7 @@ test "an editor can ask for the sheet's last number, through withdrawals and a c
     expect send("pat", "current\nreport\n") == "{not_subscribed}editors 2 overfull 0\n"
 
     reply = write_bytes("bob", "current 4\n", 1s)
-    expect reply.bytes() == "error bad_command that isn't a command\n" and reply.is_closed()
+    expect reply.bytes() == bad_command and reply.is_closed()
     expect send("pat", "rule email: No capital.\n") == "ruled 5 1\n"
     expect receive("ann") == "ruling 5 email: No capital.\n"
 
@@ -1516,10 +1514,10 @@ test "only a subscription that was accepted lets a connection ask, even a publis
 // 201, which were waiting then.
 fn stall_before_current() -> net.Conn {
   stalled = stall_in_catch_up()
-  _ = send_until("pat", "rule {long_text}\n".repeat(100), "ruled 200 1\n")
+  make_rulings(101, 200, long_text, recipient_count: 1)
   stalled.add("current\n")
   read_past(stalled, "ruling 101 ")
-  _ = send_until("pat", "rule {long_text}\n".repeat(100), "ruled 300 1\n")
+  make_rulings(201, 300, long_text, recipient_count: 1)
   read_past(stalled, "ruling 201 ")
   stalled
 }
@@ -1550,8 +1548,7 @@ test "an editor who gives way after asking gets no number past the hole" {
 // Makes rulings until one misses the only editor, and returns the number of the one before it.
 fn fill_outbox(text: Str = "x: A.") -> Int {
   loop {
-    for receipt in send_until("pat", "rule {text}\n".repeat(100) + "report\n", "overfull 0\n")
-        .lines() {
+    for receipt in rule_hundred_times(text).lines() {
       if receipt.words().list() is ["ruled", number, "0"] {
         return (number.to_int() else panic("that's a receipt")) - 1
       }
@@ -1595,8 +1592,7 @@ fn read_slowly(connection: net.Conn, size: Size, chatter: Str) -> Text {
 
 test "an editor who is behind, and asks for the current number as they read, gets it all" {
   with_server(() => {
-    ann = net.connect("127.0.0.1", 8090)
-    ann.add(subscription("ann", "email"))
+    ann = connect_and_send(subscription("ann", "email"))
     log_in("pat")
     text = "email: {"x".repeat(200)}"
     last = fill_outbox(text)
@@ -1609,8 +1605,8 @@ test "an editor who is behind, and asks for the current number as they read, get
 table Dismissal | last_words: Str {
   outbox_full   | "bye behind\n"
   gave_way      | "bye behind\n"
-  bad_command   | "error bad_command that isn't a command\n"
-  bad_token     | "error bad_token that isn't a publisher's token\n"
+  bad_command   | bad_command
+  bad_token     | bad_token
   too_long      | "bye too_long\n"
 }
 
@@ -1626,10 +1622,9 @@ test "however an editor is dismissed, what they send as they read costs them not
   set_time_limit(120s)
   dismissal = each(Dismissal.all)
   with_server(() => {
-    ann = net.connect("127.0.0.1", 8090)
-    ann.add(subscription("ann", "x"))
+    ann = connect_and_send(subscription("ann", "x"))
     log_in("pat")
-    _ = send_until("pat", "rule {long_text}\n".repeat(60), "ruled 60 1\n")
+    make_rulings(1, 60, long_text, recipient_count: 1)
     var owed = "subscribed\n{ruling_lines(1, 60, long_text)}"
     match dismissal {
       :outbox_full => owed += ruling_lines(61, fill_outbox(), "x: A.")
@@ -1706,11 +1701,11 @@ test "asking saves nothing, and makes nobody give way even when memory is short"
     subscribe("ann", "y")
     stalled = stall_in_catch_up()
     _ = send("pat", "rule x: A.\n".repeat(20))
-    saved = read_file("data/sheet.log")
+    saved = read_file(sheet_path)
     runtime.simulate_memory_shortage(true)
     expect send("ann", "current\n") == "current 120\n"
     runtime.simulate_memory_shortage(false)
-    expect read_file("data/sheet.log") == saved
+    expect read_file(sheet_path) == saved
     expect end_and_read(stalled, :half_close).ends_with(ruling_lines(101, 120, "x: A."))
   })
 }

@@ -5,17 +5,20 @@ import fake_net
 import runtime
 import sim
 import server/scenarios {
-  CommandResult, checkpoint, close, count_files_containing, kill, power_loss, read_file,
-  run_command, send_sigterm, set_disk_fault, start, wait, write_bytes, write_bytes_until,
-  write_file,
+  CommandResult, checkpoint, close, count_files_containing, kill, read_file, run_command,
+  send_sigterm, set_disk_fault, start, wait, write_bytes, write_file,
+}
+import ./scenes/helpers {
+  Stop, bad_command, bad_token, catch_up, connect_and_send, is_current_in_place, log_in,
+  make_rulings, not_saved, not_subscribed, read_to_end, receive, restart, ruling_lines, saved_sheet,
+  send, send_until, sheet_path, subscribe, subscribe_with_bits, subscription, subscription_since,
+  token,
+}
+import ./scenes/stalling {
+  Ending, end_and_read, fill_outbox, long_text, read_past, rule_hundred_times, stall_in_catch_up,
 }
 
 with scenarios
-
-const token = "a-token-for-these-tests"
-
-const bad_command = "error bad_command that isn't a command\n"
-const bad_token = "error bad_token that isn't a publisher's token\n"
 
 fn run_server(program: concurrent fn() -> u8, scenario: fn()) {
   scenarios.run(
@@ -25,10 +28,10 @@ fn run_server(program: concurrent fn() -> u8, scenario: fn()) {
   )
 }
 
-fn with_server(scenario: fn()) { run_server(main, scenario) }
+pub fn with_server(scenario: fn()) { run_server(main, scenario) }
 
 // This one has four places for editors.
-fn with_small_server(scenario: fn()) { run_server(serve_twelve_connections, scenario) }
+pub fn with_small_server(scenario: fn()) { run_server(serve_twelve_connections, scenario) }
 
 fn serve_twelve_connections() -> u8 {
   {
@@ -39,25 +42,6 @@ fn serve_twelve_connections() -> u8 {
   }
 
   0
-}
-
-// Sends text on the named connection, which stays open, and returns what arrives within a second.
-fn send(connection: Str, text: Str) -> Text {
-  write_bytes(connection, text, 1s).bytes().utf8_lossy()
-}
-
-fn receive(connection: Str) -> Text { send(connection, "") }
-
-fn log_in(connection: Str) {
-  expect send(connection, "login {token}\n") == "welcome press\n"
-}
-
-fn subscription(name: Str, chapter: Str) -> Text {
-  "subscribe {name} {Filter.of_text(chapter).encode()}\n"
-}
-
-fn subscribe(name: Str, chapter: Str) {
-  expect send(name, subscription(name, chapter)) == "subscribed\n"
 }
 
 test "a ruling reaches the editors whose chapters use any of its forms, once each" {
@@ -226,30 +210,6 @@ test "an editor who is counted as a recipient gets the ruling, even during a shu
   })
 }
 
-fn send_until(connection: Str, text: Str, ending: Str) -> Text {
-  write_bytes_until(connection, text, 10s, reply => reply.bytes().ends_with(ending))
-    .bytes()
-    .utf8_lossy()
-}
-
-// Has Pat make the rulings from `first` to `last`, each of which reaches that many editors.
-fn make_rulings(first: Int, last: Int, text: Str, recipient_count: Int) {
-  receipts = List.filled_by(last - first + 1, i => "ruled {first + i} {recipient_count}\n").join("")
-  expect send_until("pat", "rule {text}\n".repeat(last - first + 1), receipts) == receipts
-}
-
-// Returns Pat's receipts, for a test that can't know whom each ruling will reach.
-fn rule_hundred_times(text: Str) -> Text {
-  send_until("pat", "rule {text}\n".repeat(100) + "report\n", "overfull 0\n")
-}
-
-// Unlike a named connection, this reads nothing until the test does.
-fn connect_and_send(text: Str) -> net.Conn {
-  connection = net.connect("127.0.0.1", 8090)
-  connection.add(text)
-  connection
-}
-
 test "an editor who stops reading delays nobody, and is told where their rulings end" {
   with_server(() => {
     subscribe("stalled", "x")
@@ -267,41 +227,6 @@ test "an editor who stops reading delays nobody, and is told where their rulings
     expect heard == ruling_lines(1, count, text) + "bye behind\n"
     expect send("pat", "report\n") == "editors 1 overfull 0\n"
   })
-}
-
-// Fails if the connection is reset, which a named connection can't tell from a normal close.
-fn read_to_end(connection: net.Conn) -> Text {
-  var heard = List<u8>()
-  while connection.next() is some(bytes) { heard.extend(bytes) }
-
-  heard.utf8_lossy()
-}
-
-type Ending = half_close | shutdown | bad_command | too_long
-
-table Ending.last_line(self) -> Str {
-  :half_close  => ""
-  :shutdown    => "bye shutdown\n"
-  :bad_command => bad_command
-  :too_long    => "bye too_long\n"
-}
-
-fn end_and_read(connection: net.Conn, ending: Ending) -> Text {
-  match ending {
-    :half_close => _ = Net.shutdown(connection)
-    :shutdown => {}
-    :bad_command => connection.add("goodbye\n")
-    :too_long => connection.add("x".repeat(44_002))
-  }
-
-  (_, heard) = tasks.all(
-    () => if ending is :shutdown { send_sigterm() },
-    () => {
-      wait(1s)
-      read_to_end(connection)
-    },
-  )
-  heard
 }
 
 test "an editor who has missed rulings is told so, however their connection ends" {
@@ -416,11 +341,6 @@ test "an editor gets rulings while partway through sending a new filter" {
   })
 }
 
-fn subscribe_with_bits(name: Str, set_count: Size) -> Text {
-  filter = Filter.of(List.filled_by(set_count, i => bloom.Position(i)))
-  send(name, "subscribe {name} {filter.encode()}\n")
-}
-
 test "an overfull filter is reported to its editor, and to publishers until it's gone" {
   with_server(() => {
     expect subscribe_with_bits("ann", 87_381) == "subscribed\n"
@@ -446,8 +366,11 @@ test "an overfull filter still gets its rulings, once each" {
 }
 
 type Desk = ann | bob | cat
+
 type Fruit = pear | plum | fig
+
 type Chapter = about(Fruit) | about_both(Fruit, Fruit) | blank | everything
+
 type SmallNumber = Int where 0 <= it <= 3
 
 type Step =
@@ -733,18 +656,6 @@ test "a shutdown tells an editor, and doesn't wait for them" {
   })
 }
 
-type Stop = shutdown | kill | power_loss
-
-fn restart(stop: Stop) {
-  match stop {
-    :shutdown => send_sigterm()
-    :kill => kill()
-    :power_loss => power_loss()
-  }
-
-  start([])
-}
-
 test "the sheet and its numbers carry on after a restart" {
   stop = each(Stop.all)
   with_server(() => {
@@ -781,10 +692,6 @@ test "a broker that can't use its folder says so, and doesn't start" {
     expect since.was_logged("can't use the sheet's folder")
   })
 }
-
-const sheet_path = "data/sheet.log"
-
-fn saved_sheet() -> Text { read_file(sheet_path) else panic("there's a sheet") }
 
 // Stops the broker after two rulings and a withdrawal, and returns its sheet.
 fn make_three_entries() -> Text {
@@ -868,8 +775,6 @@ fn restart_with_empty_sheet() {
   start([])
   log_in("pat")
 }
-
-const not_saved = "error not_saved the broker couldn't save that on its disk\n"
 
 test "a backup that's restored under a running broker is left alone, until a restart takes it up" {
   restoring = each(Restoring.all)
@@ -1092,14 +997,6 @@ test "a publisher who is slow to read the sheet gets it as it was, and holds up 
   })
 }
 
-fn subscription_since(name: Str, chapter: Str, since: Str) -> Text {
-  "{subscription(name, chapter).trim()} since {since}\n"
-}
-
-fn catch_up(name: Str, chapter: Str, since: Int) -> Text {
-  send(name, subscription_since(name, chapter, "{since}"))
-}
-
 test "a late chapter hears what's news to it, through withdrawals and a crash" {
   chapter = "Two e-mails about the web site"
   revised = "A pear and an email"
@@ -1316,21 +1213,6 @@ test "a shortage of memory resets nobody who is refused, and keeps no publisher 
   })
 }
 
-const long_text = "x: ".pad_end(2000, '.')
-
-fn ruling_lines(first: Int, last: Int, text: Str) -> Text {
-  List.filled_by(last - first + 1, i => "ruling {first + i} {text}\n").join("")
-}
-
-// Makes 100 rulings, which is more than a socket holds, and starts a catch-up that isn't read.
-fn stall_in_catch_up() -> net.Conn {
-  log_in("pat")
-  make_rulings(1, 100, long_text, recipient_count: 0)
-  stalled = connect_and_send(subscription_since("stalled", "x", "0"))
-  wait(1s)
-  stalled
-}
-
 test "a stalled catch-up holds up nobody, and is finished however its connection ends" {
   ending = each(Ending.all)
   with_server(() => {
@@ -1370,15 +1252,6 @@ test "an editor gives way for what's made during a catch-up, and gets no hole" {
     expect end_and_read(stalled, :half_close)
       == "subscribed\n{ruling_lines(1, 100, long_text)}current 100\n{rest}"
   })
-}
-
-fn read_past(connection: net.Conn, text: Str) {
-  var heard = List<u8>()
-  while not heard.contains(text) {
-    heard.extend(connection.next() else panic("it's still open"))
-  }
-
-  wait(1s)
 }
 
 // Leaves an editor blocked on their old filter's rulings, with a revision that's yet to be read.
@@ -1431,14 +1304,6 @@ test "a catch-up that can't be read is reset, with no current and nothing after 
   })
 }
 
-// Whether it's rulings 1 to 4, with one `current` line that comes straight after its own ruling.
-fn is_current_in_place(heard: Str) -> Bool {
-  [1, 2, 3, 4].any(last => {
-    heard
-      == "{ruling_lines(1, last, "pear: A.")}current {last}\n{ruling_lines(last + 1, 4, "pear: A.")}"
-  })
-}
-
 test "nothing falls between a catch-up and what follows it, while everyone acts together" {
   with_server(() => {
     subscribe("bob", "pears")
@@ -1457,8 +1322,6 @@ test "nothing falls between a catch-up and what follows it, while everyone acts 
     }
   })
 }
-
-const not_subscribed = "error not_subscribed only an editor who is subscribed may ask that\n"
 
 test "an editor can ask for the sheet's last number, through withdrawals and a crash" {
   with_server(() => {
@@ -1543,17 +1406,6 @@ test "an editor who gives way after asking gets no number past the hole" {
     expect heard.ends_with(".\nbye behind\n")
     expect not heard.contains("ruling 300 ") and not heard.contains("current ")
   })
-}
-
-// Makes rulings until one misses the only editor, and returns the number of the one before it.
-fn fill_outbox(text: Str = "x: A.") -> Int {
-  loop {
-    for receipt in rule_hundred_times(text).lines() {
-      if receipt.words().list() is ["ruled", number, "0"] {
-        return (number.to_int() else panic("that's a receipt")) - 1
-      }
-    }
-  }
 }
 
 test "an editor whose outbox fills after asking gets the number that they asked at" {

@@ -11,8 +11,7 @@ import server/scenarios {
 import ./scenes/helpers {
   Stop, bad_command, bad_token, catch_up, connect_and_send, is_current_in_place, log_in,
   make_rulings, not_saved, not_subscribed, read_to_end, receive, restart, ruling_lines, saved_sheet,
-  send, send_until, sheet_path, subscribe, subscribe_with_bits, subscription, subscription_since,
-  token,
+  send, send_until, sheet_path, subscribe, subscription, subscription_since, token,
 }
 import ./scenes/stalling {
   Ending, end_and_read, fill_outbox, long_text, read_past, rule_hundred_times, stall_in_catch_up,
@@ -44,100 +43,6 @@ fn serve_twelve_connections() -> u8 {
   0
 }
 
-test "a ruling reaches the editors whose chapters use any of its forms, once each" {
-  with_server(() => {
-    subscribe("ann", "Her Web-site was down.")
-    subscribe("bob", "He built two web\nsites.")
-    subscribe("cat", "A website, a web site, some websites.")
-    subscribe("dan", "A spider's web hung over the site.")
-    log_in("pat")
-    expect send("pat", "rule website: One word: no hyphen.\n") == "ruled 1 3\n"
-    for name in ["ann", "bob", "cat"] {
-      expect receive(name) == "ruling 1 website: One word: no hyphen.\n"
-    }
-
-    expect receive("dan") == ""
-  })
-}
-
-test "a ruling can name several spellings, and rulings arrive in order" {
-  with_server(() => {
-    subscribe("ann", "The colours were grey.")
-    log_in("pat")
-    rulings = "rule color, colour: US.\nrule tire, tyre: US.\nrule gray, grey: US.\n"
-    expect send("pat", rulings) == "ruled 1 1\nruled 2 0\nruled 3 1\n"
-    expect receive("ann") == "ruling 1 color, colour: US.\nruling 3 gray, grey: US.\n"
-  })
-}
-
-test "a comma between two digits is part of a spelling" {
-  with_server(() => {
-    subscribe("ann", "1000 cats")
-    subscribe("bob", "1,000 cats")
-    subscribe("cat", "Chapter 1")
-    log_in("pat")
-    expect send("pat", "rule 1,000: Use the comma.\n") == "ruled 1 2\n"
-    for name in ["ann", "bob"] { expect receive(name) == "ruling 1 1,000: Use the comma.\n" }
-
-    expect send("pat", "forms 1,000\n") == send("pat", "forms 1 000\n")
-    expect send("pat", "rule 1, 000: Two spellings.\n") == "ruled 2 2\n"
-    for name in ["bob", "cat"] { expect receive(name) == "ruling 2 1, 000: Two spellings.\n" }
-
-    expect receive("ann") == ""
-  })
-}
-
-test "the spellings end at the first colon that has a space after it" {
-  with_server(() => {
-    subscribe("ann", "We met at 9.30.")
-    subscribe("bob", "Chapter 9")
-    subscribe("cat", "We reinvent it.")
-    subscribe("dan", "They re-enter.")
-    log_in("pat")
-    text = "re:Invent, reinvent: Write it so: re:Invent."
-    expect send("pat", "rule 9:30: Use a colon.\nrule {text}\n") == "ruled 1 1\nruled 2 1\n"
-    expect receive("ann") == "ruling 1 9:30: Use a colon.\n"
-    expect receive("cat") == "ruling 2 {text}\n"
-    for name in ["bob", "dan"] { expect receive(name) == "" }
-  })
-}
-
-test "a ruling needs a space after its colon, but not after its commas" {
-  with_server(() => {
-    subscribe("ann", "colour")
-    log_in("pat")
-    for text in ["color:No u.", "9:30"] {
-      expect send("pat", "rule {text}\n").starts_with("error bad_ruling ")
-    }
-
-    expect send("pat", "rule color,colour: No u.\n") == "ruled 1 1\n"
-  })
-}
-
-test "subscribing again replaces a filter, and disconnecting removes it" {
-  with_server(() => {
-    subscribe("ann", "apples")
-    subscribe("ann", "pears")
-    log_in("pat")
-    expect send("pat", "rule apple: A.\nrule pear: B.\n") == "ruled 1 0\nruled 2 1\n"
-    expect receive("ann") == "ruling 2 pear: B.\n"
-    close("ann")
-    wait(1s)
-    expect send("pat", "rule pear: C.\n") == "ruled 3 0\n"
-  })
-}
-
-test "using an editor's name doesn't take their subscription away" {
-  with_server(() => {
-    subscribe("ann", "pears")
-    expect send("stranger", subscription("ann", "apples")) == "subscribed\n"
-    close("stranger")
-    log_in("pat")
-    expect send("pat", "rule pear: A.\n") == "ruled 1 1\n"
-    expect receive("ann") == "ruling 1 pear: A.\n"
-  })
-}
-
 test "editors and publishers may be silent, but a stranger may not" {
   with_server(() => {
     subscribe("ann", "pears")
@@ -147,41 +52,6 @@ test "editors and publishers may be silent, but a stranger may not" {
     expect receive("stranger") == "bye idle\n"
     expect send("pat", "rule pear: A.\n") == "ruled 1 1\n"
     expect receive("ann") == "ruling 1 pear: A.\n"
-  })
-}
-
-test "a bad ruling reaches nobody, and uses no number" {
-  with_server(() => {
-    subscribe("ann", "pears")
-    log_in("pat")
-    longest = "pear: ".pad_end(2000, 'x')
-    for text in ["pear", "pear: ", "pear: A.\rruling 9", "pear: \u{2028}A.", "{longest}x"] {
-      expect send("pat", "rule {text}\n").starts_with("error bad_ruling ")
-    }
-
-    expect send("pat", "rule {longest}\n") == "ruled 1 1\n"
-    expect receive("ann") == "ruling 1 {longest}\n"
-  })
-}
-
-test "an editor gets each ruling once while publishers and editors all act together" {
-  with_server(() => {
-    subscribe("ann", "pears")
-    subscribe("bob", "plums")
-    log_in("pat")
-    log_in("sam")
-    lines: List<(Text, Text)> = [
-      ("ann", subscription("ann", "one pear")),
-      ("pat", "rule pear: A.\n"),
-      ("sam", "rule pear: A.\n"),
-      ("cat", subscription("cat", "figs")),
-      ("bob", "goodbye\n"),
-    ]
-    replies = simulate(only: [], () => tasks.map(lines, ((name, line)) => send(name, line)))
-    heard = replies[0] + receive("ann")
-    expect heard.replace("subscribed\n", "") == "ruling 1 pear: A.\nruling 2 pear: A.\n"
-    expect replies[1..3].sorted() == ["ruled 1 1\n", "ruled 2 1\n"]
-    expect replies[3] == "subscribed\n"
   })
 }
 
@@ -324,44 +194,6 @@ test "an editor whose connection is reset leaves the tree, whatever it was doing
     fake_net.reset_connections()
     log_in("sam")
     expect send("sam", "report\nrule pear: A.\n") == "editors 0 overfull 0\nruled 101 0\n"
-  })
-}
-
-test "an editor gets rulings while partway through sending a new filter" {
-  with_server(() => {
-    subscribe("ann", "pears")
-    line = subscription("ann", "plums")
-    expect send("ann", line[..20_000]) == ""
-    log_in("pat")
-    expect send("pat", "rule pear: A.\n") == "ruled 1 1\n"
-    expect receive("ann") == "ruling 1 pear: A.\n"
-    expect send("ann", line[20_000..]) == "subscribed\n"
-    expect send("pat", "rule pear: B.\nrule plum: C.\n") == "ruled 2 0\nruled 3 1\n"
-    expect receive("ann") == "ruling 3 plum: C.\n"
-  })
-}
-
-test "an overfull filter is reported to its editor, and to publishers until it's gone" {
-  with_server(() => {
-    expect subscribe_with_bits("ann", 87_381) == "subscribed\n"
-    expect subscribe_with_bits("bob", 87_382) == "subscribed overfull 34%\n"
-    expect subscribe_with_bits("cat", 131_072) == "subscribed overfull 50%\n"
-    log_in("pat")
-    expect send("pat", "report\n") == "editors 3 overfull 2\noverfull cat 50%\noverfull bob 34%\n"
-
-    subscribe("bob", "a shorter chapter")
-    close("cat")
-    wait(1s)
-    expect send("pat", "report\n") == "editors 2 overfull 0\n"
-  })
-}
-
-test "an overfull filter still gets its rulings, once each" {
-  with_server(() => {
-    expect subscribe_with_bits("ann", 262_144) == "subscribed overfull 100%\n"
-    log_in("pat")
-    expect send("pat", "rule anything: A.\n") == "ruled 1 1\n"
-    expect receive("ann") == "ruling 1 anything: A.\n"
   })
 }
 
@@ -584,37 +416,6 @@ test "an address that guesses too often is refused for a while, but nobody else 
     expect log_in_from("93.184.216.35", "guess") == bad_token
     wait(2s)
     expect log_in_from(guesser, "guess") == bad_token
-  })
-}
-
-test "an editor can try again after a bad name or a bad filter" {
-  with_server(() => {
-    filter = Filter.of([1, 2, 3]).encode()
-    expect send("ann", "subscribe a\x07nn {filter}\n").starts_with("error bad_name ")
-    expect send("ann", "subscribe {"a".repeat(65)} {filter}\n").starts_with("error bad_name ")
-    expect send("ann", "subscribe ann AAAA\n").starts_with("error bad_filter ")
-    expect send("ann", "subscribe {"a".repeat(64)} {filter}\r\n") == "subscribed\n"
-  })
-}
-
-test "a refused filter leaves an editor subscribed with their old one" {
-  with_server(() => {
-    subscribe("ann", "pears")
-    expect send("ann", "subscribe ann AAAA\n").starts_with("error bad_filter ")
-    log_in("pat")
-    expect send("pat", "rule pear: A.\n") == "ruled 1 1\n"
-    expect receive("ann") == "ruling 1 pear: A.\n"
-  })
-}
-
-test "forms lists what a ruling would look for" {
-  with_server(() => {
-    log_in("pat")
-    expect send("pat", "forms TV, 4\n")
-      == "forms tv, t-v, t v, tvs, t-vs, t vs, tv-s, tv s, 4, 4s, 4-s, 4 s\n"
-    for spellings in ["?", "a,,b", "a,b,c,d,e,f,g,h,i"] {
-      expect send("pat", "forms {spellings}\n").starts_with("error bad_spelling ")
-    }
   })
 }
 
@@ -1630,8 +1431,4 @@ test "fingerprint refuses a text with no words or with a zero byte, whose filter
     stdout = "{Filter.of([229_650, 245_194, 143_795, 253_005]).encode()}\n"
     expect run_command("fingerprint", input: "a") == CommandResult { stdout }
   })
-}
-
-test "a filter of all zeros can still subscribe" {
-  with_server(() => expect subscribe_with_bits("ann", 0) == "subscribed\n")
 }

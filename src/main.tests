@@ -2,14 +2,19 @@
 // race can be repeated. This file starts the broker for the scenes in scenes/, which has a file for
 // each subject, and tests `fingerprint`. AGENTS.md says which scenes to copy for a new command.
 import server/scenarios { CommandResult, run_command }
-import ./scenes/helpers { token }
+import ./scenes/helpers { other_token, token }
 
 with scenarios
 
 fn run_server(program: concurrent fn() -> u8, scenario: fn()) {
   scenarios.run(
     program,
-    settings: ["PUBLISHERS=press:{token}", "serve", "--listen", "127.0.0.1:8090"],
+    settings: [
+      "PUBLISHERS=press:{token},other:{other_token}",
+      "serve",
+      "--listen",
+      "127.0.0.1:8090",
+    ],
     scenario,
   )
 }

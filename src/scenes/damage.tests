@@ -1,8 +1,12 @@
 // A sheet's file that is damaged, or that somebody changes while the broker runs.
 import io
-import server/scenarios { checkpoint, kill, send_sigterm, set_disk_fault, start, wait, write_file }
+import server/scenarios {
+  checkpoint, kill, read_file, send_sigterm, set_disk_fault, start, wait, write_file,
+}
 import /src/main { with_server }
-import ./helpers { log_in, make_rulings, not_saved, restart, saved_sheet, send, sheet_path }
+import ./helpers {
+  log_in, make_rulings, not_saved, restart, saved_sheet, send, sheet_path, subscribe,
+}
 
 with scenarios
 
@@ -139,8 +143,24 @@ test "a backup that's restored while an entry is being synced is left alone" {
     set_disk_fault(:slow(10s))
     expect send("pat", "rule website: Closed up.\n") == ""
     write_file(sheet_path, backup)
+    since = checkpoint()
     wait(1m)
+    expect since.was_logged("can't save entry 2: somebody else has changed the sheet")
     expect send("pat", "rule fig: Roman.\n") == not_saved.repeat(2)
     expect saved_sheet() == backup
+  })
+}
+
+test "a sheet that's removed isn't made again, and commands that don't need it go on" {
+  with_server(() => {
+    log_in("pat")
+    subscribe("ann", "A pear")
+    expect send("pat", "rule fig: A.\n") == "ruled 1 0\n"
+    scenarios.remove_file(sheet_path)
+    expect send("pat", "rule pear: B.\nwithdraw 9\n") == not_saved.repeat(2)
+    expect send("pat", "withdraw x\n").starts_with("error no_ruling ")
+    expect send("pat", "report\n") == "editors 1 overfull 0\n"
+    expect send("ann", "current\n") == "current 1\n"
+    expect read_file(sheet_path) is none
   })
 }

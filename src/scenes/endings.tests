@@ -8,8 +8,8 @@ import server/scenarios { checkpoint, send_sigterm, wait, write_bytes }
 import /src/bloom { Filter }
 import /src/main { with_server }
 import ./helpers {
-  bad_command, bad_token, connect_and_send, log_in, make_rulings, read_to_end, receive,
-  ruling_lines, send, subscribe, subscription,
+  bad_command, bad_token, connect_and_send, log_in, make_rulings, not_subscribed, other_token,
+  read_to_end, receive, ruling_lines, send, subscribe, subscription,
 }
 import ./stalling { fill_outbox, long_text, stall_in_catch_up }
 
@@ -223,5 +223,42 @@ test "a shutdown waits no more than 2 s after the last line for an editor to fin
     expect since.exit_codes() == [0]
     expect checkpoint().at - since.at < if delay == 0s { 1200 } else { 200 }
     expect read_to_end(stalled).ends_with("bye behind\n")
+  })
+}
+
+test "a client who was sent no entry has 2 s after the last line" {
+  is_subscribed = each(false, true)
+  with_server(() => {
+    sim.set_max_delay(0ms)
+    first_line = if is_subscribed { subscription("ann", "pears") } else { "" }
+    connection = connect_and_send("{first_line}goodbye\n")
+    wait(1.5s)
+    connection.add("current\n")
+    wait(1s)
+    expect Net.peek(connection) is not :broken
+    connection.add("current\n") catch _ {}
+    wait(1s)
+    expect Net.peek(connection) is :broken
+  })
+}
+
+test "a publisher is closed for a wrong token or a long line, and is told of a shutdown" {
+  with_server(() => {
+    log_in("pat")
+    expect send("pat", "login {other_token}\n") == "welcome other\n"
+    guessed = write_bytes("pat", "login guess\n", 1s)
+    expect guessed.bytes() == bad_token and guessed.is_closed()
+
+    log_in("sam")
+    rambled = write_bytes("sam", "x".repeat(44_001) + "\n", 1s)
+    expect rambled.bytes() == "bye too_long\n" and rambled.is_closed()
+
+    log_in("kim")
+    expect send("stranger", "current\n") == not_subscribed
+    since = checkpoint()
+    send_sigterm()
+    for name in ["kim", "stranger"] { expect receive(name) == "bye shutdown\n" }
+
+    expect since.exit_codes() == [0]
   })
 }

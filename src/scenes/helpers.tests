@@ -7,7 +7,9 @@ import server/scenarios {
 import /src/bloom { Filter }
 
 pub const token = "a-token-for-these-tests"
+pub const other_token = "another-token-for-these-tests"
 pub const sheet_path = "data/sheet.log"
+
 pub const bad_command = "error bad_command that isn't a command\n"
 pub const bad_token = "error bad_token that isn't a publisher's token\n"
 pub const not_subscribed = "error not_subscribed only an editor who is subscribed may ask that\n"

@@ -3,7 +3,9 @@ import fake_net
 import server/scenarios { checkpoint, wait, write_bytes }
 import /src/bloom { Filter }
 import /src/main { with_server }
-import ./helpers { bad_token, connect_and_send, log_in, read_to_end, send, subscription, token }
+import ./helpers {
+  bad_command, bad_token, connect_and_send, log_in, read_to_end, send, subscription, token,
+}
 
 with scenarios
 
@@ -77,5 +79,18 @@ test "an outsider learns nothing of another editor's chapter, or of the token" {
         + "error bad_filter a filter is 32768 bytes, in base64\n"
         + bad_token
     expect since.places_reached(near_miss).is_empty()
+  })
+}
+
+test "a line's first mistake is the one that's reported, even before the lack of a login" {
+  with_server(() => {
+    log_in("pat")
+    expect send("stranger", "subscribe José AAAA since x\n").starts_with("error bad_name ")
+    expect send("stranger", "subscribe ann AAAA since x\n").starts_with("error bad_filter ")
+    expect send("stranger", "rule pear\n").starts_with("error bad_ruling ")
+    expect send("stranger", "forms ?\n").starts_with("error bad_spelling ")
+    expect send("stranger", "rule pear: A.\n").starts_with("error not_logged_in ")
+    reply = write_bytes("stranger", "\n", 1s)
+    expect reply.bytes() == bad_command and reply.is_closed()
   })
 }

@@ -121,3 +121,22 @@ test "forms lists what a ruling would look for" {
     }
   })
 }
+
+test "an accent makes a spelling of its own, and only a comma divides spellings" {
+  with_server(() => {
+    subscribe("ann", "The café's colour")
+    log_in("pat")
+    expect send("pat", "rule cafe: A.\n") == "ruled 1 0\n"
+    expect send("pat", "rule cafe, café: A.\n") == "ruled 2 1\n"
+    expect send("pat", "rule color/colour: A.\n") == "ruled 3 0\n"
+    expect send("pat", "rule color, colour: A.\n") == "ruled 4 1\n"
+  })
+}
+
+test "initials make a spelling of their own" {
+  with_server(() => {
+    subscribe("ann", "Made in the U.S.A.")
+    log_in("pat")
+    expect send("pat", "rule USA: A.\nrule USA, U.S.A.: A.\n") == "ruled 1 0\nruled 2 1\n"
+  })
+}

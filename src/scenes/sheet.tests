@@ -6,8 +6,8 @@ import server/scenarios {
 import /src/bloom { Filter }
 import /src/main { with_server }
 import ./helpers {
-  Stop, connect_and_send, log_in, make_rulings, read_to_end, receive, restart, saved_sheet, send,
-  sheet_path, subscribe, token,
+  Stop, catch_up, connect_and_send, log_in, make_rulings, other_token, read_to_end, receive,
+  restart, ruling_lines, saved_sheet, send, sheet_path, subscribe, subscription, token,
 }
 import ./stalling { end_and_read, long_text }
 
@@ -212,5 +212,37 @@ test "a sheet that can't be read ends with a reset" {
     connection = connect_and_send("login {token}\nsheet\ngoodbye\n")
     expect read_to_end(connection) fails _
     expect since.was_logged("can't read the sheet: the sheet is damaged after entry 0")
+  })
+}
+
+test "a repeated ruling stands by itself, and any publisher may withdraw one" {
+  with_server(() => {
+    log_in("pat")
+    for name in ["ann", "ann_again"] {
+      expect send(name, subscription("ann", "A pear")) == "subscribed\n"
+    }
+
+    expect send("pat", "rule pear: Lower case.\n".repeat(2)) == "ruled 1 2\nruled 2 2\n"
+    expect send("sam", "login {other_token}\n") == "welcome other\n"
+    expect send("sam", "withdraw 1\n") == "withdrew 3 2\n"
+    expect send("pat", "sheet\n") == "sheet 1\nstanding 2 pear: Lower case.\n"
+    for name in ["ann", "ann_again"] {
+      expect receive(name)
+        == ruling_lines(1, 2, "pear: Lower case.") + "withdrawal 3 1 pear: Lower case.\n"
+    }
+  })
+}
+
+test "an editor who has applied a ruling doesn't hear its withdrawal, unless it has both spellings" {
+  with_server(() => {
+    log_in("pat")
+    subscribe("ann", "whilst")
+    expect send("pat", "rule whilst: Use while.\n") == "ruled 1 1\n"
+    expect receive("ann") == "ruling 1 whilst: Use while.\n"
+    expect catch_up("ann", "while", 0) == "subscribed\ncurrent 1\n"
+    expect send("pat", "withdraw 1\n") == "withdrew 2 0\n"
+    expect send("ann", "current\n") == "current 2\n"
+    expect send("pat", "rule whilst, while: Use while.\n") == "ruled 3 1\n"
+    expect send("pat", "withdraw 3\n") == "withdrew 4 1\n"
   })
 }

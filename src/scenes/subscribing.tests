@@ -91,3 +91,14 @@ test "an overfull filter still gets its rulings, once each" {
     expect receive("ann") == "ruling 1 anything: A.\n"
   })
 }
+
+test "a report goes by the rounded percentage, and then by name" {
+  with_server(() => {
+    log_in("pat")
+    expect subscribe_with_bits("cy", 131_072) == "subscribed overfull 50%\n"
+    expect subscribe_with_bits("ann", 87_382) == "subscribed overfull 34%\n"
+    expect subscribe_with_bits("bob", 131_000) == "subscribed overfull 50%\n"
+    expect send("pat", "report\n")
+      == "editors 3 overfull 3\noverfull bob 50%\noverfull cy 50%\noverfull ann 34%\n"
+  })
+}

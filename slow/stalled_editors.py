@@ -8,9 +8,9 @@ from pathlib import Path
 
 sys.path.insert(0, str(Path(__file__).parent.parent / "test"))
 
-from harness import Editor, Publisher, running_broker
-from load import MAX_EDITORS, timed
+from harness import MAX_EDITORS, Editor, Publisher, running_broker, timed
 from model import filter_of
+from samples import ruling
 
 
 def main():
@@ -18,7 +18,7 @@ def main():
         publisher, bits = Publisher(), filter_of("email")
         stalled = [Editor(bits, narrow=True) for _ in range(MAX_EDITORS - 1)]
         reader = Editor(bits)
-        text = "email: ".ljust(2000, ".")
+        text = ruling("email")
         number, count = 0, len(stalled) + 1
         while count > 1:
             with timed(f"100 rulings for {count} editors"):

@@ -2,10 +2,8 @@
 """Runs the built broker with editors who ask for the current number all the time."""
 from concurrent.futures import ThreadPoolExecutor
 
-from harness import Editor, Publisher, running_broker
-from load import timed
+from harness import Editor, Publisher, running_broker, timed
 from model import filter_of
-from sheet import slowest_ruling
 
 
 def check_asking_among_rulings():
@@ -46,7 +44,7 @@ def check_flood_of_asking():
         for editor in flooding:
             editor.socket.sendall(b"current\n" * 8000)
         with timed(f"20 rulings while {len(flooding)} editors ask 8,000 times each"):
-            assert slowest_ruling(publisher) < 1
+            assert publisher.slowest_ruling() < 1
         ann.send("current")
         for number in range(1, 21):
             assert ann.read() == f"ruling {number} zzz: A."

@@ -6,11 +6,16 @@ import shutil
 import socket
 import subprocess
 import tempfile
+import time
+from collections import defaultdict
 from contextlib import contextmanager
+
+from samples import ruling
 
 PROGRAM = os.environ["PROGRAM"]
 PORT = int(os.environ["PORT"])
 TOKEN = "a-token-for-these-scripts"
+MAX_EDITORS = 10_000
 
 
 def quick_folder():
@@ -40,6 +45,18 @@ def running_broker(max_files=None, **settings):
         folder.cleanup()
 
 
+@contextmanager
+def timed(what):
+    start = time.monotonic()
+    yield
+    print(f"{what}: {time.monotonic() - start:.2f} s", flush=True)
+
+
+def subscription(bits, since=None):
+    line = f"subscribe editor {base64.b64encode(bits).decode()}"
+    return line if since is None else f"{line} since {since}"
+
+
 class Client:
     def __init__(self, narrow=False):
         """A narrow socket holds little, so that what's unread soon backs up into the broker."""
@@ -61,16 +78,20 @@ class Client:
         self.send(line)
         return self.read()
 
+    def expect(self, lines):
+        for line in lines:
+            assert self.read() == line, line[:40]
+
     def close(self):
         self.lines.close()
         self.socket.close()
 
 
 class Editor(Client):
-    def __init__(self, bits, reply="subscribed", narrow=False):
+    def __init__(self, bits, reply="subscribed", since=None, narrow=False):
         super().__init__(narrow)
         self.bits = bits
-        answer = self.ask(f"subscribe editor {base64.b64encode(bits).decode()}")
+        answer = self.ask(subscription(bits, since))
         assert answer == reply, answer
 
 
@@ -78,3 +99,55 @@ class Publisher(Client):
     def __init__(self):
         super().__init__()
         assert self.ask(f"login {TOKEN}") == "welcome press"
+
+    def fill_sheet(self, texts):
+        """Makes these rulings on an empty sheet, where they reach nobody."""
+        for number, text in enumerate(texts, 1):
+            assert self.ask(f"rule {text}") == f"ruled {number} 0"
+
+    def slowest_ruling(self):
+        """Makes 20 rulings on "zzz", and returns the seconds that the slowest took."""
+
+        def seconds():
+            start = time.monotonic()
+            assert self.ask("rule zzz: A.").startswith("ruled ")
+            return time.monotonic() - start
+
+        return max(seconds() for _ in range(20))
+
+    def wait_for_editor_count(self, count):
+        deadline = time.monotonic() + 30
+        while self.ask("report") != f"editors {count} overfull 0":
+            assert time.monotonic() < deadline
+            time.sleep(0.05)
+
+
+class Press(Publisher):
+    """A publisher who is never refused, and who records the rulings on each word."""
+
+    def __init__(self):
+        super().__init__()
+        self.number, self.rulings = 0, defaultdict(list)
+
+    def rule(self, word, size=2000):
+        """Returns the count of recipients."""
+        self.number += 1
+        text = ruling(word, size)
+        self.rulings[word].append((self.number, text))
+        reply = self.ask(f"rule {text}")
+        assert reply.startswith(f"ruled {self.number} "), (self.number, reply)
+        return int(reply.split()[2])
+
+    def owed(self, words):
+        return sorted(entry for word in words for entry in self.rulings[word])
+
+
+def check_heard(editor, owed):
+    """Reads all that's owed, or a first part and then `bye behind`. Returns true if it was all."""
+    for number, text in owed:
+        line = editor.read()
+        if line == "bye behind":
+            assert editor.lines.read() == b""
+            return False
+        assert line == f"ruling {number} {text}", (number, line[:40])
+    return True

@@ -1,38 +1,15 @@
 #!/usr/bin/env python3
 """Runs the built broker short of memory: with 32 MB, or as many as its argument says."""
-import base64
-import random
 import socket
 import sys
 import time
-from collections import defaultdict
 from functools import partial
 
-from harness import Client, Editor, Publisher, running_broker
+from harness import Client, Editor, Press, Publisher, check_heard, running_broker, subscription
 from model import filter_of
+from samples import long_spelling, rng, ruling
 
 NO_ROOM = "error full the broker has no room for that"
-
-rng = random.Random(1)
-
-
-def subscription(chapter):
-    return f"subscribe editor {base64.b64encode(filter_of(chapter)).decode()}"
-
-
-def ruling(spellings, size=2000):
-    return f"{spellings}: ".ljust(size, ".")
-
-
-def check_heard(editor, owed):
-    """Reads all that's owed, or a first part and then `bye behind`. Returns true if it was all."""
-    for number, text in owed:
-        line = editor.read()
-        if line == "bye behind":
-            assert editor.lines.read() == b""
-            return False
-        assert line == f"ruling {number} {text}", (number, line[:40])
-    return True
 
 
 def check_stalled_editors():
@@ -44,7 +21,7 @@ def check_stalled_editors():
         assert reply.startswith(f"ruled {number} "), (number, reply)
     assert publisher.ask("rule pear: Lower case.") == "ruled 20001 1"
     assert ann.read() == "ruling 20001 pear: Lower case."
-    assert ann.ask(subscription("pears")) == "subscribed"
+    assert ann.ask(subscription(filter_of("pears"))) == "subscribed"
     newcomer = Editor(filter_of("plums"))
 
     # Just those who get all of their rulings are still subscribed.
@@ -52,27 +29,7 @@ def check_stalled_editors():
     assert 0 < len(kept) < 50
     assert publisher.ask("report") == f"editors {len(kept) + 2} overfull 0"
     for editor in kept + [newcomer]:
-        assert editor.ask(subscription("pears")) == "subscribed"
-
-
-class Press(Publisher):
-    """A publisher who is never refused, and who records the rulings on each word."""
-
-    def __init__(self):
-        super().__init__()
-        self.number, self.rulings = 0, defaultdict(list)
-
-    def rule(self, word, size=2000):
-        """Returns the count of recipients."""
-        self.number += 1
-        text = ruling(word, size)
-        self.rulings[word].append((self.number, text))
-        reply = self.ask(f"rule {text}")
-        assert reply.startswith(f"ruled {self.number} "), (self.number, reply)
-        return int(reply.split()[2])
-
-    def owed(self, words):
-        return sorted(entry for word in words for entry in self.rulings[word])
+        assert editor.ask(subscription(filter_of("pears"))) == "subscribed"
 
 
 def check_low_memory(megabytes, editor_count):
@@ -98,7 +55,7 @@ def check_low_memory(megabytes, editor_count):
             words = rng.choice(chapters)
             press.rule(words[1] if rng.random() < 0.01 else words[0], size)
         assert press.rule("pear") == 1 and check_heard(reader, press.rulings["pear"][-1:])
-        assert reader.ask(subscription("pear")) == "subscribed"
+        assert reader.ask(subscription(filter_of("pear"))) == "subscribed"
 
         # Some read a part and stall again, and some say goodbye while they're still owed rulings.
         for at in rng.sample(range(len(stalled)), len(stalled) // 10):
@@ -134,12 +91,6 @@ def check_low_memory(megabytes, editor_count):
     assert press.ask("report") == f"editors {kept_count + 4} overfull 0"
 
 
-def long_spelling(word_size):
-    """Takes nearly 100 bytes, and has three plurals at each end."""
-    stems = (rng.choices("abcdefgh", k=word_size - 2) for _ in range(101 // (word_size + 1)))
-    return " ".join("".join(stem) + "ma" for stem in stems)
-
-
 def check_long_spellings(megabytes, word_size):
     """Their forms take megabytes, which the waiting rulings have to leave room for."""
     spellings = ",".join(long_spelling(word_size) for _ in range(megabytes // 16))
@@ -162,7 +113,7 @@ def check_longest_among_idle_editors():
 
 def check_crowd(megabytes):
     """Newcomers need room for their lines before they have subscribed."""
-    press, line = Press(), subscription("pears")
+    press, line = Press(), subscription(filter_of("pears"))
     stalled = [Editor(filter_of(f"w{at}"), narrow=True) for at in range(megabytes // 2)]
     for sent in range(900 * len(stalled)):
         press.rule(f"w{sent % len(stalled)}")
@@ -180,29 +131,27 @@ def check_crowd(megabytes):
     assert press.rule("pear") == len(newcomers)
 
 
-def check_refused():
-    """Returns the refused client, who hasn't closed their own end."""
+def turned_away_editor():
+    """Returns a client who found no place, and hasn't closed their own end."""
     client = Client()
-    assert client.ask(subscription("email")) == "bye full"
+    assert client.ask(subscription(filter_of("email"))) == "bye full"
     assert client.lines.read() == b""
     return client
 
 
 def check_places():
     editors = [Editor(filter_of("email")) for _ in range(120)]
-    refused = [check_refused() for _ in range(20)]
+    refused = [turned_away_editor() for _ in range(20)]
     publisher = Publisher()
     assert publisher.ask("rule email: One word.") == "ruled 1 120"
     for editor in editors:
         assert editor.read() == "ruling 1 email: One word."
 
-    assert publisher.ask(subscription("email")) == NO_ROOM
+    assert publisher.ask(subscription(filter_of("email"))) == NO_ROOM
     assert publisher.ask("report") == "editors 120 overfull 0"
-    assert editors[0].ask(subscription("pears")) == "subscribed"
+    assert editors[0].ask(subscription(filter_of("pears"))) == "subscribed"
     editors.pop().close()
-    deadline = time.monotonic() + 30
-    while publisher.ask("report") != "editors 119 overfull 0":
-        assert time.monotonic() < deadline
+    publisher.wait_for_editor_count(119)
     Editor(filter_of("email"))
 
 
@@ -221,15 +170,15 @@ def check_spare_connections(connection_count):
             others.append(editor)
     readers = [Publisher() for _ in range(9)]
     for reader in readers:
-        assert reader.ask(subscription("pears")) == "subscribed"
+        assert reader.ask(subscription(filter_of("pears"))) == "subscribed"
     while len(others) + len(readers) < connection_count - 8:
         readers.append(Editor(filter_of("pears")))
-    others += [check_refused() for _ in range(20)]
+    others += [turned_away_editor() for _ in range(20)]
 
     publishers = [press] + [Publisher() for _ in range(7)]
     assert Client().ask("report") == "bye full"
     for number, publisher in enumerate(publishers, press.number + 1):
-        assert publisher.ask(subscription("pears")) == NO_ROOM
+        assert publisher.ask(subscription(filter_of("pears"))) == NO_ROOM
         assert publisher.ask("rule pear: A.") == f"ruled {number} {len(readers)}"
         for reader in readers:
             assert reader.read() == f"ruling {number} pear: A."
@@ -237,7 +186,7 @@ def check_spare_connections(connection_count):
 
 def check_turnover():
     """Many editors give way at once, and newcomers take each place as it comes free."""
-    press, line = Press(), subscription("pears")
+    press, line = Press(), subscription(filter_of("pears"))
     words = ["email"] * 60 + [f"w{at}" for at in range(60)]
     editors = [Editor(filter_of(word), narrow=True) for word in words]
     for word in ["email"] * 400 + words[60:] * 150:

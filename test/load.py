@@ -5,23 +5,19 @@ Filters and forms come from model.py, and the recipients of each ruling are work
 every filter. So this shares neither the broker's forms, its hashing nor its tree.
 """
 import base64
-import random
 import socket
 import subprocess
 import sys
-import time
-from contextlib import contextmanager
 from functools import cache, reduce
 from itertools import compress
 from operator import and_
 
 import model
-from harness import PROGRAM, Editor, Publisher, running_broker
+from harness import MAX_EDITORS, PROGRAM, Editor, Publisher, running_broker, timed
 from model import filter_of, positions
+from samples import prose, rng, ruling, word
 
-MAX_EDITORS = 10_000
 BOOKS = 500
-rng = random.Random(1)
 
 
 def concerned(editors, forms):
@@ -35,25 +31,10 @@ def concerned(editors, forms):
     return list(compress(editors, found.to_bytes(len(editors), "little")))
 
 
-def word(size=4):
-    return "".join(rng.choices("abcdefghijklmnopqrstuvwxyz", k=size))
-
-
-def prose(word_count):
-    return " ".join(word() for _ in range(word_count))
-
-
-@contextmanager
-def timed(what):
-    start = time.monotonic()
-    yield
-    print(f"{what}: {time.monotonic() - start:.2f} s", flush=True)
-
-
 def check_ruling(publisher, editors, spelling):
     owed = concerned(editors, model.forms(spelling))
     assert owed, f"nobody uses {spelling}"
-    text = f"{spelling}: ".ljust(2000, ".")
+    text = ruling(spelling)
     _, number, count = publisher.ask(f"rule {text}").split()
     assert int(count) == len(owed)
 

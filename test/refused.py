@@ -3,13 +3,12 @@
 import time
 from contextlib import suppress
 
-from harness import TOKEN, Client, Editor, Publisher, running_broker
-from limits import subscription
+from harness import TOKEN, Client, Editor, Publisher, running_broker, subscription
 from model import filter_of
 
-GOOD = subscription("email")
+GOOD = subscription(filter_of("email"))
 REFUSED_LINES = {
-    "bad_since": f"{GOOD} since 5",
+    "bad_since": subscription(filter_of("email"), since=5),
     "bad_name": GOOD.replace("editor", "José", 1),
     "bad_filter": GOOD[:-4],
     "not_subscribed": "current",
@@ -32,7 +31,7 @@ def fill_places():
     return editors
 
 
-def check_refused(code, count, comes_first):
+def check_publisher_gets_in(code, count, comes_first):
     with running_broker(STET_MEMORY="32M"):
         editors = [] if comes_first else fill_places()
         refused = refused_clients(code, count)
@@ -65,7 +64,7 @@ def check_not_reading(line_count):
 def main():
     for code in REFUSED_LINES:
         for count, comes_first in [(8, False), (8, True), (300, False), (300, True)]:
-            check_refused(code, count, comes_first)
+            check_publisher_gets_in(code, count, comes_first)
     for line_count in [50, 200, 1000, 4000]:
         check_not_reading(line_count)
 

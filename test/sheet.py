@@ -1,7 +1,5 @@
 #!/usr/bin/env python3
 """Runs the built broker with large sheets, many catch-ups at once, and real kills."""
-import base64
-import random
 import socket
 import struct
 import tempfile
@@ -9,28 +7,9 @@ import time
 from concurrent.futures import ThreadPoolExecutor
 
 import model
-from harness import Client, Editor, Publisher, running_broker
-from limits import long_spelling, ruling
-from load import timed, word
+from harness import Editor, Publisher, running_broker, timed
 from model import filter_of
-
-rng = random.Random(1)
-
-
-class LateEditor(Client):
-    def __init__(self, bits, since=0, narrow=False):
-        super().__init__(narrow)
-        self.line = f"subscribe editor {base64.b64encode(bits).decode()} since {since}"
-        assert self.ask(self.line) == "subscribed"
-
-    def expect(self, lines):
-        for line in lines:
-            assert self.read() == line, line[:40]
-
-
-def rule_all(publisher, texts):
-    for number, text in enumerate(texts, 1):
-        assert publisher.ask(f"rule {text}") == f"ruled {number} 0"
+from samples import long_spelling, rng, ruling, word
 
 
 def check_sheet_larger_than_memory():
@@ -38,17 +17,17 @@ def check_sheet_larger_than_memory():
     with tempfile.TemporaryDirectory() as folder:
         with running_broker(STET_MEMORY="32M", DATA=folder):
             publisher = Publisher()
-            rule_all(publisher, [text] * 20_000)
-            ann = LateEditor(email, narrow=True)
+            publisher.fill_sheet([text] * 20_000)
+            ann = Editor(email, since=0, narrow=True)
             assert publisher.ask("rule email: Last.") == "ruled 20001 1"
             last = "ruling 20001 email: Last."
-            LateEditor(email, 19_999).expect([f"ruling 20000 {text}", last, "current 20001"])
+            Editor(email, since=19_999).expect([f"ruling 20000 {text}", last, "current 20001"])
             ann.expect(f"ruling {number} {text}" for number in range(1, 20_001))
             ann.expect(["current 20000", last])
 
         # Every place is taken by an editor who stalls in a catch-up.
         with running_broker(STET_MEMORY="32M", DATA=folder):
-            stalled = [LateEditor(email, narrow=True) for _ in range(120)]
+            stalled = [Editor(email, since=0, narrow=True) for _ in range(120)]
             publisher = Publisher()
             assert publisher.ask("withdraw 12345") == "withdrew 20002 120"
             assert publisher.ask("sheet") == "sheet 20000"
@@ -66,7 +45,7 @@ def check_catch_ups_among_rulings():
 
     def listen(moment):
         time.sleep(moment)
-        editor = LateEditor(email)
+        editor = Editor(email, since=0)
         heard = [editor.read() for _ in range(901)]
         current = next(at for at, line in enumerate(heard) if line.startswith("current "))
         assert heard.pop(current) == f"current {current}"
@@ -121,15 +100,6 @@ def check_kills():
     assert count > 0
 
 
-def slowest_ruling(publisher, count=20):
-    def seconds():
-        start = time.monotonic()
-        assert publisher.ask("rule zzz: A.").startswith("ruled ")
-        return time.monotonic() - start
-
-    return max(seconds() for _ in range(count))
-
-
 def check_speed():
     spellings = [" ".join(word(rng.randint(4, 12)) for _ in range(1 + at % 2)) for at in range(5000)]
     bits = filter_of(". x. ".join(spelling.replace(" ", "-") + "s" for spelling in spellings[::20]))
@@ -140,26 +110,23 @@ def check_speed():
     ]
     with running_broker():
         publisher = Publisher()
-        rule_all(publisher, (f"{spelling}: A." for spelling in spellings))
+        publisher.fill_sheet(f"{spelling}: A." for spelling in spellings)
 
         # The bounds leave room for a slow machine that's running other scripts too.
         start = time.monotonic()
         with timed(f"a catch-up on 5,000 rulings that finds {len(owed)}"):
-            LateEditor(bits).expect([*owed, "current 5000"])
+            Editor(bits, since=0).expect([*owed, "current 5000"])
         assert time.monotonic() - start < 2
-        searching = [LateEditor(bytes(32_768)) for _ in range(500)]
+        searching = [Editor(bytes(32_768), since=0) for _ in range(500)]
         with timed(f"20 rulings during {len(searching)} catch-ups"):
-            assert slowest_ruling(publisher) < 1
+            assert publisher.slowest_ruling() < 1
 
         # Searching to the end for all of them would take minutes.
         for editor in searching:
             editor.socket.setsockopt(socket.SOL_SOCKET, socket.SO_LINGER, struct.pack("ii", 1, 0))
             editor.close()
-        deadline = time.monotonic() + 30
         with timed("those editors are reset, and leave"):
-            while publisher.ask("report") != "editors 0 overfull 0":
-                assert time.monotonic() < deadline
-                time.sleep(0.05)
+            publisher.wait_for_editor_count(0)
 
 
 def check_longest_rulings():
@@ -167,21 +134,21 @@ def check_longest_rulings():
     texts = [ruling(",".join(long_spelling(3) for _ in range(8))) for _ in range(6)]
     with running_broker(STET_MEMORY="96M"):
         publisher = Publisher()
-        rule_all(publisher, texts)
+        publisher.fill_sheet(texts)
 
         # They all have the same few words, so only a closed-up form tells them apart.
         bits = filter_of(texts[1].split(",")[-2].replace(" ", ""))
         with timed("a catch-up on the longest rulings"):
-            editor = LateEditor(bits)
+            editor = Editor(bits, since=0)
             editor.expect([f"ruling 2 {texts[1]}", "current 6"])
         with timed("375 editors start on them"):
-            searching = [LateEditor(bytes(32_768)) for _ in range(375)]
+            searching = [Editor(bytes(32_768), since=0) for _ in range(375)]
         with timed(f"making and withdrawing one during {len(searching)} catch-ups"):
             assert publisher.ask(f"rule {texts[1]}") == "ruled 7 1"
             assert publisher.ask("withdraw 2") == "withdrew 8 1"
             editor.expect([f"ruling 7 {texts[1]}", f"withdrawal 8 2 {texts[1]}"])
         with timed("20 short rulings"):
-            assert slowest_ruling(publisher) < 1
+            assert publisher.slowest_ruling() < 1
 
 
 if __name__ == "__main__":

@@ -194,8 +194,12 @@ The scripts run the built program. test/model.py follows the recipes under Forms
 |-|-|
 | test/recipes.py | Filters match the model's for every character that Python's Unicode assigns, private ones apart, and for mixed texts. So do whole lists of forms, in Latin, Greek and Cyrillic. |
 | test/load.py | Deliveries to 2,000 editors match the model's. slow/full_load.sh does that for 10,000. |
-| test/limits.py | With 32 MB, and up to as many editors as can connect, those who are furthest behind give way and nobody else is held up. A full broker still lets eight publishers in, and one with 96 MB takes the longest rulings. slow/low_memory.sh tries 128 MB. |
-| test/sheet.py | A 32 MB broker serves a 40 MB sheet, with every editor stalled in a catch-up. Catch-ups are quick, meet new rulings exactly, and don't hold up a publisher. Kills lose nothing that anyone was told of. |
+| test/giving_way.py | With 32 MB, and up to as many editors as can connect, those who are furthest behind give way and nobody else is held up. slow/low_memory.sh runs this and the next two with 128 MB. |
+| test/places.py | A full broker turns editors away, and still lets eight publishers in. |
+| test/long_rulings.py | Waiting rulings leave room for long spellings. A full broker with 96 MB takes the longest rulings, when its editors are idle or catching up. |
+| test/large_sheet.py | A 32 MB broker serves a 40 MB sheet, with every editor stalled in a catch-up. |
+| test/catch_ups.py | Catch-ups are quick, meet new rulings exactly, and don't hold up a publisher. |
+| test/kills.py | Kills lose nothing that anyone was told of. |
 | test/restore.py | A backup that's copied or moved over a running broker's sheet is left alone, and making one disturbs nothing. |
 | test/current.py | `current` is exact among new rulings, and a flood of it holds up nobody. |
 | test/behind.py | An editor who is behind gets their whole backlog, whatever they send as they read it. They hold their place until they close, and a shutdown doesn't wait for them. |

@@ -1,4 +1,6 @@
 #!/bin/sh
 # Runs a larger broker short of memory. Set PROGRAM to the built program, and PORT to a free port.
 set -e
-"$(dirname "$0")/../test/limits.py" 128
+for script in giving_way long_rulings places; do
+  "$(dirname "$0")/../test/$script.py" 128
+done

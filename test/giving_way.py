@@ -1,15 +1,12 @@
 #!/usr/bin/env python3
-"""Runs the built broker short of memory: with 32 MB, or as many as its argument says."""
+"""Runs the built broker with stalled editors, and 32 MB or as many as its argument says."""
 import socket
 import sys
 import time
-from functools import partial
 
 from harness import Client, Editor, Press, Publisher, check_heard, running_broker, subscription
 from model import filter_of
-from samples import long_spelling, rng, ruling
-
-NO_ROOM = "error full the broker has no room for that"
+from samples import rng, ruling
 
 
 def check_stalled_editors():
@@ -91,26 +88,6 @@ def check_low_memory(megabytes, editor_count):
     assert press.ask("report") == f"editors {kept_count + 4} overfull 0"
 
 
-def check_long_spellings(megabytes, word_size):
-    """Their forms take megabytes, which the waiting rulings have to leave room for."""
-    spellings = ",".join(long_spelling(word_size) for _ in range(megabytes // 16))
-    press, reader = Press(), Editor(filter_of(spellings))
-    stalled = [Editor(filter_of(f"w{at}"), narrow=True) for at in range(2 * megabytes)]
-    for sent in range(megabytes * 400):
-        press.rule(f"w{sent % len(stalled)}")
-    assert press.rule(spellings) == 1 and check_heard(reader, press.owed([spellings]))
-
-
-def check_longest_among_idle_editors():
-    """Here nobody has a backlog, so nobody can give way."""
-    spellings = ",".join(long_spelling(3) for _ in range(8))
-    press, reader = Press(), Editor(filter_of(spellings))
-    idle = [Editor(filter_of(f"email w{at}")) for at in range(375)]
-    for _ in range(3):
-        assert press.rule(spellings) == 1
-    assert check_heard(reader, press.owed([spellings])) and press.rule("email") == len(idle)
-
-
 def check_crowd(megabytes):
     """Newcomers need room for their lines before they have subscribed."""
     press, line = Press(), subscription(filter_of("pears"))
@@ -131,108 +108,17 @@ def check_crowd(megabytes):
     assert press.rule("pear") == len(newcomers)
 
 
-def turned_away_editor():
-    """Returns a client who found no place, and hasn't closed their own end."""
-    client = Client()
-    assert client.ask(subscription(filter_of("email"))) == "bye full"
-    assert client.lines.read() == b""
-    return client
-
-
-def check_places():
-    editors = [Editor(filter_of("email")) for _ in range(120)]
-    refused = [turned_away_editor() for _ in range(20)]
-    publisher = Publisher()
-    assert publisher.ask("rule email: One word.") == "ruled 1 120"
-    for editor in editors:
-        assert editor.read() == "ruling 1 email: One word."
-
-    assert publisher.ask(subscription(filter_of("email"))) == NO_ROOM
-    assert publisher.ask("report") == "editors 120 overfull 0"
-    assert editors[0].ask(subscription(filter_of("pears"))) == "subscribed"
-    editors.pop().close()
-    publisher.wait_for_editor_count(119)
-    Editor(filter_of("email"))
-
-
-def check_spare_connections(connection_count):
-    """Whatever becomes of the editors, they hold all but eight connections, and no more."""
-    press, others = Press(), []
-
-    # Of each kind there are more than eight, and each keeps its connection by not reading.
-    for word in ["leaving", "stalled"]:
-        for at in range(9):
-            editor = Editor(filter_of(f"{word}{at}"), narrow=True)
-            for _ in range(120):
-                press.rule(f"{word}{at}")
-            if word == "leaving":
-                editor.socket.shutdown(socket.SHUT_WR)
-            others.append(editor)
-    readers = [Publisher() for _ in range(9)]
-    for reader in readers:
-        assert reader.ask(subscription(filter_of("pears"))) == "subscribed"
-    while len(others) + len(readers) < connection_count - 8:
-        readers.append(Editor(filter_of("pears")))
-    others += [turned_away_editor() for _ in range(20)]
-
-    publishers = [press] + [Publisher() for _ in range(7)]
-    assert Client().ask("report") == "bye full"
-    for number, publisher in enumerate(publishers, press.number + 1):
-        assert publisher.ask(subscription(filter_of("pears"))) == NO_ROOM
-        assert publisher.ask("rule pear: A.") == f"ruled {number} {len(readers)}"
-        for reader in readers:
-            assert reader.read() == f"ruling {number} pear: A."
-
-
-def check_turnover():
-    """Many editors give way at once, and newcomers take each place as it comes free."""
-    press, line = Press(), subscription(filter_of("pears"))
-    words = ["email"] * 60 + [f"w{at}" for at in range(60)]
-    editors = [Editor(filter_of(word), narrow=True) for word in words]
-    for word in ["email"] * 400 + words[60:] * 150:
-        press.rule(word)
-
-    # They close one by one, and a publisher can get in all the while.
-    leaving, deadline = editors[:60], time.monotonic() + 4
-    while time.monotonic() < deadline:
-        if leaving and rng.random() < 0.3:
-            leaving.pop().close()
-        client = Client()
-        reply = client.ask(line)
-        if reply == "subscribed":
-            editors.append(client)
-        else:
-            assert reply == "bye full"
-            client.close()
-            Publisher().close()
-            time.sleep(0.01)
-
-
 def main():
     megabytes = int(sys.argv[1]) if len(sys.argv) > 1 else 32
-    small_broker = partial(running_broker, STET_MEMORY=f"{megabytes}M")
-    for check in [check_stalled_editors, check_places, check_turnover]:
-        with running_broker(STET_MEMORY="32M"):
-            check()
+    with running_broker(STET_MEMORY="32M"):
+        check_stalled_editors()
 
     # Each megabyte lets four clients connect, and editors may take all but eight of those.
     for share in [0.4, 0.6, 0.8, 1]:
-        with small_broker():
+        with running_broker(STET_MEMORY=f"{megabytes}M"):
             check_low_memory(megabytes, int((4 * megabytes - 8) * share))
-    for word_size in [3, 5, 49]:
-        with small_broker():
-            check_long_spellings(megabytes, word_size)
-    with small_broker():
+    with running_broker(STET_MEMORY=f"{megabytes}M"):
         check_crowd(megabytes)
-    with small_broker():
-        check_spare_connections(4 * megabytes)
-
-    with running_broker(STET_MEMORY="96M"):
-        check_longest_among_idle_editors()
-
-    # Here it's files that are short. With 400, the listener logs a limit of 250 connections.
-    with running_broker(max_files=400):
-        check_spare_connections(250)
 
 
 if __name__ == "__main__":

@@ -132,6 +132,8 @@ pub fn new(max_connections: Int, take sheet: Sheet) -> SharedState<Broker> {
   shared_state.new(broker, Broker.visit_tables)
 }
 
+pub fn current_sheet() -> Sheet { shared_state.read(Shared, state => state.sheet) }
+
 // Editors leave some connections free, so that a publisher can always get in.
 fn place_count(max_connections: Int) -> Size {
   claim result == 0 or result + 8 <= max_connections

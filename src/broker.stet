@@ -375,6 +375,6 @@ pub fn Broker.report(self) -> Report {
     }
   })
 
-  overfull.sort_by(entry => (-entry.percent_full, entry.name[..]))
+  overfull.sort_by(editor => (-editor.percent_full, editor.name[..]))
   Report { editor_count: @editors.size(), overfull }
 }

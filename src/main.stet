@@ -9,7 +9,8 @@ import server/listener
 import ./bloom { Filter }
 import ./broker { Shared }
 import ./listing { SearchingTurn }
-import ./session { SavingTurn }
+import ./publisher { SavingTurn }
+import ./session
 import ./sheet_file
 import ./words
 

@@ -6,6 +6,7 @@ import tasks
 import server/auth_throttle
 import server/config
 import server/listener
+import ./bloom { Filter }
 import ./broker { Shared, current_sheet }
 import ./delivery { bring_up_to_date, is_behind, send_entries, waiting_count }
 import ./listing { CatchUp, Listing }
@@ -190,15 +191,14 @@ fn Session.converse(
     // Part of the line may have been discarded.
     if is_behind(@id) { return }
 
-    reply = @run(protocol.parse(line), edit connection, publishers, file) catch Refusal(refusal) {
-      // A refused editor mustn't keep one of the connections that are left for publishers.
-      if refusal is :full and @publisher is none { fail listener.EndReason.full }
+    outcome = @run(protocol.parse(line), edit connection, publishers, file) catch Refusal(refusal) {
       may_stay = @send_refusal(edit connection, "error {refusal.name} {refusal.advice}\n")
       if refusal.closes { return }
       if not may_stay { fail listener.EndReason.full }
       continue
     }
 
+    reply = outcome else continue
     if reply.listing is some(listing) {
       _ = take line  // It's large, and a listing may be blocked for long.
       listing.send(edit connection, reply.text, file, edit @heard)
@@ -230,6 +230,7 @@ fn Session.send_refusal(self, edit connection: listener.Connection, line: Str) -
   may_stay
 }
 
+// Returns none if there's no reply, which is when `current` finds that the editor is behind.
 // A client that has subscribed or logged in may be silent for as long as it likes.
 fn Session.run(
   edit self,
@@ -237,7 +238,7 @@ fn Session.run(
   edit connection: listener.Connection,
   publishers: config.Tokens,
   file: SheetFile,
-) -> Reply {
+) -> Reply? {
   claim if send_entries failed _ { fails :aborted }
   claim before broker.Broker.subscribe(_, _, id, _, filter) {
     id == old @id and command is :subscribe(_, given, _) and identical(filter, given)
@@ -245,77 +246,102 @@ fn Session.run(
 
   claim if succeeds and command is :subscribe(_, _, _) { broker.Broker.subscribe returned _ }
   claim if succeeds and command is :subscribe(_, filter, _) {
-    result.text
-      == if filter.is_overfull() {
-        "subscribed overfull {filter.percent_full()}%\n"
-      } else {
-        "subscribed\n"
-      }
+    result is some(reply)
+      and reply.text
+        == if filter.is_overfull() {
+          "subscribed overfull {filter.percent_full()}%\n"
+        } else {
+          "subscribed\n"
+        }
   }
 
   // A catch-up is for the filter and the number that were sent.
-  claim if succeeds and result.listing is some(:catch_up(catch_up)) {
+  claim if succeeds and result is some(reply) and reply.listing is some(:catch_up(catch_up)) {
     command is :subscribe(_, filter, some(since))
       and catch_up.since == since
       and identical(catch_up.filter, filter)
   }
 
-  claim if succeeds and result.listing is some(:standing(_)) { run_for_publisher returned _ }
+  claim if succeeds and result is some(reply) and reply.listing is some(:standing(_)) {
+    run_for_publisher returned _
+  }
 
   claim if succeeds and command is :current {
-    result.listing is none and any bring_up_to_date(_, id, _) returned given {
-      id == old @id and result.text == if given is some(number) { "current {number}\n" } else { "" }
+    any bring_up_to_date(_, id, _) returned given {
+      id == old @id
+        and if given is some(number) {
+          result is some(reply) and reply.text == "current {number}\n" and reply.listing is none
+        } else {
+          result is none
+        }
     }
   }
 
   claim if command is :current { make_room never called and run_for_publisher never called }
 
   match command {
-    :subscribe(name, filter, since) => {
-      if since is some(number) and number > current_sheet().end.number { fail Refusal.bad_since }
-      make_room(0)
-
-      // A catch-up starts with an empty outbox, so all that's queued is newer than all that it has.
-      while since is not none and waiting_count(@id) > 0 {
-        send_entries(edit connection, @id, edit @heard)
-        make_room(0)
-      }
-
-      catch_up = shared_state.change(Shared, (state, tx) => {
-        state.subscribe(edit tx, @id, name, filter)
-
-        // An editor who is behind has missed entries, so later ones would leave a hole.
-        if state.is_behind(@id) { return none }
-        some(Listing.catch_up(CatchUp { sheet: state.sheet, since: try since, filter }))
-      }) catch _ {
-        fail Refusal.full
-      }
-
-      connection.idle_timeout = forever
-      text = if filter.is_overfull() {
-        "subscribed overfull {filter.percent_full()}%\n"
-      } else {
-        "subscribed\n"
-      }
-
-      Reply { text, listing: catch_up }
-    }
+    :subscribe(name, filter, since) => @subscribe(edit connection, name, filter, since)
     :current => {
-      number = bring_up_to_date(edit connection, @id, edit @heard) else return Reply { text: "" }
+      number = try bring_up_to_date(edit connection, @id, edit @heard)
       Reply { text: "current {number}\n" }
     }
-    :login(token) => {
-      name = token_owner(connection.socket, token, publishers)
-      @publisher = name
-      shared_state.change(Shared, (state, tx) => state.forget_refusal(edit tx, @id))
-      connection.idle_timeout = forever
-      Reply { text: "welcome {name}\n" }
-    }
+    :login(token) => @log_in(edit connection, token, publishers)
     :publisher(request) => {
       if @publisher is none { fail Refusal.not_logged_in }
       run_for_publisher(request, file)
     }
   }
+}
+
+fn Session.subscribe(
+  edit self,
+  edit connection: listener.Connection,
+  name: Str,
+  filter: Filter,
+  since: Size?,
+) -> Reply {
+  if since is some(number) and number > current_sheet().end.number { fail Refusal.bad_since }
+  make_room(0)
+
+  // A catch-up starts with an empty outbox, so all that's queued is newer than all that it has.
+  while since is not none and waiting_count(@id) > 0 {
+    send_entries(edit connection, @id, edit @heard)
+    make_room(0)
+  }
+
+  catch_up = shared_state.change(Shared, (state, tx) => {
+    state.subscribe(edit tx, @id, name, filter)
+
+    // An editor who is behind has missed entries, so later ones would leave a hole.
+    if state.is_behind(@id) { return none }
+    some(Listing.catch_up(CatchUp { sheet: state.sheet, since: try since, filter }))
+  }) catch broker.TooManyEditors(_) {
+    // An editor with no place mustn't keep one of the connections that are left for publishers.
+    if @publisher is none { fail listener.EndReason.full }
+    fail Refusal.full
+  }
+
+  connection.idle_timeout = forever
+  text = if filter.is_overfull() {
+    "subscribed overfull {filter.percent_full()}%\n"
+  } else {
+    "subscribed\n"
+  }
+
+  Reply { text, listing: catch_up }
+}
+
+fn Session.log_in(
+  edit self,
+  edit connection: listener.Connection,
+  token: Str,
+  publishers: config.Tokens,
+) -> Reply {
+  name = token_owner(connection.socket, token, publishers)
+  @publisher = name
+  shared_state.change(Shared, (state, tx) => state.forget_refusal(edit tx, @id))
+  connection.idle_timeout = forever
+  Reply { text: "welcome {name}\n" }
 }
 
 fn token_owner(socket: net.Conn, token: Str, publishers: config.Tokens) -> Text {

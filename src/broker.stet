@@ -10,8 +10,13 @@ import ./sheet { Sheet }
 import ./tree { Tree }
 
 const max_editors = 10_000
-const spare_connections = 8
 const max_outbox_size = 1000
+
+// Neither editors nor evictable connections may take these, which are left for publishers.
+const spare_connections = 8
+
+// Evictable connections leave this many free, even once publishers have taken the spare ones.
+const min_free_connections = 4
 
 // An editor who is reading may have a few entries waiting, until their connection's turn comes.
 const min_backlog_to_give_way = 16
@@ -39,7 +44,7 @@ pub type Broker {
   tree: Tree = Tree(),
   capacity: Size = max_editors,
   max_connections: Int = max_editors + spare_connections,
-  refused: KeyQueue<EditorId> = KeyQueue(),  // They have no place or login. The earliest is first.
+  evictable: KeyQueue<EditorId> = KeyQueue(),  // See eviction.stet. The earliest is first.
   pub readonly connection_count: Int = 0,
   last_id: EditorId = 0,
   pub readonly sheet: Sheet = Sheet(),
@@ -57,7 +62,7 @@ pub type Broker {
   claim @outboxes.size() <= @capacity
   // An editor who has a place is never among those who may have to leave.
   claim every id: EditorId {
-    if @refused.has(id) { not @outboxes.has(id) }
+    if @evictable.has(id) { not @outboxes.has(id) }
   }
   // No editor is owed an entry twice, or out of order, or more than 1,000 of them.
   claim every id: EditorId {
@@ -124,7 +129,7 @@ spec fn waiting(outboxes: Outboxes, id: EditorId) -> [Frozen<Entry>] {
 fn Broker.visit_tables(edit self, edit visitor: Visitor) {
   @editors.visit(edit visitor)
   @outboxes.visit(edit visitor)
-  @refused.visit(edit visitor)
+  @evictable.visit(edit visitor)
 }
 
 pub fn new(max_connections: Int, take sheet: Sheet) -> SharedState<Broker> {
@@ -134,7 +139,6 @@ pub fn new(max_connections: Int, take sheet: Sheet) -> SharedState<Broker> {
 
 pub fn current_sheet() -> Sheet { shared_state.read(Shared, state => state.sheet) }
 
-// Editors leave some connections free, so that a publisher can always get in.
 fn place_count(max_connections: Int) -> Size {
   claim result == 0 or result + 8 <= max_connections
   claim result <= 10_000 and (result == 10_000 or result + 8 >= max_connections)
@@ -148,38 +152,36 @@ pub fn Broker.connect(edit self, edit tx: Tx) -> EditorId {
 
   @connection_count += 1
   @last_id += 1
-  @wake_first_refused(edit tx)
+  @wake_next_to_leave(edit tx)
   @last_id
 }
 
-// Notes that a connection with no login was refused, or is being closed. One that has a place is
-// safe.
-// Returns false if there's no memory for the note, so that the connection can't stay.
-pub fn Broker.note_refusal(edit self, edit tx: Tx, id: EditorId, has_memory: Bool) -> Bool {
-  if @outboxes.has(id) or @refused.has(id) { return true }
+// It's for a connection with no login, and does nothing to one that has a place. Returns false if
+// there's no memory to list the connection, so that it can't stay.
+pub fn Broker.add_evictable(edit self, edit tx: Tx, id: EditorId, has_memory: Bool) -> Bool {
+  if @outboxes.has(id) or @evictable.has(id) { return true }
   if not has_memory { return false }
-  @refused.push_back(id)
-  @wake_first_refused(edit tx)
+  @evictable.push_back(id)
+  @wake_next_to_leave(edit tx)
   true
 }
 
-pub fn Broker.forget_refusal(edit self, edit tx: Tx, id: EditorId) {
-  @refused.remove(id)
-  @wake_first_refused(edit tx)
+pub fn Broker.remove_evictable(edit self, edit tx: Tx, id: EditorId) {
+  @evictable.remove(id)
+  @wake_next_to_leave(edit tx)
 }
 
 // The listener turns a newcomer away before we hear of them, so room has to be made beforehand.
-// Refused connections may not take the spare ones, nor the last few if publishers have taken more.
 fn Broker.is_crowded(self) -> Bool {
-  @outboxes.size() + @refused.size() + spare_connections > @max_connections
-    or @connection_count + spare_connections / 2 > @max_connections
+  @outboxes.size() + @evictable.size() + spare_connections > @max_connections
+    or @connection_count + min_free_connections > @max_connections
 }
 
-// Refused connections leave one at a time, until there's room.
-pub fn Broker.must_leave(self, id: EditorId) -> Bool { @refused.first() == id and @is_crowded() }
+// Evictable connections leave one at a time, until there's room.
+pub fn Broker.must_leave(self, id: EditorId) -> Bool { @evictable.first() == id and @is_crowded() }
 
-fn Broker.wake_first_refused(self, edit tx: Tx) {
-  if @is_crowded() and @refused.first() is some(id) { tx.wake_all(has_news(id)) }
+fn Broker.wake_next_to_leave(self, edit tx: Tx) {
+  if @is_crowded() and @evictable.first() is some(id) { tx.wake_all(has_news(id)) }
 }
 
 pub data TooManyEditors {}
@@ -197,13 +199,13 @@ pub fn Broker.subscribe(edit self, edit tx: Tx, id: EditorId, name: Str, filter:
 
   if not @outboxes.has(id) {
     if @outboxes.size() >= @capacity { fail TooManyEditors {} }
-    @refused.remove(id)
+    @evictable.remove(id)
     @outboxes.put(id, Outbox {})
   }
 
   @editors.put(id, Editor { name, filter })
   @tree.put(id, filter)
-  @wake_first_refused(edit tx)
+  @wake_next_to_leave(edit tx)
 }
 
 // The editor is still owed what's in their outbox.
@@ -222,7 +224,7 @@ pub fn Broker.disconnect(edit self, edit tx: Tx, id: EditorId) {
   @unsubscribe(id)
   @outboxes.remove(id)
   @connection_count -= 1
-  @forget_refusal(edit tx, id)
+  @remove_evictable(edit tx, id)
 }
 
 pub data Receipt { number: Int, recipient_count: Size }

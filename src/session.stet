@@ -9,6 +9,7 @@ import server/listener
 import ./bloom { Filter }
 import ./broker { Shared, current_sheet }
 import ./delivery { bring_up_to_date, is_behind, send_entries, waiting_count }
+import ./eviction { make_evictable, must_leave, send_unless_evicted }
 import ./listing { CatchUp, Listing }
 import ./memory_budget { make_room }
 import ./node { EditorId }
@@ -29,9 +30,6 @@ pub const options: listener.Options = listener.Options {
 // How long an editor has to finish reading, after the broker's last line.
 const reading_time = 60s
 
-// A write of one line takes no longer than this, unless the client has stopped reading.
-const refusal_write_time = 100ms
-
 // However the connection ends, its subscription and its outbox end with it. `heard` has the
 // numbers of the entries that it has been sent.
 unique type Session { id: EditorId, publisher: Text? = none, heard: NumberSet = NumberSet() }
@@ -40,8 +38,6 @@ unique type Session { id: EditorId, publisher: Text? = none, heard: NumberSet = 
 fn disconnect(id: EditorId) {
   shared_state.change(Shared, (state, tx) => state.disconnect(edit tx, id))
 }
-
-fn must_leave(id: EditorId) -> Bool { shared_state.read(Shared, state => state.must_leave(id)) }
 
 pub fn handle_connection(
   edit connection: listener.Connection,
@@ -101,7 +97,8 @@ fn Session.dismiss(self, edit connection: listener.Connection, interruption: lis
   }
 
   last_line = if interruption is some(reason) { goodbye(reason) } else { "" }
-  may_stay = @send_refusal(edit connection, last_line)
+  may_stay = @publisher is not none or make_evictable(@id)
+  send_unless_evicted(edit connection, @id, last_line)
   time = if has_heard { reading_time } else if may_stay { options.close_wait } else { 0s }
   hang_up(edit connection, @id, time)
 }
@@ -192,7 +189,8 @@ fn Session.converse(
     if is_behind(@id) { return }
 
     outcome = @run(protocol.parse(line), edit connection, publishers, file) catch Refusal(refusal) {
-      may_stay = @send_refusal(edit connection, "error {refusal.name} {refusal.advice}\n")
+      may_stay = @publisher is not none or make_evictable(@id)
+      send_unless_evicted(edit connection, @id, "error {refusal.name} {refusal.advice}\n")
       if refusal.closes { return }
       if not may_stay { fail listener.EndReason.full }
       continue
@@ -206,28 +204,6 @@ fn Session.converse(
       connection.send(reply.text)
     }
   }
-}
-
-// Sends an error or a last line. A client with no place and no login may then have to leave, so
-// that a publisher can get in. Returns false if they can't stay at all.
-fn Session.send_refusal(self, edit connection: listener.Connection, line: Str) -> Bool {
-  has_memory = config.has_memory_for_growth()
-  may_stay = @publisher is not none
-    or shared_state.change(Shared, (state, tx) => state.note_refusal(edit tx, @id, has_memory))
-
-  // One who isn't reading can't be told to leave, and is reset.
-  tasks.cancel_when(
-    () => {
-      connection.send(line)
-      connection.flush()
-    },
-    () => {
-      _ = tasks.sleep(refusal_write_time)
-      _ = broker.has_news(@id).wait_until(forever, () => must_leave(@id))
-    },
-  )
-
-  may_stay
 }
 
 // Returns none if there's no reply, which is when `current` finds that the editor is behind.
@@ -339,7 +315,7 @@ fn Session.log_in(
 ) -> Reply {
   name = token_owner(connection.socket, token, publishers)
   @publisher = name
-  shared_state.change(Shared, (state, tx) => state.forget_refusal(edit tx, @id))
+  eviction.exempt(@id)
   connection.idle_timeout = forever
   Reply { text: "welcome {name}\n" }
 }

@@ -8,6 +8,7 @@ import server/config
 import server/listener
 import ./bloom { Filter }
 import ./broker { Shared }
+import ./ending
 import ./listing { SearchingTurn }
 import ./publisher { SavingTurn }
 import ./session
@@ -48,7 +49,7 @@ fn serve(address: net.Address, options: listener.Options = session.options) {
       options,
       port => Console.line("listening on {address.line_with_port(port)}"),
       connection => session.handle_connection(edit connection, publishers, file),
-      session.send_goodbye,
+      ending.send_listeners_goodbye,
     )
     if not has_listened { tasks.quit(1) }
   }

@@ -9,6 +9,7 @@ import server/listener
 import ./bloom { Filter }
 import ./broker { Shared, current_sheet }
 import ./delivery { bring_up_to_date, is_behind, send_entries, waiting_count }
+import ./ending { see_off }
 import ./eviction { make_evictable, must_leave, send_unless_evicted }
 import ./listing { CatchUp, Listing }
 import ./memory_budget { make_room }
@@ -26,9 +27,6 @@ pub const options: listener.Options = listener.Options {
   memory_per_connection: 128 << 10,
   limits: tasks.Limits { cpu: :per_slice(10s), memory: 32 << 20 },
 }
-
-// How long an editor has to finish reading, after the broker's last line.
-const reading_time = 60s
 
 // However the connection ends, its subscription and its outbox end with it. `heard` has the
 // numbers of the entries that it has been sent.
@@ -55,10 +53,10 @@ pub fn handle_connection(
   claim never uses broker.Broker.give_way except [make_room]
 
   // Unless the connection is reset, the editor is seen off, however they leave.
-  claim before see_off(_, _, _) { send_entries never failed }
-  claim before see_off(_, _, _) { Listing.send never failed }
+  claim before see_off(_, _, _, _, _) { send_entries never failed }
+  claim before see_off(_, _, _, _, _) { Listing.send never failed }
   claim if not (fails :aborted) {
-    see_off failed _ or any see_off(_, id, _) returned _ { broker.Broker.connect returned id }
+    see_off failed _ or any see_off(_, id, _, _, _) returned _ { broker.Broker.connect returned id }
   }
 
   var session = Session { id: shared_state.change(Shared, (state, tx) => state.connect(edit tx)) }
@@ -66,102 +64,27 @@ pub fn handle_connection(
 
   (id, socket) = (session.id, connection.socket)
   var interruption: listener.EndReason? = none
-  was_behind = tasks.cancel_when(
+  closer = tasks.cancel_when(
     () => {
       session.converse(edit connection, publishers, file) catch reason {
         if reason is :aborted { fail reason }
         interruption = reason
       }
 
-      see_off(edit connection, id, edit session.heard)
+      is_publisher = session.publisher is not none
+      see_off(edit connection, id, edit session.heard, is_publisher, interruption)
     },
-    () => discard_input_once_behind(socket, id),
+    () => ending.discard_input_once_behind(socket, id),
   )
 
-  if was_behind {
-    hang_up(edit connection, id, reading_time, time_in_shutdown: options.close_wait)
-  } else {
-    session.dismiss(edit connection, interruption)
+  match closer {
+    :broker(parting) => ending.hang_up(edit connection, id, parting)
+    :listener => if interruption is some(reason) { fail reason }
   }
 }
 
-// Ends a connection that has been sent all that it's owed. The listener would close too soon for an
-// editor whose entries are still on their way, and would let a refused one who goes on sending hold
-// a connection that's left for publishers. So it's left only the others.
-fn Session.dismiss(self, edit connection: listener.Connection, interruption: listener.EndReason?) {
-  has_heard = not @heard.is_empty()
-  is_only_publisher = @publisher is not none and not has_heard
-  if is_only_publisher or interruption is some(:closed) or listener.is_draining() {
-    if interruption is some(reason) { fail reason }
-    return
-  }
-
-  last_line = if interruption is some(reason) { goodbye(reason) } else { "" }
-  may_stay = @publisher is not none or make_evictable(@id)
-  send_unless_evicted(edit connection, @id, last_line)
-  time = if has_heard { reading_time } else if may_stay { options.close_wait } else { 0s }
-  hang_up(edit connection, @id, time)
-}
-
-// Ends any subscription, and sends the entries that it's owed. Returns true if the editor was
-// behind, and so may have missed some. They're then told so.
-fn see_off(edit connection: listener.Connection, id: EditorId, edit heard: NumberSet) -> Bool {
-  claim before send_entries(_, asked, _) {
-    asked == id and broker.Broker.unsubscribe(_, id) returned _
-  }
-
-  claim before is_behind(asked) { asked == id and send_entries returned _ }
-  claim if succeeds { last is_behind returned result }
-  claim if succeeds and result {
-    last listener.Connection.send(_, line) returned _ and line == "bye behind\n"
-  }
-
-  shared_state.change(Shared, (state, _) => state.unsubscribe(id))
-  send_entries(edit connection, id, edit heard)
-  if not is_behind(id) { return false }
-  connection.send("bye behind\n")
-  connection.flush()
-  true
-}
-
-// No more commands are taken from an editor who is behind. If what they sent were left to back up
-// while the broker's writes are blocked, each side could wait for the other.
-fn discard_input_once_behind(socket: net.Conn, id: EditorId) {
-  if broker.fell_behind(id).wait_until(forever, () => is_behind(id)) { discard_input(socket) }
-  _ = tasks.sleep(forever)  // To return would cancel the writes.
-}
-
-fn discard_input(socket: net.Conn) {
-  var ignored = List<u8>()
-  while Net.read(socket, edit ignored, 4096) is :ok(_) { ignored.clear() }
-}
-
-// Closes once the client has closed, has had `time` to finish reading, or must leave. Any input
-// after that resets the connection, and loses what's still on its way. An editor keeps their place
-// meanwhile, or they would hold a connection that's left for publishers.
-fn hang_up(
-  edit connection: listener.Connection,
-  id: EditorId,
-  time: Duration,
-  time_in_shutdown: Duration = 0s,
-) {
-  Net.shutdown(connection.socket)
-  tasks.limit_waits(time, () => {
-    tasks.limit_waits(time_in_shutdown, () => discard_input(connection.socket))
-
-    // Unlike a read of the socket, this wait ends at a shutdown.
-    while not (listener.is_draining() or tasks.is_canceled() or must_leave(id)) {
-      connection.skip(connection.buffered_size())
-      connection.mark_idle()
-      _ = connection.wait_for_input_or(broker.has_news(id), time, () => must_leave(id)) catch _ {
-        return
-      }
-    }
-  })
-
-  Net.close(connection.socket)
-}
-
+// Sends entries and answers commands. Returns once the editor is behind, or has been sent an error
+// that closes the connection. Fails with the reason for any other ending.
 fn Session.converse(
   edit self,
   edit connection: listener.Connection,
@@ -326,17 +249,4 @@ fn token_owner(socket: net.Conn, token: Str, publishers: config.Tokens) -> Text 
     :invalid => fail Refusal.bad_token
     :try_later => fail Refusal.try_later
   }
-}
-
-table goodbye(reason: listener.EndReason) -> Str {
-  :full                              => "bye full\n"
-  :draining                          => "bye shutdown\n"
-  :idle                              => "bye idle\n"
-  :too_long                          => "bye too_long\n"
-  :stopped(_) or :closed or :aborted => ""
-}
-
-// The listener calls this whenever a connection ends, unless handle_connection returned normally.
-pub fn send_goodbye(socket: net.Conn, reason: listener.EndReason) {
-  if goodbye(reason) != "" { _ = Net.write(socket, goodbye(reason)) }
 }

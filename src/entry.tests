@@ -15,3 +15,14 @@ test "a record that's cut short, or has a wrong bit, isn't read" {
   record[at] ^= u8(1) << each(0..8)
   expect Entry.of_record(record) is none
 }
+
+test parse_record_start {
+  "042a2825 withdrawal 13 ", 13       => some(:heading)
+  "042a2825 withdrawal 13 1", 13      => some(:withdrawal_digits(1))
+  "042a2825 withdrawal 13 12 ", 13    => some(:withdrawal(12))
+  "2108dbc4 ruling 12 caf", 12        => some(:ruling(['c', 'a', 'f']))
+  "2108dbc4 ruling 12 caf", 13        => none
+  "2108dbc ruling", 12                => none
+  "2108dbc4a", 12                     => none
+  "2108dbc4 ruling 12 café: So. ", 12 => none
+}

@@ -1,12 +1,10 @@
 // The sheet's file, which has a record for each entry, in order. It only grows, and each record is
 // synced before the next is written. So a kill can only cut the last short, before anyone is told.
 import io
-import ./entry { Entry }
+import ./entry { Entry, max_record_size }
 import ./protocol
 import ./sheet { Mark, Sheet }
 
-// That's room for a ruling's 2,000 bytes, and all that goes before them.
-const max_record_size = 2100
 const page_size = 4096
 
 // The lock keeps a second broker out of the folder. `original` is the file that the sheet was taken
@@ -89,7 +87,7 @@ fn SheetFile.mend_last_line(self, edit log: io.Appender, edit sheet: Sheet) {
   size = log.size - sheet.end.offset
   if size > max_record_size { fail damaged }
   rest = log.file.read_exact(sheet.end.offset, size) else fail damaged
-  if unended_entry(rest) is some(entry) and sheet.can_add(entry) {
+  if Entry.of_unended_record(rest) is some(entry) and sheet.can_add(entry) {
     log.add("\n")
     sheet.add(entry)
   } else if @could_start_next(sheet, rest) {
@@ -100,34 +98,21 @@ fn SheetFile.mend_last_line(self, edit log: io.Appender, edit sheet: Sheet) {
   }
 }
 
-fn unended_entry(bytes: [u8]) -> Entry? { Entry.of_record(concat([bytes, "\n"])) }
-
 // Whether the record of the sheet's next entry could begin with these bytes, and have more text.
 fn SheetFile.could_start_next(self, sheet: Sheet, bytes: [u8]) -> Bool {
-  (checksum, after) = bytes.cut(' ')
-  if not checksum.all(byte => byte is '0'..='9' | 'a'..='f') { return false }
-  line = after else return checksum.size <= 8
-  if checksum.size != 8 { return false }
-
   number = sheet.end.number + 1
-  (ruling, withdrawal) = ("ruling {number} ", "withdrawal {number} ")
-  if ruling.bytes.starts_with(line) or withdrawal.bytes.starts_with(line) { return true }
-  if line.strip_prefix(ruling) is some(text) {
-    // A whole entry whose line end was spoiled would pass for the start of a longer one.
-    for size in 0..bytes.size {
-      if unended_entry(bytes[..size]) is not none { return false }
+  start = entry.parse_record_start(bytes, number) else return false
+  match start {
+    :heading => true
+    :ruling(text) => protocol.could_start_ruling(text)
+    :withdrawal_digits(digits) => 1 <= digits < number
+    // Once a withdrawal has named its ruling, the rest of it is known.
+    :withdrawal(withdraws) => {
+      if not sheet.is_standing(withdraws) { return false }
+      withdrawal = Entry { number, text: @read_entry(withdraws, sheet.end).text, withdraws }
+      withdrawal.record().bytes.starts_with(bytes)
     }
-
-    return protocol.could_start_ruling(text)
   }
-
-  // Once a withdrawal has named its ruling, the rest of it is known.
-  (digits, text) = (line.strip_prefix(withdrawal) else return false).cut(' ')
-  withdraws = digits.to_int() else return false
-  if text is none { return 1 <= withdraws < number }
-  if not sheet.is_standing(withdraws) { return false }
-  entry = Entry { number, text: @read_entry(withdraws, sheet.end).text, withdraws }
-  entry.record().bytes.starts_with(bytes)
 }
 
 // Returns the whole records that the page at `offset` begins with.

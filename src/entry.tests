@@ -4,6 +4,12 @@ expect Entry { number: 12, text: "café: So." }.record() == "2108dbc4 ruling 12 
 expect Entry { number: 13, text: "café: So.", withdraws: 12 }.record()
   == "042a2825 withdrawal 13 12 café: So.\n"
 
+expect Entry {
+  number: Int.max_value(),
+  text: "x".repeat(2000),
+  withdraws: Int.max_value(),
+}.record().size <= max_record_size
+
 test "an entry is read back as it was saved" (entry: Entry) {
   expect Entry.of_record(entry.record()) == entry
 }

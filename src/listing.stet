@@ -11,7 +11,7 @@ import ./forms
 import ./number_set { NumberSet }
 import ./protocol
 import ./sheet { Mark, Sheet }
-import ./sheet_file { Page, SheetFile }
+import ./sheet_reader { Page, SheetReader }
 
 // Catch-ups take turns to search a page, so however many there are, others compete with only one.
 // Nothing is sent during a turn.
@@ -30,7 +30,7 @@ pub fn Listing.send(
   self,
   edit connection: listener.Connection,
   heading: Str,
-  file: SheetFile,
+  reader: SheetReader,
   edit heard: NumberSet,
 ) {
   claim if fails { fails :aborted }
@@ -38,19 +38,19 @@ pub fn Listing.send(
   {
     connection.send(heading)
     match self {
-      :standing(sheet) => send_standing(edit connection, file, sheet)
-      :catch_up(catch_up) => catch_up.send(edit connection, file, edit heard)
+      :standing(sheet) => send_standing(edit connection, reader, sheet)
+      :catch_up(catch_up) => catch_up.send(edit connection, reader, edit heard)
     }
   } catch e {
-    if e is io.Error(_) | sheet_file.Damaged(_) { Log.line("can't read the sheet: {e}") }
+    if e is io.Error(_) | sheet_reader.Damaged(_) { Log.line("can't read the sheet: {e}") }
     fail listener.EndReason.aborted
   }
 }
 
-fn send_standing(edit connection: listener.Connection, file: SheetFile, sheet: Sheet) {
+fn send_standing(edit connection: listener.Connection, reader: SheetReader, sheet: Sheet) {
   var mark = Mark {}
   while mark.number < sheet.end.number {
-    page = file.read_page(mark, sheet.end)
+    page = reader.read_page(mark, sheet.end)
     rulings = page.entries.filter(entry => sheet.is_standing(entry.number))
     connection.send(rulings.map(entry => "standing {entry.number} {entry.text}\n").join(""))
     mark = page.end
@@ -61,7 +61,7 @@ fn send_standing(edit connection: listener.Connection, file: SheetFile, sheet: S
 fn CatchUp.send(
   self,
   edit connection: listener.Connection,
-  file: SheetFile,
+  reader: SheetReader,
   edit heard: NumberSet,
 ) {
   // Only what's owed is sent, in order, and never a number that the connection has been sent.
@@ -90,14 +90,14 @@ fn CatchUp.send(
   // Every entry in the range was read, and if it's owed, it was sent now or had been before.
   claim if succeeds {
     every number in @since + 1..=@sheet.end.number {
-      any SheetFile.read_page(_, start, _) returned page {
+      any SheetReader.read_page(_, start, _) returned page {
         @since <= start.number < number <= page.end.number
       }
     }
   }
 
   claim if succeeds {
-    every SheetFile.read_page(_, start, _) returned page {
+    every SheetReader.read_page(_, start, _) returned page {
       every entry in page.entries {
         if start.number >= @since and @is_owed(entry) { heard.has(entry.number) }
       }
@@ -108,7 +108,7 @@ fn CatchUp.send(
     last listener.Connection.send(_, line) returned _ and line == "current {@sheet.end.number}\n"
   }
 
-  var mark = file.find_mark(@since, @sheet.end)
+  var mark = reader.find_mark(@since, @sheet.end)
   while mark.number < @sheet.end.number {
     invariant @since <= mark.number <= @sheet.end.number
     invariant every number: Int {
@@ -117,7 +117,7 @@ fn CatchUp.send(
 
     invariant every send_entry(_, earlier, _) returned _ { earlier.number <= mark.number }
 
-    page = semaphore.with_permit(SearchingTurn, () => @next_news(file, mark, heard))
+    page = semaphore.with_permit(SearchingTurn, () => @next_news(reader, mark, heard))
     spec known = heard
     for at, entry in page.entries {
       invariant every number: Int {
@@ -158,7 +158,7 @@ fn send_entry(edit connection: listener.Connection, entry: Entry, edit heard: Nu
 }
 
 // Returns the page after `start`, less the entries that aren't to be sent.
-fn CatchUp.next_news(self, file: SheetFile, start: Mark, heard: NumberSet) -> Page {
+fn CatchUp.next_news(self, reader: SheetReader, start: Mark, heard: NumberSet) -> Page {
   claim if succeeds {
     (every entry in result.entries {
       start.number < entry.number <= result.end.number
@@ -171,7 +171,7 @@ fn CatchUp.next_news(self, file: SheetFile, start: Mark, heard: NumberSet) -> Pa
   }
 
   claim if succeeds {
-    every SheetFile.read_page(_, _, _) returned read {
+    every SheetReader.read_page(_, _, _) returned read {
       every entry in read.entries {
         if @is_owed(entry) and not heard.has(entry.number) { result.entries.has(entry) }
       }
@@ -179,7 +179,7 @@ fn CatchUp.next_news(self, file: SheetFile, start: Mark, heard: NumberSet) -> Pa
   }
 
   if not tasks.yield_now() { fail listener.EndReason.aborted }
-  page = file.read_page(start, @sheet.end)
+  page = reader.read_page(start, @sheet.end)
   news = cores.compute(() => page.entries.filter(entry => @is_news(entry, heard)))
   Page { entries: news else fail listener.EndReason.aborted, end: page.end }
 }

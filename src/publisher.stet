@@ -12,6 +12,7 @@ import ./protocol { PublisherCommand, Refusal }
 import ./reply { Reply }
 import ./sheet { Sheet }
 import ./sheet_file { SheetFile }
+import ./sheet_reader { SheetReader }
 
 // Publishers take turns, so that entries are numbered, saved and queued in the same order.
 pub shared port SavingTurn = semaphore.Semaphore
@@ -24,7 +25,7 @@ pub fn run_for_publisher(command: PublisherCommand, file: SheetFile) -> Reply {
         and entry.withdraws is none
         and prints == forms.expand(spellings).map(form => bloom.fingerprint(form))
       :withdraw(some(number)) => entry.withdraws == some(number)
-        and (any SheetFile.read_entry(_, _, _) returned ruling {
+        and (any SheetReader.read_entry(_, _, _) returned ruling {
           ruling.number == number and ruling.text == entry.text
         })
         and prints
@@ -90,7 +91,7 @@ fn withdraw(file: SheetFile, sheet: Sheet, number: Int) -> broker.Receipt {
   }
 
   if not sheet.is_standing(number) { fail Refusal.no_ruling }
-  ruling = file.read_entry(number, sheet.end) catch e {
+  ruling = file.reader.read_entry(number, sheet.end) catch e {
     Log.line("can't read the sheet: {e}")
     fail Refusal.not_saved
   }

@@ -122,7 +122,7 @@ fn Session.converse(
     reply = outcome else continue
     if reply.listing is some(listing) {
       _ = take line  // It's large, and a listing may be blocked for long.
-      listing.send(edit connection, reply.text, file, edit @heard)
+      listing.send(edit connection, reply.text, file.reader, edit @heard)
     } else {
       connection.send(reply.text)
     }

@@ -85,7 +85,7 @@ fn in_saving_turn<E>(work: fn(Sheet) -> broker.Receipt fails E | Refusal) -> bro
 
 fn withdraw(file: SheetFile, sheet: Sheet, number: Int) -> broker.Receipt {
   // The ruling may be standing in a file that has taken the sheet's place.
-  file.check_unchanged(sheet.end) catch e {
+  file.update_condition(sheet.end).check_unchanged() catch e {
     Log.line("can't withdraw ruling {number}: {e}")
     fail Refusal.not_saved
   }

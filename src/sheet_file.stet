@@ -11,26 +11,27 @@ import ./sheet_reader { SheetReader }
 // from. While it's held open, no other can be given its identity.
 pub type SheetFile { pub readonly reader: SheetReader, original: io.File, lock: io.Lock }
 
-// The file stays open between saves, since the first after it's opened takes a second sync.
-shared port KeptOpen = OpenLog { take_out, put_back }
-default KeptOpen = OpenLog {}
+// Bytes that a save may have left at `offset`. If the sheet still ends there, that save failed or
+// was stopped, and nobody was told of its entry.
+pub type Leftover { offset: Size = 0, bytes: List<u8> = [] }
 
-type OpenLog { log: io.Appender? = none }
+// The file is the broker's own until somebody else is found to have changed it, which is for good.
+pub type Condition = own(Leftover) | changed
 
-fn OpenLog.take_out(edit self) -> io.Appender? { @log.take() }
+// All that's kept from one save to the next. That includes the open file, since the first save
+// after it's opened takes a second sync.
+type SaveState { known: Condition = :own(Leftover {}), log: io.Appender? = none }
 
-fn OpenLog.put_back(edit self, take log: io.Appender) { @log = log }
+shared port Saving = SaveState { condition, set_condition, take_log, keep_log }
+default Saving = SaveState {}
 
-// What the last save may have left in the file. It's none once somebody else has changed the file.
-shared port LastSave = SaveMemory { get, set }
-default LastSave = SaveMemory {}
+fn SaveState.condition(self) -> Condition { @known }
 
-type Written { offset: Size = 0, bytes: List<u8> = [] }
-type SaveMemory { written: Written? = Written {} }
+fn SaveState.set_condition(edit self, take condition: Condition) { @known = condition }
 
-fn SaveMemory.get(self) -> Written? { @written }
+fn SaveState.take_log(edit self) -> io.Appender? { @log.take() }
 
-fn SaveMemory.set(edit self, take written: Written?) { @written = written }
+fn SaveState.keep_log(edit self, take log: io.Appender) { @log = log }
 
 pub type Changed {}
 
@@ -53,30 +54,6 @@ pub fn open(folder: Path) -> (SheetFile, Sheet) {
   (SheetFile { reader, original, lock }, sheet)
 }
 
-// Fails unless the file is the broker's own, and all that's past `end` was left by a save that
-// failed or was stopped, so that nobody was told of it.
-pub fn SheetFile.check_unchanged(self, end: Mark) {
-  written = LastSave.get() else fail Changed {}
-  own = if written.offset == end.offset { written.bytes[..] } else { [] }
-  leftover = @own_leftover(end, own)
-  LastSave.set(leftover.map(bytes => Written { offset: end.offset, bytes }))
-  if leftover is none { fail Changed {} }
-}
-
-// Returns as much of `own` as the file has past `end`, or none if it has anything else.
-fn SheetFile.own_leftover(self, end: Mark, own: [u8]) -> List<u8>? {
-  named = try io.stat(@reader.path)
-  size = named.size - end.offset
-  if not named.is_same_file(@original.stat()) or not 0 <= size <= own.size { return none }
-
-  // What a failed sync lost reads as zeros.
-  for at, byte in try @original.read_exact(end.offset, size) {
-    if byte != own[at] and byte != 0 { return none }
-  }
-
-  copy own[..size]
-}
-
 // Saves the entry after `end`, in place of whatever an earlier save left there.
 pub fn SheetFile.append(self, end: Mark, entry: Entry) {
   claim before io.Appender.add(log, bytes) {
@@ -85,31 +62,65 @@ pub fn SheetFile.append(self, end: Mark, entry: Entry) {
 
   // Nothing is cut or added until the file has been found unchanged, and no entry is cut.
   claim before io.Appender.cut_to(_, size) {
-    size == end.offset and last SheetFile.check_unchanged returned _
+    size == end.offset and last SheetFile.update_condition returned :own(_)
   }
 
-  claim before io.Appender.add(_, _) { last SheetFile.check_unchanged returned _ }
+  claim before io.Appender.add(_, _) { last SheetFile.update_condition returned :own(_) }
   claim before io.Appender.sync(_) { io.Appender.add returned _ }
   claim io.Appender.add.calls.size <= 1
   claim if succeeds { io.Appender.sync returned _ }
 
-  var log = KeptOpen.take_out() else {
-    @check_unchanged(end)  // Opening would create a file that has been removed.
-    io.open_appender(@reader.path, wait: 0s)
-  }
+  var log = Saving.take_log() else @open_log(end)
 
   // From here on, the appender itself fails if the file is changed.
-  @check_unchanged(end)
+  @update_condition(end).check_unchanged()
   if log.size != end.offset { log.cut_to(end.offset) }
-  LastSave.set(Written { offset: end.offset, bytes: entry.record().into_bytes() })
+  record = entry.record()
+  Saving.set_condition(:own(Leftover { offset: end.offset, bytes: record.bytes }))
   {
-    log.add(entry.record())
+    log.add(record)
     log.sync()
   } catch e {
-    // This notes what's really left, so that a backup with the same entry isn't taken for that.
-    @check_unchanged(end) catch io.Error(_) {}
+    // The leftover shrinks to what's really there, so that a backup with the same entry isn't taken
+    // for it. If somebody else's change spoiled the save, that's the failure to report.
+    found = @update_condition(end) catch io.Error(_) { fail e }
+    if found is :changed { fail Changed {} }
     fail e
   }
 
-  KeptOpen.put_back(log)
+  Saving.keep_log(log)
+}
+
+fn SheetFile.open_log(self, end: Mark) -> io.Appender {
+  @update_condition(end).check_unchanged()  // Opening would create a file that has been removed.
+  io.open_appender(@reader.path, wait: 0s)
+}
+
+pub fn Condition.check_unchanged(self) {
+  if self is :changed { fail Changed {} }
+}
+
+// Looks at the file, and remembers what it finds for the next look. The sheet ends at `end`.
+pub fn SheetFile.update_condition(self, end: Mark) -> Condition {
+  found = @inspect(end, Saving.condition())
+  Saving.set_condition(found)
+  found
+}
+
+// The file is still the broker's own if it's the original, and has nothing past `end` but a first
+// part of the known leftover.
+fn SheetFile.inspect(self, end: Mark, known: Condition) -> Condition {
+  :own(leftover) = known else return :changed
+  own = if leftover.offset == end.offset { leftover.bytes[..] } else { [] }
+  named = io.stat(@reader.path) else return :changed
+  size = named.size - end.offset
+  if not named.is_same_file(@original.stat()) or not 0 <= size <= own.size { return :changed }
+
+  // What a failed sync lost reads as zeros.
+  rest = @original.read_exact(end.offset, size) else return :changed
+  for at, byte in rest {
+    if byte != own[at] and byte != 0 { return :changed }
+  }
+
+  :own(Leftover { offset: end.offset, bytes: own[..size] })
 }

@@ -16,7 +16,7 @@ pub fn save(entries: [Entry]) {
     sheet.add(entry)
   }
 
-  _ = KeptOpen.take_out()
+  _ = Saving.take_log()
 }
 
 pub fn records(entries: [Entry]) -> List<u8> {

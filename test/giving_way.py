@@ -98,7 +98,7 @@ def check_crowd(megabytes):
     for newcomer in newcomers:
         assert newcomer.ask(line[:-4]).startswith("error bad_filter ")
 
-    # As many pause partway as the listener puts up with, which NOTES.md gives.
+    # As many pause partway as the listener puts up with, which README.md gives.
     paused_count = 2 * megabytes // 3
     for newcomer in newcomers[:paused_count]:
         newcomer.socket.sendall(line[:-1].encode())

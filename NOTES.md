@@ -24,23 +24,21 @@ README.md gives the limits of rule 1 under "Falling behind", those of rule 7 und
 
 ## Other rules
 - A subscription lasts as long as its connection. So does the broker's memory of what it has sent, so a new connection may be sent an entry again.
-- `bye behind` is sent even if the connection was ending for another reason.
 - Memory is short when the filters, the waiting rulings, 64 KB for each connection and the forms of the command in hand would come to 70% of it. That's checked at each new connection, `subscribe`, `rule`, `withdraw` and `forms`. Memory is freed by the page, so many editors may have to give way at once, above all for a long spelling.
 - The editor who is furthest behind is the one with the most rulings waiting, whatever their sizes. One who has left, but is still being sent what they're owed, gives way like any other.
-- The 60 s to finish reading also go for an editor who has been sent any entry, and is then closed for another reason, such as `bad_command` or `too_long`. A shutdown ends those at once.
+- The 60 s to finish reading also go for an editor who has been sent any entry, and is then closed for another reason, such as `bad_command` or `too_long`. A shutdown ends those at once. One who was sent no entry has 2 s, and if they have no place, that ends as soon as their room is needed.
 - Refused connections also leave while fewer than 4 connections are free, as when many publishers are logged in. One that's first refused while 70% of the memory is in use leaves at once. One that isn't reading is reset, with no `bye full`.
-- An editor whose connection is closed before they were sent any entry has 2 s to read the last line. If they have no place, that ends as soon as their room is needed.
 - Once three quarters of the connections are taken, a public address that holds many of them is refused more, even for a publisher. Local and private addresses aren't limited.
 - If memory runs out altogether, any connection may be reset, and the rulings that it was owed are lost.
 - A public address may send 30 wrong tokens, and then one every 2 s. Past that it gets `try_later`, unless its token has 16 bytes or more, which is always checked. Local and private addresses aren't limited.
-- A refused `subscribe` leaves the editor's old filter in place, and a refused `rule` uses no number.
-- The number of a `rule` or a `withdraw` that gets `error not_saved` goes to the next entry, unless the broker stops first and the disk kept it after all.
+- A refused `subscribe` leaves the editor's old filter in place.
+- A refused `rule` or `withdraw` uses no number, unless it got `not_saved`, the disk kept it after all, and the broker stops before the next entry.
 - An unfinished last line could be the start of the next entry if it has that entry's number and layout, and no whole entry begins it. A ruling's text may be any printable UTF-8 of under 2,000 bytes. A withdrawal has to match its ruling, and its checksum.
 - If the disk has no room for the line end that the last entry lacks, the broker doesn't start.
 - Once the broker has seen somebody else's change to the sheet, putting the file back doesn't help until a restart. A line that's malformed, such as `withdraw x`, still gets its usual error.
 - An editor's name is only a label. Two connections with the same name are two subscriptions, and each gets its own copy of a ruling.
 - A ruling that matched an editor's old filter may arrive just after the reply to their new one. With `since`, it comes before the reply.
-- An editor who closes just their sending side, or is there at a shutdown, is first sent the rulings that they're owed. A shutdown allows about 25 s for that.
+- An editor who closes just their sending side, or is there at a shutdown, is first sent the rulings that they're owed. A shutdown allows about 25 s for that. One who is behind gets `bye behind`, whatever else was ending the connection.
 - An editor who falls behind during a catch-up is still sent the rest of it, and `current`. One who is behind already when they ask gets neither.
 - A `current` gets no reply if its editor is behind already, or gives way before the reply, since M would break rule 9. One who only reaches 1,000 waiting rulings after it's read still gets the reply, and then the rest and `bye behind`.
 - A catch-up or a `sheet` that can't be finished, as when the disk can't be read or a shutdown's time is up, ends with a reset.

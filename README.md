@@ -221,7 +221,7 @@ These rules are proved:
   - An editor only gets it if they weren't behind then, all that was waiting for them has been written, and they didn't give way meanwhile.
   - Asking uses no file, and changes nothing in the broker but that editor's queue.
   - It's only tested that the number is no lower than any that anyone was told of, that later entries follow the reply, and that a stranger gets `not_subscribed`.
-- **Places.** The places that are worked out from a limit on connections are 8 fewer than it, and 10,000 at most. The broker refuses a `subscribe` just when it's a newcomer's and all of them are held. An editor keeps their place until they disconnect. That the limit is the listener's own, that only refused or closing connections leave to make room, and that a publisher then gets in, are only tested.
+- **Places.** The places that are worked out from a limit on connections are 8 fewer than it, and 10,000 at most. The broker refuses a `subscribe` just when it's a newcomer's and all of them are held. An editor keeps their place until their connection ends. That the limit is the listener's own, that only refused or closing connections leave to make room, and that a publisher then gets in, are only tested.
 - **The tree.** Every branch equals the bitwise union of the filters beneath it, and the tree stays balanced. Regrouping never changes who receives a ruling, and nor does another editor's coming or going.
 - **Logins.** A connection can't use `rule`, `withdraw`, `forms`, `report` or `sheet` until it has passed a check of a token. That the check is of the token that it sent, against `PUBLISHERS`, is only tested. A login doesn't keep the rulings secret, since anyone can catch up on them all.
 

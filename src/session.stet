@@ -130,7 +130,6 @@ fn Session.converse(
 }
 
 // Returns none if there's no reply, which is when `current` finds that the editor is behind.
-// A client that has subscribed or logged in may be silent for as long as it likes.
 fn Session.run(
   edit self,
   command: Command,
@@ -220,7 +219,7 @@ fn Session.subscribe(
     fail Refusal.full
   }
 
-  connection.idle_timeout = forever
+  connection.idle_timeout = forever  // An editor may be silent for as long as they like.
   text = if filter.is_overfull() {
     "subscribed overfull {filter.percent_full()}%\n"
   } else {
@@ -239,7 +238,7 @@ fn Session.log_in(
   name = token_owner(connection.socket, token, publishers)
   @publisher = name
   eviction.exempt(@id)
-  connection.idle_timeout = forever
+  connection.idle_timeout = forever  // A publisher may be silent for as long as they like.
   Reply { text: "welcome {name}\n" }
 }
 
